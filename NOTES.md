@@ -1,0 +1,24 @@
+# Notes
+
+## Open questions
+SPEC.md doesn't settle these. Each says what the service does until the owner decides.
+
+- **Does a trainee earn credit?** Yes. A shift has a number of places, and each place earns the
+  shift's credit, whoever holds it.
+- **May someone leave, or lose a qualification, if that leaves a trainee alone?** No. It's refused
+  as a cancellation is, until the trainee has other company or is taken off the shift.
+- **Whose is the booked credit of someone who changes institutes?** The new institute's. Credit goes
+  to the institute that the member belongs to when the shift starts.
+- **Who says that a member is an author?** Their leader, or the coordinator. A leader can lower
+  their quota that way, so the coordinator should look at the rosters before opening a period.
+- **What if someone doesn't turn up?** Attendance isn't recorded. Whoever holds a shift when it
+  starts has earned its credit when it ends.
+
+## What must always hold
+1. A trainee never holds a shift without someone who is qualified for its job.
+2. An accepted swap moves the shift and its credit together, exactly once.
+3. A period's quotas add up to its credit, in proportion to authors, and never change once it opens.
+4. Credit that an institute has earned stays with it, whoever joins, leaves or moves.
+5. No shift has more people than places, and nobody holds two shifts at the same time.
+6. Members act only for themselves, leaders only for their own institute, and only the coordinator
+   sets credit and opens periods.
