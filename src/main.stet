@@ -1,0 +1,54 @@
+// Detector Shift Credits: institutes claim and swap a detector's shifts, against quotas. Any number
+// of copies can share the database. NOTES.md lists what must always hold, database.stet has the
+// tables, and access.stet says who may do what.
+
+import cores
+import keys
+import settings
+import system
+import server/config
+import server/db { Db }
+import server/http
+import ./access
+import ./database
+import ./institutes
+
+fn add_routes(edit router: http.Router<Text>) {
+  institutes.add_routes(edit router)
+  router.health("/healthz", () => true)
+}
+
+// HOSTS lists the names that the server answers to, and DATABASE_URL names the database.
+fn main() {
+  system.private_file_modes()
+  host = settings.host("HOST") else "127.0.0.1"
+  port = settings.port("PORT") else 8080
+  coordinator_token =
+    Keys.get("COORDINATOR_TOKEN") else fail config.invalid("COORDINATOR_TOKEN", "it isn't set")
+  if not keys.has_min_size(coordinator_token, 16) {
+    fail config.invalid("COORDINATOR_TOKEN", "it's under 16 bytes, so it could be guessed")
+  }
+
+  http_config = http.Config { max_body: 65_536, staff_role: access.coordinator_rank }
+
+  // Check the settings first, since a migration can't be undone.
+  http_config.validate(host)
+
+  // Transactions behave as if they ran one at a time, across all copies of the server. No handler
+  // takes a lock, so each relies on this to keep what it has checked true until it commits.
+  var opened = db.open_from_settings(db.all_serializable())
+  opened.migrate<database.Migrations>()
+
+  cores.each(config.core_count(port), _ => {
+    with Db = opened {
+      http.serve(
+        host,
+        port,
+        http_config,
+        request => access.sign_in(request, coordinator_token),
+        http.json_errors,
+        add_routes,
+      )
+    }
+  })
+}
