@@ -22,3 +22,7 @@ SPEC.md doesn't settle these. Each says what the service does until the owner de
 5. No shift has more people than places, and nobody holds two shifts at the same time.
 6. Members act only for themselves, leaders only for their own institute, and only the coordinator
    sets credit and opens periods.
+
+## Other rules
+- A leader can't edit, remove or issue a token for another leader.
+- A member whom the caller may not act for gets 404, and a role that may never use a route gets 403.

@@ -1,26 +1,82 @@
 // Who is calling, and which rows they may reach. A statement takes each table from one of these
 // functions, so a handler can't forget a test of the caller's role.
 
+import error
+import json { Json }
 import keys
-import sql
+import sql { Row }
 import server/auth
-import server/http { Staff }
+import server/db { Tx }
+import server/http { SignedIn, Staff }
 import server/row_ids
 import server/tables
+import server/verbs
 
 // ## Callers
 
+// In order of rank, since the library knows a role by its number.
+pub type Role = member | leader
+pub Role is Json
+pub Role is Row
+
+// The coordinator outranks every member, but isn't one, and belongs to no institute.
 pub type Coordinator = Staff<Text>
 
-pub const coordinator_rank = 2
+pub const coordinator_rank = Role.all.size
 const coordinator_id: Str = "coordinator"
 
+data Membership is Row { id: Int, institute_id: Int, role: Role }
+
+// The coordinator's token is a setting. A member's is stored, as its hash.
 pub fn sign_in(request: http.SignInRequest, coordinator_token: keys.Key) -> auth.SignIn<Text> {
   proof = auth.verify_key("COORDINATOR_TOKEN", request.bearer(), coordinator_token) catch e {
     return auth.key_unavailable(e)
   }
 
-  auth.by_proof_lookup(proof, _ => :found(copy coordinator_id, coordinator_rank))
+  if proof is not none {
+    return auth.by_proof_lookup(proof, _ => :found(copy coordinator_id, coordinator_rank))
+  }
+
+  auth.by_hash(request.bearer(), hash => {
+    found = Members.whole().find_by_token<TokenOwner>("token_hash", hash) else return :unknown
+    :found("{found.id}", Int(found.role))
+  })
+}
+
+data TokenOwner is Row { id: Int, role: Role }
+
+// Reads the caller's row again in the request's own transaction, since their role or institute may
+// have changed since they were signed in.
+fn membership_of(edit tx: Tx, caller: SignedIn<Text>) -> Membership {
+  id = caller.id.to_int() else panic("a member is signed in by their row's id")
+  tx.one<Membership>("""
+    select id, institute_id, role from {Members.rows()} where id = {id} and institute_id is not null
+    """)
+    else fail error.new(401, "You have left the collaboration.")
+}
+
+type Identity = coordinator | member(Membership)
+
+// The coordinator or a member, for a route whose reach depends on which.
+pub check User { identity: Identity }
+
+pub User is verbs.Caller<Text> {
+  checks = ["coordinator or current member"]
+  fn admit(take by: SignedIn<Text>, _given: (), edit tx: Tx) -> User {
+    if by.id == coordinator_id { return User { identity: :coordinator } }
+    User { identity: :member(membership_of(edit tx, by)) }
+  }
+}
+
+// A member, acting for themselves.
+pub check Member { pub readonly id: Int }
+
+pub Member is verbs.Caller<Text> {
+  checks = ["current member"]
+  fn admit(take by: SignedIn<Text>, _given: (), edit tx: Tx) -> Member {
+    if by.id == coordinator_id { fail error.forbidden("The coordinator isn't a member.") }
+    Member { id: membership_of(edit tx, by).id }
+  }
 }
 
 // ## Institutes
@@ -33,6 +89,40 @@ pub Institutes is row_ids.Table {
   fn column() -> row_ids.Column { Institutes.whole().ids_in("id") }
 }
 
+pub fn institutes() -> sql.Rows<Institutes> { Institutes.rows().read_only() }
+
 pub fn institutes_for(_: Coordinator) -> sql.Writable<Institutes, sql.Everyone> {
   Institutes.rows()
+}
+
+// ## Members
+
+pub type Members {}
+Members is tables.Shared { name = "member" }
+
+pub Members is row_ids.Table {
+  Key = Int
+  fn column() -> row_ids.Column { Members.whole().ids_in("id") }
+}
+
+pub fn members() -> sql.Rows<Members> { Members.rows().read_only() }
+
+pub fn members_for(_: Coordinator) -> sql.Writable<Members, sql.Everyone> { Members.rows() }
+
+// The members whom the user may add, edit and remove. A leader has their own institute's, apart
+// from its other leaders.
+pub fn roster_of(user: User) -> sql.Writable<Members, sql.Everyone> {
+  :member(me) = user.identity else return Members.rows()
+  if me.role is not :leader { fail error.forbidden("Only a leader maintains a roster.") }
+  Members.rows()
+    .restrict_to("institute_id = {me.institute_id} and (role = {Role.member} or id = {me.id})")
+}
+
+// The members for whom the user may act: their roster, or else just themselves.
+pub fn represented_by(user: User) -> sql.Writable<Members, sql.Everyone> {
+  if user.identity is :member(me) and me.role is :member {
+    return Members.rows().where("id = {me.id}")
+  }
+
+  roster_of(user)
 }

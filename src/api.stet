@@ -1,5 +1,9 @@
 // What the routes of several modules share.
 import unicode
+import server/owned
+
+// Reads a list's `after` and `limit` from the query string.
+pub type Paging = owned.Wanted<200>
 
 pub type Name = Text where is_name(it), "must have 1 to 200 characters, and no space at either end"
 

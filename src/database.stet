@@ -14,5 +14,19 @@ pub Migrations is db.Schema {
       "create_institute",
       "create table institute (id bigserial primary key, name text not null unique)",
     ),
+    db.step(
+      "create_member",
+      """
+        create table member (
+          id bigserial primary key,
+          name text not null,
+          institute_id bigint references institute,
+          role text not null check (role in ('member', 'leader')),
+          is_author boolean not null,
+          token_hash bytea unique,
+          constraint leaver_has_no_token check (institute_id is not null or token_hash is null));
+        create index member_by_institute on member (institute_id, id)
+        """,
+    ),
   ]
 }

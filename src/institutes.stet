@@ -2,21 +2,36 @@
 import error
 import json { Json }
 import sql { Row }
-import server/db { Tx }
-import server/http { Created }
+import server/db { Page, Tx }
+import server/http { Created, SignedIn }
 import server/row_ids { Id }
 import server/verbs { Verbs }
 import ./access { Coordinator, Institutes }
-import ./api { Name }
+import ./api { Name, Paging }
 
 pub fn add_routes(edit router: http.Router<Text>) {
-  router.change("POST /institutes", add_institute)
+  router.read("GET /institutes", list_institutes)
+  router.change("POST /institutes", create_institute)
 }
 
 data Institute is Json, Row { id: Id<Institutes>, name: Text }
+
+// Fails with 404 if there's no such institute.
+pub fn require_known(edit tx: Tx, id: Int) {
+  _ = tx.find<Institute>(access.institutes(), id) else fail error.not_found("No such institute.")
+}
+
+fn list_institutes(_: SignedIn<Text>, paging: Paging) -> Page<Institute> {
+  db.page<Institute>(access.institutes(), "id", paging.page())
+}
+
 data NewInstitute is Json { name: Name }
 
-fn add_institute(coordinator: Coordinator, edit tx: Tx, new: NewInstitute) -> Created<Institute> {
+fn create_institute(
+  coordinator: Coordinator,
+  edit tx: Tx,
+  new: NewInstitute,
+) -> Created<Institute> {
   added = tx.execute_one<Institute>("""
     insert into {access.institutes_for(coordinator)} (name) values ({new.name})
     on conflict (name) do nothing returning *

@@ -12,9 +12,11 @@ import server/http
 import ./access
 import ./database
 import ./institutes
+import ./members
 
 fn add_routes(edit router: http.Router<Text>) {
   institutes.add_routes(edit router)
+  members.add_routes(edit router)
   router.health("/healthz", () => true)
 }
 

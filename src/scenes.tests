@@ -31,3 +31,34 @@ pub fn refusal(reply: Reply) -> Text {
 }
 
 pub fn named(name: Str) -> Text { json.object().put("name", name).finish() }
+
+pub fn add_institute(name: Str) -> Int {
+  coordinator().post("/institutes", named(name)).int_at("id")
+}
+
+// A member, and a client who is signed in as them.
+pub data Colleague { id: Int, client: TestClient }
+
+pub fn new_member(name: Str, institute_id: Int, is_author: Bool = true) -> Text {
+  json.object()
+    .put("name", name)
+    .put("institute_id", institute_id)
+    .put("is_author", is_author)
+    .finish()
+}
+
+pub fn sign_in_as(name: Str, id: Int) -> Colleague {
+  token = coordinator().post("/members/{id}/token", "").text_at("token")
+  Colleague { id, client: with_token(name, token) }
+}
+
+pub fn add_member(name: Str, institute_id: Int, is_author: Bool = true) -> Colleague {
+  added = coordinator().post("/members", new_member(name, institute_id, is_author))
+  sign_in_as(name, added.int_at("id"))
+}
+
+pub fn add_leader(name: Str, institute_id: Int) -> Colleague {
+  leader = add_member(name, institute_id)
+  expect coordinator().put("/members/{leader.id}/role", `{"role":"leader"}`).status() == 200
+  leader
+}

@@ -1,0 +1,87 @@
+// Each institute's roster, and its members' tokens.
+import error
+import json { Json }
+import sql { Row }
+import server/auth
+import server/db { Page, Tx }
+import server/http { Created, SignedIn }
+import server/row
+import server/row_ids { Id }
+import server/verbs { Verbs }
+import ./access { Coordinator, Member, Members, Role, User }
+import ./api { Name, Paging }
+import ./institutes
+
+pub fn add_routes(edit router: http.Router<Text>) {
+  router.query("GET /me", show_self)
+  router.read("GET /members", list_members)
+  router.query("GET /members/:id", show_member)
+  router.change("POST /members", create_member)
+  router.change("PATCH /members/:id", edit_member)
+  router.change("PUT /members/:id/role", set_role)
+
+  // A token is never stored, so a retry can't be sent the same one. It gets a new one.
+  router.change("POST /members/:id/token", replace_token, key: :ignored)
+}
+
+// Someone who has left has no institute.
+pub data Person { id: Id<Members>, name: Text, institute_id: Int?, role: Role, is_author: Bool }
+pub Person is Json { writes_null = true }
+pub Person is Row
+
+// Fails with 404 if there's no such member.
+pub fn find(edit tx: Tx, id: Int) -> Person { error.found(tx.find<Person>(access.members(), id)) }
+
+fn show_self(me: Member, edit tx: Tx) -> Person { find(edit tx, me.id) }
+
+fn show_member(_: SignedIn<Text>, edit tx: Tx, id: Int) -> Person { find(edit tx, id) }
+
+data Filter is http.Query { institute_id: Int? = none }
+
+fn list_members(_: SignedIn<Text>, filter: Filter, paging: Paging) -> Page<Person> {
+  var rows = access.members().where("institute_id is not null")
+  if filter.institute_id is some(id) { rows = rows.where("institute_id = {id}") }
+  db.page<Person>(rows, "id", paging.page())
+}
+
+data NewMember is Json { name: Name, institute_id: Int, is_author: Bool }
+
+fn create_member(user: User, edit tx: Tx, new: NewMember) -> Created<Person> {
+  roster = access.roster_of(user)
+  institutes.require_known(edit tx, new.institute_id)
+  Created(row.required(tx.execute_one<Person>("""
+    insert into {roster} (name, institute_id, role, is_author)
+    values ({new.name}, {new.institute_id}, {Role.member}, {new.is_author}) returning *
+    """)))
+}
+
+data Details is Json, Row { name: Name, is_author: Bool }
+
+fn edit_member(user: User, edit tx: Tx, id: Int, patch: http.Patch<Details>) -> Person {
+  roster = access.roster_of(user)
+  current = error.found(tx.one<Details>("select name, is_author from {roster} where id = {id}"))
+  details = patch.applied_to(current)
+  row.required(tx.execute_one<Person>("""
+    update {roster} set name = {details.name}, is_author = {details.is_author}
+    where id = {id} returning *
+    """))
+}
+
+data NewRole is Json { role: Role }
+
+fn set_role(coordinator: Coordinator, edit tx: Tx, id: Int, new: NewRole) -> Person {
+  error.found(tx.execute_one<Person>("""
+    update {access.members_for(coordinator)} set role = {new.role}
+    where id = {id} and institute_id is not null returning *
+    """))
+}
+
+// The member's last token stops working.
+fn replace_token(user: User, edit tx: Tx, id: Int) -> http.Response {
+  token = auth.new_token()
+  tx.must_change("""
+    update {access.represented_by(user)} set token_hash = {token.hash}
+    where id = {id} and institute_id is not null
+    """)
+  http.json_with_token(201, "token", token)
+}
