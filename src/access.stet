@@ -126,3 +126,26 @@ pub fn represented_by(user: User) -> sql.Writable<Members, sql.Everyone> {
 
   roster_of(user)
 }
+
+// ## Jobs and qualifications
+
+pub type Jobs {}
+Jobs is tables.Shared { name = "job" }
+
+pub Jobs is row_ids.Table {
+  Key = Int
+  fn column() -> row_ids.Column { Jobs.whole().ids_in("id") }
+}
+
+pub fn jobs() -> sql.Rows<Jobs> { Jobs.rows().read_only() }
+
+pub fn jobs_for(_: Coordinator) -> sql.Writable<Jobs, sql.Everyone> { Jobs.rows() }
+
+pub type Qualifications {}
+Qualifications is tables.Shared { name = "qualification" }
+
+pub fn qualifications() -> sql.Rows<Qualifications> { Qualifications.rows().read_only() }
+
+pub fn qualifications_for(_: Coordinator) -> sql.Writable<Qualifications, sql.Everyone> {
+  Qualifications.rows()
+}

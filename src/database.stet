@@ -28,5 +28,16 @@ pub Migrations is db.Schema {
         create index member_by_institute on member (institute_id, id)
         """,
     ),
+    db.step(
+      "create_qualification",
+      """
+        create table job (id bigserial primary key, name text not null unique);
+        create table qualification (
+          member_id bigint not null references member,
+          job_id bigint not null references job,
+          level text not null check (level in ('trainee', 'qualified')),
+          primary key (member_id, job_id))
+        """,
+    ),
   ]
 }

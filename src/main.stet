@@ -13,10 +13,12 @@ import ./access
 import ./database
 import ./institutes
 import ./members
+import ./qualifications
 
 fn add_routes(edit router: http.Router<Text>) {
   institutes.add_routes(edit router)
   members.add_routes(edit router)
+  qualifications.add_routes(edit router)
   router.health("/healthz", () => true)
 }
 

@@ -4,6 +4,7 @@ import json
 import server/db { Schema }
 import server/scenarios { Reply, TestClient, as_user }
 import server/test_db
+import ./crews { Level }
 import ./database
 import ./main
 
@@ -61,4 +62,11 @@ pub fn add_leader(name: Str, institute_id: Int) -> Colleague {
   leader = add_member(name, institute_id)
   expect coordinator().put("/members/{leader.id}/role", `{"role":"leader"}`).status() == 200
   leader
+}
+
+pub fn add_job(name: Str) -> Int { coordinator().post("/jobs", named(name)).int_at("id") }
+
+pub fn qualify(member: Colleague, job_id: Int, level: Level) -> Reply {
+  body = json.object().put("level", level).finish()
+  coordinator().put("/members/{member.id}/qualifications/{job_id}", body)
 }

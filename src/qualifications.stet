@@ -1,0 +1,80 @@
+// The control room's jobs, and who is trained for each.
+import error
+import json { Json }
+import sql { Row }
+import server/db { Page, Tx }
+import server/http { Created, SignedIn }
+import server/row_ids { Id }
+import server/verbs { Verbs }
+import ./access { Coordinator, Jobs }
+import ./api { Name, Paging }
+import ./crews { Level }
+import ./members
+
+pub fn add_routes(edit router: http.Router<Text>) {
+  router.read("GET /jobs", list_jobs)
+  router.change("POST /jobs", create_job)
+  router.query("GET /members/:member_id/qualifications", list_qualifications)
+  router.change("PUT /members/:member_id/qualifications/:job_id", grant)
+  router.change("DELETE /members/:member_id/qualifications/:job_id", revoke)
+}
+
+data Job is Json, Row { id: Id<Jobs>, name: Text }
+
+// Fails with 404 if there's no such job.
+pub fn require_job(edit tx: Tx, id: Int) {
+  _ = tx.find<Job>(access.jobs(), id) else fail error.not_found("No such job.")
+}
+
+fn list_jobs(_: SignedIn<Text>, paging: Paging) -> Page<Job> {
+  db.page<Job>(access.jobs(), "id", paging.page())
+}
+
+data NewJob is Json { name: Name }
+
+fn create_job(coordinator: Coordinator, edit tx: Tx, new: NewJob) -> Created<Job> {
+  added = tx.execute_one<Job>("""
+    insert into {access.jobs_for(coordinator)} (name) values ({new.name})
+    on conflict (name) do nothing returning *
+    """)
+  Created(added else fail error.conflict("A job has that name.", code: "name_taken"))
+}
+
+data Qualification is Json, Row { job_id: Int, level: Level }
+
+fn list_qualifications(
+  _: SignedIn<Text>,
+  edit tx: Tx,
+  member_id: Int,
+  paging: Paging,
+) -> Page<Qualification> {
+  _ = members.find(edit tx, member_id)
+  rows = access.qualifications().where("member_id = {member_id}")
+  tx.page<Qualification>(rows, "job_id", paging.page())
+}
+
+data Grant is Json { level: Level }
+
+fn grant(
+  coordinator: Coordinator,
+  edit tx: Tx,
+  member_id: Int,
+  job_id: Int,
+  new: Grant,
+) -> Qualification {
+  _ = members.find(edit tx, member_id)
+  require_job(edit tx, job_id)
+  tx.execute("""
+    insert into {access.qualifications_for(coordinator)} (member_id, job_id, level)
+    values ({member_id}, {job_id}, {new.level})
+    on conflict (member_id, job_id) do update set level = excluded.level
+    """)
+  Qualification { job_id, level: new.level }
+}
+
+fn revoke(coordinator: Coordinator, edit tx: Tx, member_id: Int, job_id: Int) {
+  tx.must_change("""
+    delete from {access.qualifications_for(coordinator)}
+    where member_id = {member_id} and job_id = {job_id}
+    """)
+}
