@@ -26,3 +26,5 @@ SPEC.md doesn't settle these. Each says what the service does until the owner de
 ## Other rules
 - A leader can't edit, remove or issue a token for another leader.
 - A member whom the caller may not act for gets 404, and a role that may never use a route gets 403.
+- A shift has to start during its period, and may end after it. Periods may overlap.
+- Only a shift's credit can be edited. To change anything else, delete it and add another.

@@ -149,3 +149,28 @@ pub fn qualifications() -> sql.Rows<Qualifications> { Qualifications.rows().read
 pub fn qualifications_for(_: Coordinator) -> sql.Writable<Qualifications, sql.Everyone> {
   Qualifications.rows()
 }
+
+// ## Periods and shifts
+
+pub type Periods {}
+Periods is tables.Shared { name = "period" }
+
+pub Periods is row_ids.Table {
+  Key = Int
+  fn column() -> row_ids.Column { Periods.whole().ids_in("id") }
+}
+
+pub fn periods() -> sql.Rows<Periods> { Periods.rows().read_only() }
+
+pub fn periods_for(_: Coordinator) -> sql.Writable<Periods, sql.Everyone> { Periods.rows() }
+
+pub type Shifts {}
+
+Shifts is tables.Shared {
+  name = "shift"
+  fixed = ["period_id", "job_id", "starts_at", "ends_at", "places"]
+}
+
+pub fn shifts() -> sql.Rows<Shifts> { Shifts.rows().read_only() }
+
+pub fn shifts_for(_: Coordinator) -> sql.Writable<Shifts, sql.Everyone> { Shifts.rows() }

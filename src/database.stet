@@ -39,5 +39,26 @@ pub Migrations is db.Schema {
           primary key (member_id, job_id))
         """,
     ),
+    db.step(
+      "create_shift",
+      """
+        create table period (
+          id bigserial primary key,
+          name text not null unique,
+          starts_at timestamptz not null,
+          ends_at timestamptz not null check (ends_at > starts_at),
+          opened_at timestamptz);
+        create table shift (
+          id bigserial primary key,
+          period_id bigint not null references period on delete cascade,
+          job_id bigint not null references job,
+          starts_at timestamptz not null,
+          ends_at timestamptz not null check (ends_at > starts_at),
+          places integer not null check (places > 0),
+          credit numeric(18, 2) not null check (credit >= 0));
+        create index shift_by_time on shift (starts_at, id);
+        create index shift_by_period on shift (period_id, starts_at, id)
+        """,
+    ),
   ]
 }

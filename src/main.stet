@@ -13,12 +13,16 @@ import ./access
 import ./database
 import ./institutes
 import ./members
+import ./periods
 import ./qualifications
+import ./shifts
 
 fn add_routes(edit router: http.Router<Text>) {
   institutes.add_routes(edit router)
   members.add_routes(edit router)
   qualifications.add_routes(edit router)
+  periods.add_routes(edit router)
+  shifts.add_routes(edit router)
   router.health("/healthz", () => true)
 }
 

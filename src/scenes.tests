@@ -1,9 +1,11 @@
 // Helpers for the tests that run the real server beside an empty database, on a simulated network
 // and clock. The clock starts on 2027-03-01, just after 09:00 UTC.
 import json
+import time
 import server/db { Schema }
-import server/scenarios { Reply, TestClient, as_user }
+import server/scenarios { Reply, TestClient, as_user, checkpoint, move_clock }
 import server/test_db
+import ./credits { Credit }
 import ./crews { Level }
 import ./database
 import ./main
@@ -69,4 +71,37 @@ pub fn add_job(name: Str) -> Int { coordinator().post("/jobs", named(name)).int_
 pub fn qualify(member: Colleague, job_id: Int, level: Level) -> Reply {
   body = json.object().put("level", level).finish()
   coordinator().put("/members/{member.id}/qualifications/{job_id}", body)
+}
+
+// Tests count hours from the first midnight of the scene.
+fn at_hour(hour: Int) -> Moment {
+  midnight = time.parse("2027-03-02T00:00:00Z") else panic("that's a time")
+  midnight + 1h * hour
+}
+
+pub fn go_to_hour(hour: Int) { move_clock(at_hour(hour) - Moment.from_ms(checkpoint().at)) }
+
+// Adds a draft that runs for 30 days from hour 0.
+pub fn add_period(name: Str) -> Int {
+  body =
+    json.object().put("name", name).put("starts_at", at_hour(0)).put("ends_at", at_hour(30 * 24))
+  coordinator().post("/periods", body.finish()).int_at("id")
+}
+
+pub fn new_shift(
+  period_id: Int,
+  job_id: Int,
+  hour: Int,
+  hours: Int = 8,
+  places: Int = 2,
+  credit: Credit = 1,
+) -> Text {
+  json.object()
+    .put("period_id", period_id)
+    .put("job_id", job_id)
+    .put("starts_at", at_hour(hour))
+    .put("ends_at", at_hour(hour + hours))
+    .put("places", places)
+    .put("credit", credit)
+    .finish()
 }

@@ -1,0 +1,108 @@
+// The schedule. A shift is one job for a span of time, and each of its places earns its credit.
+import error
+import json { Json }
+import sql { Row }
+import server/db { Page, Tx }
+import server/http { Created, SignedIn }
+import server/row
+import server/verbs { Verbs }
+import ./access { Coordinator }
+import ./api { Paging }
+import ./credits { ShiftCredit }
+import ./crews { Places }
+import ./periods
+import ./qualifications
+
+pub fn add_routes(edit router: http.Router<Text>) {
+  router.query("GET /shifts", list_shifts)
+  router.query("GET /shifts/:id", show_shift)
+  router.change("POST /shifts", create_shift)
+  router.change("PUT /shifts/:id/credit", set_credit)
+  router.change("DELETE /shifts/:id", delete_shift)
+}
+
+pub data Shift {
+  id: Int,
+  period_id: Int,
+  job_id: Int,
+  starts_at: Moment,
+  ends_at: Moment,
+  places: Places,
+  credit: ShiftCredit,
+}
+
+pub Shift is Json
+pub Shift is Row
+
+fn find(edit tx: Tx, id: Int) -> Shift {
+  tx.find<Shift>(access.shifts(), id) else fail error.not_found("No such shift.")
+}
+
+// Goes by the database's clock, which all copies of the server share.
+fn has_come(edit tx: Tx, moment: Moment) -> Bool {
+  row.required(tx.one<Bool>("select {moment} <= now()"))
+}
+
+// Returns a shift that may still change. Once it has started, nothing about it can.
+pub fn find_upcoming(edit tx: Tx, id: Int) -> Shift {
+  shift = find(edit tx, id)
+  if has_come(edit tx, shift.starts_at) {
+    fail error.conflict("Shift {id} has started.", code: "shift_started")
+  }
+
+  shift
+}
+
+fn show_shift(_: SignedIn<Text>, edit tx: Tx, id: Int) -> Shift { find(edit tx, id) }
+
+data Filter is http.Query { period_id: Int? = none, job_id: Int? = none }
+
+fn list_shifts(_: SignedIn<Text>, edit tx: Tx, filter: Filter, paging: Paging) -> Page<Shift> {
+  var rows = access.shifts()
+  if filter.period_id is some(id) { rows = rows.where("period_id = {id}") }
+  if filter.job_id is some(id) { rows = rows.where("job_id = {id}") }
+  tx.page<Shift>(rows, "starts_at, id", paging.page())
+}
+
+data NewShift is Json {
+  period_id: Int,
+  job_id: Int,
+  starts_at: Moment,
+  ends_at: Moment,
+  places: Places,
+  credit: ShiftCredit,
+} where starts_at < ends_at, "must end after it starts"
+
+fn create_shift(coordinator: Coordinator, edit tx: Tx, new: NewShift) -> Created<Shift> {
+  period = periods.find(edit tx, new.period_id)
+  qualifications.require_job(edit tx, new.job_id)
+  if not (period.starts_at <= new.starts_at < period.ends_at) {
+    fail error.conflict("A shift has to start during its period.", code: "outside_period")
+  }
+
+  if has_come(edit tx, new.starts_at) {
+    fail error.conflict("A new shift has to start in the future.", code: "shift_started")
+  }
+
+  Created(row.required(tx.execute_one<Shift>("""
+    insert into {access.shifts_for(coordinator)} (period_id, job_id, starts_at, ends_at, places, credit)
+    values ({new.period_id}, {new.job_id}, {new.starts_at}, {new.ends_at}, {new.places}, {new.credit})
+    returning *
+    """)))
+}
+
+data NewCredit is Json { credit: ShiftCredit }
+
+fn set_credit(coordinator: Coordinator, edit tx: Tx, id: Int, new: NewCredit) -> Shift {
+  _ = find_upcoming(edit tx, id)
+  row.required(
+    tx.execute_one<Shift>(
+      "update {access.shifts_for(coordinator)} set credit = {new.credit} where id = {id} returning *"
+    )
+  )
+}
+
+fn delete_shift(coordinator: Coordinator, edit tx: Tx, id: Int) {
+  _ = find_upcoming(edit tx, id)
+  tx.must_change("delete from {access.shifts_for(coordinator)} where id = {id}")
+}
