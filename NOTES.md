@@ -28,3 +28,6 @@ SPEC.md doesn't settle these. Each says what the service does until the owner de
 - A member whom the caller may not act for gets 404, and a role that may never use a route gets 403.
 - A shift has to start during its period, and may end after it. Periods may overlap.
 - Only a shift's credit can be edited. To change anything else, delete it and add another.
+- A period's credit is that of every place on its shifts that haven't started when it opens. Shifts
+  that are added, deleted or repriced afterward don't change it.
+- A period can't open with no such shift, or with no authors.

@@ -150,7 +150,7 @@ pub fn qualifications_for(_: Coordinator) -> sql.Writable<Qualifications, sql.Ev
   Qualifications.rows()
 }
 
-// ## Periods and shifts
+// ## Periods, quotas and shifts
 
 pub type Periods {}
 Periods is tables.Shared { name = "period" }
@@ -163,6 +163,11 @@ pub Periods is row_ids.Table {
 pub fn periods() -> sql.Rows<Periods> { Periods.rows().read_only() }
 
 pub fn periods_for(_: Coordinator) -> sql.Writable<Periods, sql.Everyone> { Periods.rows() }
+
+pub type Quotas {}
+Quotas is tables.Shared { name = "quota" }
+
+pub fn quotas_for(_: Coordinator) -> sql.Writable<Quotas, sql.Everyone> { Quotas.rows() }
 
 pub type Shifts {}
 

@@ -1,5 +1,6 @@
 // The tables, and the rules that the database checks before each commit.
 import server/db
+import server/db_rules
 import server/idempotency_sql
 
 pub type Migrations {}
@@ -60,5 +61,27 @@ pub Migrations is db.Schema {
         create index shift_by_period on shift (period_id, starts_at, id)
         """,
     ),
+    db.step(
+      "create_quota",
+      """
+        alter table period
+          add total_credit numeric(18, 2),
+          add constraint total_is_set_on_opening check ((total_credit is null) = (opened_at is null));
+        create table quota (
+          period_id bigint not null references period,
+          institute_id bigint not null references institute,
+          authors bigint not null check (authors > 0),
+          credit numeric(18, 2) not null check (credit >= 0),
+          primary key (period_id, institute_id))
+        """,
+    ),
+    db_rules.always(
+      "quotas_add_up",
+      "period",
+      "total_credit is not distinct from (select sum(credit) from quota where period_id = period.id)",
+    ),
+    db_rules.on_update("period_opens_once", "period", "old.opened_at is null"),
+    db_rules.on_update("quota_is_fixed", "quota", "false"),
+    db_rules.on_delete("quota_is_kept", "quota", "false"),
   ]
 }

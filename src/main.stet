@@ -15,6 +15,7 @@ import ./institutes
 import ./members
 import ./periods
 import ./qualifications
+import ./quotas
 import ./shifts
 
 fn add_routes(edit router: http.Router<Text>) {
@@ -23,6 +24,7 @@ fn add_routes(edit router: http.Router<Text>) {
   qualifications.add_routes(edit router)
   periods.add_routes(edit router)
   shifts.add_routes(edit router)
+  quotas.add_routes(edit router)
   router.health("/healthz", () => true)
 }
 

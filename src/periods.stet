@@ -8,6 +8,7 @@ import server/row_ids { Id }
 import server/verbs { Verbs }
 import ./access { Coordinator, Periods }
 import ./api { Name, Paging }
+import ./credits { Credit }
 
 pub fn add_routes(edit router: http.Router<Text>) {
   router.read("GET /periods", list_periods)
@@ -23,6 +24,7 @@ pub data Period {
   starts_at: Moment,
   ends_at: Moment,
   opened_at: Moment?,
+  total_credit: Credit?,  // What the quotas add up to.
 }
 
 pub Period is Json { writes_null = true }
@@ -33,7 +35,7 @@ pub fn find(edit tx: Tx, id: Int) -> Period {
   tx.find<Period>(access.periods(), id) else fail error.not_found("No such period.")
 }
 
-fn require_draft(edit tx: Tx, id: Int) {
+pub fn require_draft(edit tx: Tx, id: Int) {
   if find(edit tx, id).opened_at is not none {
     fail error.conflict("That period has been opened.", code: "period_open")
   }

@@ -1,8 +1,9 @@
 // Helpers for the tests that run the real server beside an empty database, on a simulated network
 // and clock. The clock starts on 2027-03-01, just after 09:00 UTC.
 import json
+import sql
 import time
-import server/db { Schema }
+import server/db { Db, Schema }
 import server/scenarios { Reply, TestClient, as_user, checkpoint, move_clock }
 import server/test_db
 import ./credits { Credit }
@@ -104,4 +105,27 @@ pub fn new_shift(
     .put("places", places)
     .put("credit", credit)
     .finish()
+}
+
+pub fn add_shift(
+  period_id: Int,
+  job_id: Int,
+  hour: Int,
+  places: Int = 2,
+  credit: Credit = 1,
+) -> Int {
+  coordinator()
+    .post("/shifts", new_shift(period_id, job_id, hour, places: places, credit: credit))
+    .int_at("id")
+}
+
+pub fn open_period(id: Int) -> Reply { coordinator().post("/periods/{id}/open", "") }
+
+// Sends a statement straight to the database, as a faulty route or another program might, and
+// returns whether the named rule stopped it.
+pub fn database_refuses(statement: Sql, rule: Str) -> Bool {
+  with db.Pool = db.new_pool(), Db = test_db.of_scene() {
+    _ = db.execute(db.unchecked(statement)) catch e { return "{e}".contains(rule) }
+    false
+  }
 }

@@ -1,0 +1,21 @@
+expect apportion(100, [5, 3, 2]) == [50, 30, 20]
+expect apportion(1, [0, 0]) is none
+expect apportion(1, []) is none
+
+test "a spare hundredth goes to the largest remainder, and to the first of those that tie" {
+  expect apportion(1, [2, 4]) == [0.33, 0.67]
+  expect apportion(1, [0, 1, 1, 1]) == [0, 0.34, 0.33, 0.33]
+}
+
+test "an institute never owes less than one with fewer authors" (
+  hundredths: u16,
+  counts: List<u8>,
+) {
+  authors = counts.map(count => Int(count))
+  quotas = apportion(Credit.units(hundredths), authors) else return
+  for i in 0..authors.size {
+    for j in 0..authors.size {
+      if authors[i] > authors[j] { expect quotas[i] >= quotas[j] }
+    }
+  }
+}
