@@ -27,7 +27,10 @@ SPEC.md doesn't settle these. Each says what the service does until the owner de
 - A leader can't edit, remove or issue a token for another leader.
 - A member whom the caller may not act for gets 404, and a role that may never use a route gets 403.
 - A shift has to start during its period, and may end after it. Periods may overlap.
-- Only a shift's credit can be edited. To change anything else, delete it and add another.
+- Only a shift's credit can be edited. To change anything else, delete it and add another. Neither
+  is allowed while someone holds it.
+- Once a shift has started, nobody can change it or its crew, not even the coordinator.
+- One member's shifts may follow each other with no rest between them.
 - A period's credit is that of every place on its shifts that haven't started when it opens. Shifts
   that are added, deleted or repriced afterward don't change it.
 - A period can't open with no such shift, or with no authors.

@@ -7,4 +7,5 @@ limits src/main.stet
 
   // One file says which rows a statement can reach.
   only src/access may use server/tables
+  only src/bookings may use src/access.bookings_to_save
   nobody may use db.unchecked

@@ -179,3 +179,17 @@ Shifts is tables.Shared {
 pub fn shifts() -> sql.Rows<Shifts> { Shifts.rows().read_only() }
 
 pub fn shifts_for(_: Coordinator) -> sql.Writable<Shifts, sql.Everyone> { Shifts.rows() }
+
+// ## Bookings
+
+pub type Bookings {}
+
+Bookings is tables.Shared {
+  name = "booking"
+  fixed = ["shift_id", "member_id"]
+}
+
+pub fn bookings() -> sql.Rows<Bookings> { Bookings.rows().read_only() }
+
+// package.stet lets only bookings.stet call this.
+pub fn bookings_to_save() -> sql.Writable<Bookings, sql.Everyone> { Bookings.rows() }

@@ -83,5 +83,67 @@ pub Migrations is db.Schema {
     db_rules.on_update("period_opens_once", "period", "old.opened_at is null"),
     db_rules.on_update("quota_is_fixed", "quota", "false"),
     db_rules.on_delete("quota_is_kept", "quota", "false"),
+    db.step(
+      "create_booking",
+      """
+        create table booking (
+          shift_id bigint not null references shift,
+          member_id bigint not null references member,
+          institute_id bigint not null references institute,
+          level text not null check (level in ('trainee', 'qualified')),
+          primary key (shift_id, member_id));
+        create index booking_by_member on booking (member_id, shift_id)
+        """,
+    ),
+    db_rules.always(
+      "crew_fits",
+      "shift",
+      "places >= (select count(*) from booking where shift_id = shift.id)",
+    ),
+    db_rules.always(
+      "trainee_is_paired",
+      "shift",
+      """
+        not exists (select 1 from booking where shift_id = shift.id and level = 'trainee')
+          or exists (select 1 from booking where shift_id = shift.id and level = 'qualified')
+        """,
+    ),
+    db_rules.on_insert(
+      "one_shift_at_a_time",
+      "booking",
+      """
+        not exists (
+          select 1 from booking held
+          join shift other on other.id = held.shift_id
+          join shift added on added.id = new.shift_id
+          where held.member_id = new.member_id and other.id <> added.id
+            and other.starts_at < added.ends_at and other.ends_at > added.starts_at)
+        """,
+    ),
+
+    // Together these keep earned credit where it is.
+    db_rules.on_update(
+      "held_shift_is_fixed",
+      "shift",
+      "not exists (select 1 from booking where shift_id = old.id)",
+    ),
+    db_rules.on_insert(
+      "booking_begins_before_start",
+      "booking",
+      "(select starts_at from shift where id = new.shift_id) > now()",
+    ),
+    db_rules.on_update(
+      "booking_changes_before_start",
+      "booking",
+      """
+        new.shift_id = old.shift_id and new.member_id = old.member_id
+          and (select starts_at from shift where id = old.shift_id) > now()
+        """,
+    ),
+    db_rules.on_delete(
+      "booking_ends_before_start",
+      "booking",
+      "(select starts_at from shift where id = old.shift_id) > now()",
+    ),
   ]
 }

@@ -10,6 +10,7 @@ import server/config
 import server/db { Db }
 import server/http
 import ./access
+import ./bookings
 import ./database
 import ./institutes
 import ./members
@@ -25,6 +26,7 @@ fn add_routes(edit router: http.Router<Text>) {
   periods.add_routes(edit router)
   shifts.add_routes(edit router)
   quotas.add_routes(edit router)
+  bookings.add_routes(edit router)
   router.health("/healthz", () => true)
 }
 

@@ -41,6 +41,12 @@ pub fn require_draft(edit tx: Tx, id: Int) {
   }
 }
 
+pub fn require_open(edit tx: Tx, id: Int) {
+  if find(edit tx, id).opened_at is none {
+    fail error.conflict("That period hasn't been opened.", code: "period_not_open")
+  }
+}
+
 fn list_periods(_: SignedIn<Text>, paging: Paging) -> Page<Period> {
   db.page<Period>(access.periods(), "id", paging.page())
 }

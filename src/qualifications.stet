@@ -42,6 +42,12 @@ fn create_job(coordinator: Coordinator, edit tx: Tx, new: NewJob) -> Created<Job
 
 data Qualification is Json, Row { job_id: Int, level: Level }
 
+pub fn level_of(edit tx: Tx, member_id: Int, job_id: Int) -> Level? {
+  tx.one<Level>(
+    "select level from {access.qualifications()} where member_id = {member_id} and job_id = {job_id}"
+  )
+}
+
 fn list_qualifications(
   _: SignedIn<Text>,
   edit tx: Tx,

@@ -129,3 +129,57 @@ pub fn database_refuses(statement: Sql, rule: Str) -> Bool {
     false
   }
 }
+
+// An open period with two shifts of two places each, worth 6 credits in all.
+pub data Spring {
+  period: Int,
+  job: Int,
+  night: Int,      // Hours 0 to 8, for 2 credits.
+  day: Int,        // Hours 8 to 16, for 1 credit.
+  cern: Int,       // It has three authors, and so owes 4.5.
+  desy: Int,       // It has one, and owes 1.5.
+  ann: Colleague,  // Qualified, at CERN.
+  bo: Colleague,   // Qualified, at CERN.
+  lee: Colleague,  // CERN's leader, who isn't trained.
+  dan: Colleague,  // Qualified, at DESY.
+  tim: Colleague,  // A trainee at DESY, who isn't an author.
+}
+
+pub fn with_spring(scene: fn(Spring)) {
+  with_server(() => {
+    (period, job) = (add_period("Spring"), add_job("Trigger"))
+    (cern, desy) = (add_institute("CERN"), add_institute("DESY"))
+    spring = Spring {
+      period,
+      job,
+      night: add_shift(period, job, 0, credit: 2),
+      day: add_shift(period, job, 8, credit: 1),
+      cern,
+      desy,
+      ann: add_member("ann", cern),
+      bo: add_member("bo", cern),
+      lee: add_leader("lee", cern),
+      dan: add_member("dan", desy),
+      tim: add_member("tim", desy, is_author: false),
+    }
+
+    for member in [spring.ann, spring.bo, spring.dan] { _ = qualify(member, job, :qualified) }
+    _ = qualify(spring.tim, job, :trainee)
+    expect open_period(period).status() == 200
+    scene(spring)
+  })
+}
+
+pub fn claim_shift(member: Colleague, shift_id: Int) -> Reply {
+  member.client.post("/shifts/{shift_id}/crew", "")
+}
+
+pub fn cancel(member: Colleague, shift_id: Int) -> Reply {
+  member.client.delete("/shifts/{shift_id}/crew/{member.id}")
+}
+
+// The ids of those who hold the shift, in order.
+pub fn crew_of(shift_id: Int) -> List<Int> {
+  shift = coordinator().get("/shifts/{shift_id}")
+  List.filled_by(shift.int_at("crew.size"), i => shift.int_at("crew.{i}.member_id"))
+}

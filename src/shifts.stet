@@ -1,5 +1,6 @@
 // The schedule. A shift is one job for a span of time, and each of its places earns its credit.
 import error
+import format
 import json { Json }
 import sql { Row }
 import server/db { Page, Tx }
@@ -8,6 +9,7 @@ import server/row
 import server/verbs { Verbs }
 import ./access { Coordinator }
 import ./api { Paging }
+import ./bookings { Booking }
 import ./credits { ShiftCredit }
 import ./crews { Places }
 import ./periods
@@ -53,15 +55,46 @@ pub fn find_upcoming(edit tx: Tx, id: Int) -> Shift {
   shift
 }
 
-fn show_shift(_: SignedIn<Text>, edit tx: Tx, id: Int) -> Shift { find(edit tx, id) }
+// A member keeps the terms that they claimed a shift on.
+fn require_unheld(edit tx: Tx, id: Int) {
+  _ = find_upcoming(edit tx, id)
+  if not bookings.on_shifts(edit tx, [id]).is_empty() {
+    fail error.conflict("Someone holds shift {id}.", code: "shift_held")
+  }
+}
 
-data Filter is http.Query { period_id: Int? = none, job_id: Int? = none }
+data CrewedShift is Json { shift: format.Flat<Shift>, crew: List<Booking> }
 
-fn list_shifts(_: SignedIn<Text>, edit tx: Tx, filter: Filter, paging: Paging) -> Page<Shift> {
+fn show_shift(_: SignedIn<Text>, edit tx: Tx, id: Int) -> CrewedShift {
+  CrewedShift { shift: format.Flat(find(edit tx, id)), crew: bookings.on_shifts(edit tx, [id]) }
+}
+
+data Filter is http.Query { period_id: Int? = none, job_id: Int? = none, member_id: Int? = none }
+
+fn list_shifts(
+  _: SignedIn<Text>,
+  edit tx: Tx,
+  filter: Filter,
+  paging: Paging,
+) -> Page<CrewedShift> {
   var rows = access.shifts()
   if filter.period_id is some(id) { rows = rows.where("period_id = {id}") }
   if filter.job_id is some(id) { rows = rows.where("job_id = {id}") }
-  tx.page<Shift>(rows, "starts_at, id", paging.page())
+  if filter.member_id is some(id) {
+    rows = rows.where(
+      "id in (select booking.shift_id from {access.bookings()} where booking.member_id = {id})"
+    )
+  }
+
+  page = tx.page<Shift>(rows, "starts_at, id", paging.page())
+  crews_by_shift = bookings.on_shifts(edit tx, page.items.map(shift => shift.id))
+    .group_by(booking => booking.shift_id)
+  items = page.items.map(shift => CrewedShift {
+    shift: format.Flat(shift),
+    crew: crews_by_shift.get(shift.id) else [],
+  })
+
+  Page { items, next: page.next }
 }
 
 data NewShift is Json {
@@ -94,7 +127,7 @@ fn create_shift(coordinator: Coordinator, edit tx: Tx, new: NewShift) -> Created
 data NewCredit is Json { credit: ShiftCredit }
 
 fn set_credit(coordinator: Coordinator, edit tx: Tx, id: Int, new: NewCredit) -> Shift {
-  _ = find_upcoming(edit tx, id)
+  require_unheld(edit tx, id)
   row.required(
     tx.execute_one<Shift>(
       "update {access.shifts_for(coordinator)} set credit = {new.credit} where id = {id} returning *"
@@ -103,6 +136,6 @@ fn set_credit(coordinator: Coordinator, edit tx: Tx, id: Int, new: NewCredit) ->
 }
 
 fn delete_shift(coordinator: Coordinator, edit tx: Tx, id: Int) {
-  _ = find_upcoming(edit tx, id)
+  require_unheld(edit tx, id)
   tx.must_change("delete from {access.shifts_for(coordinator)} where id = {id}")
 }

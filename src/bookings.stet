@@ -1,0 +1,115 @@
+// Claims and cancellations. A booking is one member's place on one shift. It's also the only record
+// of credit: the shift's credit belongs to the institute that the booking names.
+import error
+import json { Json }
+import sql { Row }
+import server/db { Tx }
+import server/http { Created }
+import server/verbs { Verbs }
+import ./access { Member, User }
+import ./crews { Crew, Holder, Level, Refusal }
+import ./members
+import ./periods
+import ./qualifications
+import ./shifts { Shift }
+
+pub fn add_routes(edit router: http.Router<Text>) {
+  router.change("POST /shifts/:shift_id/crew", claim_place)
+  router.change("DELETE /shifts/:shift_id/crew/:member_id", cancel_place)
+}
+
+pub data Booking { shift_id: Int, member_id: Int, institute_id: Int, level: Level }
+pub Booking is Json
+pub Booking is Row
+
+fn Booking.of(shift_id: Int, member_id: Int, holder: Holder) -> Booking {
+  Booking { shift_id, member_id, institute_id: holder.institute_id, level: holder.level }
+}
+
+fn Booking.holder(self) -> Holder { Holder { institute_id: @institute_id, level: @level } }
+
+pub fn on_shifts(edit tx: Tx, shift_ids: [Int]) -> List<Booking> {
+  tx.all<Booking>(
+    "select * from {access.bookings()} where shift_id = any({shift_ids}) order by member_id"
+  )
+}
+
+fn claim_place(me: Member, edit tx: Tx, shift_id: Int) -> Created<Booking> {
+  shift = shifts.find_upcoming(edit tx, shift_id)
+  periods.require_open(edit tx, shift.period_id)
+  holder = as_holder(edit tx, me.id, shift)
+  plan(edit tx, shift, crew => crew.joined_by(me.id, holder)).save(edit tx)
+  Created(Booking.of(shift_id, me.id, holder))
+}
+
+fn cancel_place(user: User, edit tx: Tx, shift_id: Int, member_id: Int) {
+  _ = error.found(tx.find<members.Person>(access.represented_by(user), member_id))
+  shift = shifts.find_upcoming(edit tx, shift_id)
+  plan(edit tx, shift, crew => crew.left_by(member_id)).save(edit tx)
+}
+
+// Returns how the member would hold the shift. Fails unless they're trained for its job, and free
+// at that time.
+pub fn as_holder(edit tx: Tx, member_id: Int, shift: Shift) -> Holder {
+  institute_id = members.find(edit tx, member_id).institute_id
+    else fail error.conflict("Member {member_id} has left.", code: "member_left")
+  level = qualifications.level_of(edit tx, member_id, shift.job_id) else fail error.conflict(
+    "Member {member_id} isn't trained for shift {shift.id}'s job.",
+    code: "not_trained",
+  )
+
+  clash = tx.one<Int>("""
+    select shift.id from {access.bookings()} join {access.shifts()} on shift.id = booking.shift_id
+    where booking.member_id = {member_id} and shift.id <> {shift.id}
+      and shift.starts_at < {shift.ends_at} and shift.ends_at > {shift.starts_at}
+    limit 1
+    """)
+  if clash is some(other_id) {
+    fail error.conflict("Member {member_id} holds shift {other_id} at that time.", code: "overlap")
+  }
+
+  Holder { institute_id, level }
+}
+
+// ## Changing a crew
+
+// A change to one shift's crew that the rules allow. Saving one is the only way to write bookings.
+pub type Plan { shift_id: Int, before: Crew, after: Crew }
+
+// Fails with 409 if the rules refuse the change.
+pub fn plan(edit tx: Tx, shift: Shift, change: pure fn(Crew) -> Crew fails Refusal) -> Plan {
+  holders = Map.of(on_shifts(edit tx, [shift.id]), booking => (booking.member_id, booking.holder()))
+  before = Crew.of(shift.places, holders) catch _ { panic("the database only keeps valid crews") }
+  after = change(before) catch refusal { fail explain(refusal, shift.id) }
+  Plan { shift_id: shift.id, before, after }
+}
+
+fn explain(refusal: Refusal, shift_id: Int) -> error.Error {
+  error.conflict(
+    match refusal {
+      :already_held => "That member already holds shift {shift_id}."
+      :not_held => "That member doesn't hold shift {shift_id}."
+      :shift_full => "Shift {shift_id} has no free place."
+      :trainee_alone => "That would leave a trainee on shift {shift_id} with nobody qualified."
+    },
+    code: "{refusal}",
+  )
+}
+
+pub fn Plan.save(self, edit tx: Tx) {
+  rows = access.bookings_to_save()
+  for member_id, _ in @before.holders {
+    if @after.holders.has(member_id) { continue }
+    tx.must_change("delete from {rows} where shift_id = {@shift_id} and member_id = {member_id}")
+  }
+
+  for member_id, holder in @after.holders {
+    if @before.holders.get(member_id) == some(holder) { continue }
+    tx.execute("""
+      insert into {rows} (shift_id, member_id, institute_id, level)
+      values ({@shift_id}, {member_id}, {holder.institute_id}, {holder.level})
+      on conflict (shift_id, member_id)
+      do update set institute_id = excluded.institute_id, level = excluded.level
+      """)
+  }
+}
