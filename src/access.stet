@@ -167,6 +167,8 @@ pub fn periods_for(_: Coordinator) -> sql.Writable<Periods, sql.Everyone> { Peri
 pub type Quotas {}
 Quotas is tables.Shared { name = "quota" }
 
+pub fn quotas() -> sql.Rows<Quotas> { Quotas.rows().read_only() }
+
 pub fn quotas_for(_: Coordinator) -> sql.Writable<Quotas, sql.Everyone> { Quotas.rows() }
 
 pub type Shifts {}

@@ -17,6 +17,7 @@ import ./members
 import ./periods
 import ./qualifications
 import ./quotas
+import ./report
 import ./shifts
 
 fn add_routes(edit router: http.Router<Text>) {
@@ -27,6 +28,7 @@ fn add_routes(edit router: http.Router<Text>) {
   shifts.add_routes(edit router)
   quotas.add_routes(edit router)
   bookings.add_routes(edit router)
+  report.add_routes(edit router)
   router.health("/healthz", () => true)
 }
 

@@ -183,3 +183,12 @@ pub fn crew_of(shift_id: Int) -> List<Int> {
   shift = coordinator().get("/shifts/{shift_id}")
   List.filled_by(shift.int_at("crew.size"), i => shift.int_at("crew.{i}.member_id"))
 }
+
+// A line from the report for each institute: its name, quota, earned credit and booked credit.
+pub fn standings(period_id: Int) -> List<Text> {
+  report = coordinator().get("/periods/{period_id}/report")
+  List.filled_by(report.int_at("institutes.size"), i => {
+    amounts = ["quota", "earned", "booked"].map(field => report.json_at("institutes.{i}.{field}"))
+    "{report.text_at("institutes.{i}.name")} {amounts.join(" ")}"
+  })
+}
