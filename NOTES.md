@@ -34,3 +34,6 @@ SPEC.md doesn't settle these. Each says what the service does until the owner de
 - A period's credit is that of every place on its shifts that haven't started when it opens. Shifts
   that are added, deleted or repriced afterward don't change it.
 - A period can't open with no such shift, or with no authors.
+- Leaving, or losing a qualification, cancels the member's shifts that it affects and that haven't
+  started. Someone who has left keeps their qualifications, and the coordinator can bring them back.
+- A move to another institute ends the member's token, and their role as leader.

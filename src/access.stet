@@ -109,13 +109,22 @@ pub fn members() -> sql.Rows<Members> { Members.rows().read_only() }
 
 pub fn members_for(_: Coordinator) -> sql.Writable<Members, sql.Everyone> { Members.rows() }
 
-// The members whom the user may add, edit and remove. A leader has their own institute's, apart
+// The members whom the user may edit and remove. A leader has their own institute's, apart
 // from its other leaders.
 pub fn roster_of(user: User) -> sql.Writable<Members, sql.Everyone> {
   :member(me) = user.identity else return Members.rows()
   if me.role is not :leader { fail error.forbidden("Only a leader maintains a roster.") }
   Members.rows()
-    .restrict_to("institute_id = {me.institute_id} and (role = {Role.member} or id = {me.id})")
+    .where("institute_id = {me.institute_id} and (role = {Role.member} or id = {me.id})")
+}
+
+// For adding a member to this institute.
+pub fn roster_to_join(user: User, institute_id: Int) -> sql.Writable<Members, sql.Everyone> {
+  if user.identity is :member(me) and me.institute_id != institute_id {
+    fail error.forbidden("That isn't your institute.")
+  }
+
+  roster_of(user).restrict_to("institute_id = {institute_id}")
 }
 
 // The members for whom the user may act: their roster, or else just themselves.

@@ -38,6 +38,7 @@ fn claim_place(me: Member, edit tx: Tx, shift_id: Int) -> Created<Booking> {
   shift = shifts.find_upcoming(edit tx, shift_id)
   periods.require_open(edit tx, shift.period_id)
   holder = as_holder(edit tx, me.id, shift)
+  require_free(edit tx, me.id, shift)
   plan(edit tx, shift, crew => crew.joined_by(me.id, holder)).save(edit tx)
   Created(Booking.of(shift_id, me.id, holder))
 }
@@ -48,8 +49,7 @@ fn cancel_place(user: User, edit tx: Tx, shift_id: Int, member_id: Int) {
   plan(edit tx, shift, crew => crew.left_by(member_id)).save(edit tx)
 }
 
-// Returns how the member would hold the shift. Fails unless they're trained for its job, and free
-// at that time.
+// Returns how the member would hold the shift. Fails unless they're trained for its job.
 pub fn as_holder(edit tx: Tx, member_id: Int, shift: Shift) -> Holder {
   institute_id = members.find(edit tx, member_id).institute_id
     else fail error.conflict("Member {member_id} has left.", code: "member_left")
@@ -58,6 +58,11 @@ pub fn as_holder(edit tx: Tx, member_id: Int, shift: Shift) -> Holder {
     code: "not_trained",
   )
 
+  Holder { institute_id, level }
+}
+
+// Fails if the member holds another shift at that time.
+pub fn require_free(edit tx: Tx, member_id: Int, shift: Shift) {
   clash = tx.one<Int>("""
     select shift.id from {access.bookings()} join {access.shifts()} on shift.id = booking.shift_id
     where booking.member_id = {member_id} and shift.id <> {shift.id}
@@ -67,8 +72,33 @@ pub fn as_holder(edit tx: Tx, member_id: Int, shift: Shift) -> Holder {
   if clash is some(other_id) {
     fail error.conflict("Member {member_id} holds shift {other_id} at that time.", code: "overlap")
   }
+}
 
-  Holder { institute_id, level }
+// ## When a member's circumstances change
+// These touch only shifts that haven't started, and with a `job_id`, only that job's. They fail if
+// a trainee would be left alone.
+
+pub fn cancel_upcoming(edit tx: Tx, member_id: Int, job_id: Int? = none) {
+  for shift in upcoming_shifts(edit tx, member_id, job_id) {
+    plan(edit tx, shift, crew => crew.left_by(member_id)).save(edit tx)
+  }
+}
+
+// Call this after saving the member's new level or institute.
+pub fn update_upcoming(edit tx: Tx, member_id: Int, job_id: Int? = none) {
+  for shift in upcoming_shifts(edit tx, member_id, job_id) {
+    holder = as_holder(edit tx, member_id, shift)
+    plan(edit tx, shift, crew => crew.updated(member_id, holder)).save(edit tx)
+  }
+}
+
+fn upcoming_shifts(edit tx: Tx, member_id: Int, job_id: Int?) -> List<Shift> {
+  var rows = access.shifts().where("starts_at > now()")
+  if job_id is some(id) { rows = rows.where("job_id = {id}") }
+  tx.all<Shift>("""
+    select shift.* from {rows} join {access.bookings()} on booking.shift_id = shift.id
+    where booking.member_id = {member_id} order by shift.id
+    """)
 }
 
 // ## Changing a crew

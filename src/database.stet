@@ -145,5 +145,37 @@ pub Migrations is db.Schema {
       "booking",
       "(select starts_at from shift where id = old.shift_id) > now()",
     ),
+
+    // `trainee_is_paired` goes by each booking's level, so these keep that true to its member's.
+    db_rules.on_insert(
+      "booking_has_members_level",
+      "booking",
+      """
+        new.level = (
+          select qualification.level from qualification
+          join shift on shift.job_id = qualification.job_id
+          where shift.id = new.shift_id and qualification.member_id = new.member_id)
+        """,
+    ),
+    db_rules.on_update(
+      "new_level_reaches_bookings",
+      "qualification",
+      """
+        not exists (
+          select 1 from booking join shift on shift.id = booking.shift_id
+          where booking.member_id = new.member_id and shift.job_id = new.job_id
+            and shift.starts_at > now() and booking.level <> new.level)
+        """,
+    ),
+    db_rules.on_delete(
+      "revoking_ends_bookings",
+      "qualification",
+      """
+        not exists (
+          select 1 from booking join shift on shift.id = booking.shift_id
+          where booking.member_id = old.member_id and shift.job_id = old.job_id
+            and shift.starts_at > now())
+        """,
+    ),
   ]
 }

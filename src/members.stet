@@ -10,6 +10,7 @@ import server/row_ids { Id }
 import server/verbs { Verbs }
 import ./access { Coordinator, Member, Members, Role, User }
 import ./api { Name, Paging }
+import ./bookings
 import ./institutes
 
 pub fn add_routes(edit router: http.Router<Text>) {
@@ -19,6 +20,8 @@ pub fn add_routes(edit router: http.Router<Text>) {
   router.change("POST /members", create_member)
   router.change("PATCH /members/:id", edit_member)
   router.change("PUT /members/:id/role", set_role)
+  router.change("PUT /members/:id/institute", transfer)
+  router.change("DELETE /members/:id", remove_member)
 
   // A token is never stored, so a retry can't be sent the same one. It gets a new one.
   router.change("POST /members/:id/token", replace_token, key: :ignored)
@@ -47,7 +50,7 @@ fn list_members(_: SignedIn<Text>, filter: Filter, paging: Paging) -> Page<Perso
 data NewMember is Json { name: Name, institute_id: Int, is_author: Bool }
 
 fn create_member(user: User, edit tx: Tx, new: NewMember) -> Created<Person> {
-  roster = access.roster_of(user)
+  roster = access.roster_to_join(user, new.institute_id)
   institutes.require_known(edit tx, new.institute_id)
   Created(row.required(tx.execute_one<Person>("""
     insert into {roster} (name, institute_id, role, is_author)
@@ -74,6 +77,32 @@ fn set_role(coordinator: Coordinator, edit tx: Tx, id: Int, new: NewRole) -> Per
     update {access.members_for(coordinator)} set role = {new.role}
     where id = {id} and institute_id is not null returning *
     """))
+}
+
+data Transfer is Json { institute_id: Int }
+
+// Moves a member, or brings back one who has left. Their token ends, because their old leader may
+// have issued it, and so may still know it.
+fn transfer(coordinator: Coordinator, edit tx: Tx, id: Int, to: Transfer) -> Person {
+  institutes.require_known(edit tx, to.institute_id)
+  member = find(edit tx, id)
+  if member.institute_id == to.institute_id { return member }
+
+  tx.must_change("""
+    update {access.members_for(coordinator)}
+    set institute_id = {to.institute_id}, role = {Role.member}, token_hash = null where id = {id}
+    """)
+  bookings.update_upcoming(edit tx, id)
+  find(edit tx, id)
+}
+
+// The row stays, since past shifts name it.
+fn remove_member(user: User, edit tx: Tx, id: Int) {
+  tx.must_change("""
+    update {access.roster_of(user)} set institute_id = null, role = {Role.member}, token_hash = null
+    where id = {id} and institute_id is not null
+    """)
+  bookings.cancel_upcoming(edit tx, id)
 }
 
 // The member's last token stops working.

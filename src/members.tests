@@ -1,6 +1,8 @@
+import tasks
 import server/scenarios
 import ./scenes {
-  add_institute, add_leader, add_member, coordinator, new_member, with_server, with_token,
+  add_institute, add_leader, add_member, coordinator, new_member, with_server, with_token, cancel,
+  claim_shift, crew_of, go_to_hour, move_member, refusal, sign_in_as, standings, with_spring,
 }
 
 with scenarios
@@ -29,6 +31,7 @@ test "a leader can't reach another institute's members, or another leader" {
     expect lee.client.post("/members", new_member("spy", desy)).status() == 403
     for other in [add_member("dan", desy), add_leader("liz", cern)] {
       expect lee.client.patch("/members/{other.id}", `{"is_author":false}`).status() == 404
+      expect lee.client.delete("/members/{other.id}").status() == 404
       expect lee.client.post("/members/{other.id}/token", "").status() == 404
     }
   })
@@ -57,5 +60,67 @@ test "a member replaces only their own token, which ends the last one" {
     expect ann.client.get("/me").status() == 401
     expect with_token("ann", token).get("/me").text_at("name") == "ann"
     expect coordinator().get("/me").status() == 403
+  })
+}
+
+test "someone who leaves gives up their upcoming shifts, and their institute keeps what they earned" {
+  with_spring(s => {
+    for shift in [s.night, s.day] { _ = claim_shift(s.ann, shift) }
+    go_to_hour(4)
+    expect s.lee.client.delete("/members/{s.ann.id}").status() == 204
+    expect s.ann.client.get("/me").status() == 401
+    expect coordinator().post("/members/{s.ann.id}/token", "").status() == 404
+    expect crew_of(s.night) == [s.ann.id] and crew_of(s.day) == []
+
+    go_to_hour(16)
+    expect move_member(s.ann, s.desy).status() == 200
+    expect standings(s.period) == ["CERN 4.50 2.00 0.00", "DESY 1.50 0.00 0.00"]
+  })
+}
+
+test "a trainee's only companion can't be removed" {
+  with_spring(s => {
+    for shift in [s.night, s.day] { _ = claim_shift(s.ann, shift) }
+    _ = claim_shift(s.tim, s.day)
+    expect refusal(s.lee.client.delete("/members/{s.ann.id}")) == "trainee_alone"
+    expect s.ann.client.get("/me").status() == 200 and crew_of(s.night) == [s.ann.id]
+
+    _ = cancel(s.tim, s.day)
+    expect s.lee.client.delete("/members/{s.ann.id}").status() == 204
+  })
+}
+
+test "someone who changes institutes takes only their upcoming shifts along" {
+  with_spring(s => {
+    for shift in [s.night, s.day] { _ = claim_shift(s.ann, shift) }
+    go_to_hour(4)
+    expect move_member(s.ann, s.desy).int_at("institute_id") == s.desy
+    expect standings(s.period) == ["CERN 4.50 0.00 2.00", "DESY 1.50 0.00 1.00"]
+
+    go_to_hour(16)
+    expect move_member(s.ann, s.cern).status() == 200
+    expect standings(s.period) == ["CERN 4.50 2.00 0.00", "DESY 1.50 1.00 0.00"]
+  })
+}
+
+test "a move ends a member's token and leadership, unless it's to where they are" {
+  with_spring(s => {
+    expect s.lee.client.put("/members/{s.ann.id}/institute", `{"institute_id":2}`).status() == 403
+    expect move_member(s.lee, s.cern).text_at("role") == "leader"
+    expect s.lee.client.get("/me").status() == 200
+
+    expect move_member(s.lee, s.desy).status() == 200
+    expect s.lee.client.get("/me").status() == 401
+    expect sign_in_as("lee", s.lee.id).client.get("/me").text_at("role") == "member"
+  })
+}
+
+test "a member claims a shift just as they're removed" {
+  with_spring(s => {
+    (_, removed) = simulate(only: [], () => {
+      tasks.all(() => claim_shift(s.ann, s.night), () => s.lee.client.delete("/members/{s.ann.id}"))
+    })
+
+    expect removed.status() == 204 and crew_of(s.night) == []
   })
 }

@@ -8,6 +8,7 @@ import server/row_ids { Id }
 import server/verbs { Verbs }
 import ./access { Coordinator, Jobs }
 import ./api { Name, Paging }
+import ./bookings
 import ./crews { Level }
 import ./members
 
@@ -75,6 +76,7 @@ fn grant(
     values ({member_id}, {job_id}, {new.level})
     on conflict (member_id, job_id) do update set level = excluded.level
     """)
+  bookings.update_upcoming(edit tx, member_id, job_id)
   Qualification { job_id, level: new.level }
 }
 
@@ -83,4 +85,5 @@ fn revoke(coordinator: Coordinator, edit tx: Tx, member_id: Int, job_id: Int) {
     delete from {access.qualifications_for(coordinator)}
     where member_id = {member_id} and job_id = {job_id}
     """)
+  bookings.cancel_upcoming(edit tx, member_id, job_id)
 }

@@ -192,3 +192,12 @@ pub fn standings(period_id: Int) -> List<Text> {
     "{report.text_at("institutes.{i}.name")} {amounts.join(" ")}"
   })
 }
+
+pub fn move_member(member: Colleague, institute_id: Int) -> Reply {
+  coordinator()
+    .put("/members/{member.id}/institute", json.object().put("institute_id", institute_id).finish())
+}
+
+pub fn unqualify(member: Colleague, job_id: Int) -> Reply {
+  coordinator().delete("/members/{member.id}/qualifications/{job_id}")
+}
