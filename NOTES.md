@@ -37,3 +37,8 @@ SPEC.md doesn't settle these. Each says what the service does until the owner de
 - Leaving, or losing a qualification, cancels the member's shifts that it affects and that haven't
   started. Someone who has left keeps their qualifications, and the coordinator can bring them back.
 - A move to another institute ends the member's token, and their role as leader.
+- A swap is checked when it's proposed, and again when it's accepted. If it's refused then, it stays
+  pending, even if its shift has started.
+- A pending swap lapses when either member gives up the shift that it would take from them.
+- A swap may cross jobs and periods. Each shift's credit stays in its own period.
+- Deleting a shift deletes the record of its swaps.

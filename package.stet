@@ -8,4 +8,5 @@ limits src/main.stet
   // One file says which rows a statement can reach.
   only src/access may use server/tables
   only src/bookings may use src/access.bookings_to_save
+  only src/swaps may use src/access.swaps_of_place
   nobody may use db.unchecked

@@ -204,3 +204,31 @@ pub fn bookings() -> sql.Rows<Bookings> { Bookings.rows().read_only() }
 
 // package.stet lets only bookings.stet call this.
 pub fn bookings_to_save() -> sql.Writable<Bookings, sql.Everyone> { Bookings.rows() }
+
+// ## Swaps
+
+pub type Swaps {}
+
+Swaps is tables.Shared {
+  name = "swap"
+  fixed = ["proposer_id", "recipient_id", "offered_shift_id", "wanted_shift_id"]
+}
+
+fn swaps_naming(member_id: Int) -> sql.Writable<Swaps, sql.Everyone> {
+  Swaps.rows().where_any(["proposer_id = {member_id}", "recipient_id = {member_id}"])
+}
+
+pub fn swaps_of(member: Member) -> sql.Writable<Swaps, sql.Everyone> { swaps_naming(member.id) }
+
+pub fn swaps_seen_by(user: User) -> sql.Rows<Swaps> {
+  :member(me) = user.identity else return Swaps.rows().read_only()
+  swaps_naming(me.id).read_only()
+}
+
+// The swaps that would take this shift from this member.
+pub fn swaps_of_place(shift_id: Int, member_id: Int) -> sql.Writable<Swaps, sql.Everyone> {
+  Swaps.rows().where_any([
+    "proposer_id = {member_id} and offered_shift_id = {shift_id}",
+    "recipient_id = {member_id} and wanted_shift_id = {shift_id}",
+  ])
+}

@@ -12,6 +12,7 @@ import ./members
 import ./periods
 import ./qualifications
 import ./shifts { Shift }
+import ./swaps
 
 pub fn add_routes(edit router: http.Router<Text>) {
   router.change("POST /shifts/:shift_id/crew", claim_place)
@@ -62,10 +63,11 @@ pub fn as_holder(edit tx: Tx, member_id: Int, shift: Shift) -> Holder {
 }
 
 // Fails if the member holds another shift at that time.
-pub fn require_free(edit tx: Tx, member_id: Int, shift: Shift) {
+pub fn require_free(edit tx: Tx, member_id: Int, shift: Shift, apart_from: Int? = none) {
   clash = tx.one<Int>("""
     select shift.id from {access.bookings()} join {access.shifts()} on shift.id = booking.shift_id
     where booking.member_id = {member_id} and shift.id <> {shift.id}
+      and shift.id is distinct from {apart_from}
       and shift.starts_at < {shift.ends_at} and shift.ends_at > {shift.starts_at}
     limit 1
     """)
@@ -117,8 +119,8 @@ pub fn plan(edit tx: Tx, shift: Shift, change: pure fn(Crew) -> Crew fails Refus
 fn explain(refusal: Refusal, shift_id: Int) -> error.Error {
   error.conflict(
     match refusal {
-      :already_held => "That member already holds shift {shift_id}."
-      :not_held => "That member doesn't hold shift {shift_id}."
+      :already_held => "The member who would take shift {shift_id} already holds it."
+      :not_held => "The member who would give up shift {shift_id} doesn't hold it."
       :shift_full => "Shift {shift_id} has no free place."
       :trainee_alone => "That would leave a trainee on shift {shift_id} with nobody qualified."
     },
@@ -131,6 +133,7 @@ pub fn Plan.save(self, edit tx: Tx) {
   for member_id, _ in @before.holders {
     if @after.holders.has(member_id) { continue }
     tx.must_change("delete from {rows} where shift_id = {@shift_id} and member_id = {member_id}")
+    swaps.lapse(edit tx, @shift_id, member_id)
   }
 
   for member_id, holder in @after.holders {

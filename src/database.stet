@@ -177,5 +177,26 @@ pub Migrations is db.Schema {
             and shift.starts_at > now())
         """,
     ),
+    db.step(
+      "create_swap",
+      """
+        create table swap (
+          id bigserial primary key,
+          proposer_id bigint not null references member,
+          recipient_id bigint not null references member check (recipient_id <> proposer_id),
+          offered_shift_id bigint not null references shift on delete cascade,
+          wanted_shift_id bigint references shift on delete cascade,
+          status text not null
+            check (status in ('pending', 'accepted', 'declined', 'withdrawn', 'lapsed')));
+        create unique index swap_is_proposed_once
+          on swap (proposer_id, recipient_id, offered_shift_id, coalesce(wanted_shift_id, 0))
+          where status = 'pending';
+        create index swap_by_proposer on swap (proposer_id, id);
+        create index swap_by_recipient on swap (recipient_id, id);
+        create index swap_by_offered_shift on swap (offered_shift_id);
+        create index swap_by_wanted_shift on swap (wanted_shift_id)
+        """,
+    ),
+    db_rules.on_update("swap_is_answered_once", "swap", "old.status = 'pending'"),
   ]
 }

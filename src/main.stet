@@ -19,6 +19,7 @@ import ./qualifications
 import ./quotas
 import ./report
 import ./shifts
+import ./swaps
 
 fn add_routes(edit router: http.Router<Text>) {
   institutes.add_routes(edit router)
@@ -29,6 +30,7 @@ fn add_routes(edit router: http.Router<Text>) {
   quotas.add_routes(edit router)
   bookings.add_routes(edit router)
   report.add_routes(edit router)
+  swaps.add_routes(edit router)
   router.health("/healthz", () => true)
 }
 

@@ -201,3 +201,20 @@ pub fn move_member(member: Colleague, institute_id: Int) -> Reply {
 pub fn unqualify(member: Colleague, job_id: Int) -> Reply {
   coordinator().delete("/members/{member.id}/qualifications/{job_id}")
 }
+
+pub fn propose(from: Colleague, to: Colleague, offered: Int, wanted: Int? = none) -> Reply {
+  terms = json.object()
+    .put("recipient_id", to.id)
+    .put("offered_shift_id", offered)
+    .put("wanted_shift_id", wanted)
+  from.client.post("/swaps", terms.finish())
+}
+
+// Returns the id of a new swap.
+pub fn offer(from: Colleague, to: Colleague, offered: Int, wanted: Int? = none) -> Int {
+  propose(from, to, offered, wanted).int_at("id")
+}
+
+pub fn answer_swap(member: Colleague, swap_id: Int, answer: Str) -> Reply {
+  member.client.post("/swaps/{swap_id}/{answer}", "")
+}
