@@ -1,7 +1,8 @@
+import tasks
 import server/scenarios
 import ./scenes {
-  add_shift, answer_swap, cancel, claim_shift, coordinator, crew_of, database_refuses, go_to_hour,
-  offer, propose, refusal, standings, with_spring,
+  Colleague, qualify, add_shift, answer_swap, cancel, claim_shift, coordinator, crew_of,
+  database_refuses, go_to_hour, offer, propose, refusal, standings, with_spring,
 }
 
 with scenarios
@@ -112,5 +113,79 @@ test "a swap lapses when either place is given up, even if it's claimed again" {
       expect refusal(answer_swap(s.dan, id, "accept")) == "swap_closed"
       expect s.ann.client.get("/swaps/{id}").text_at("status") == "lapsed"
     }
+  })
+}
+
+test "a swap that's accepted twice at once moves its shifts once" {
+  with_spring(s => {
+    _ = claim_shift(s.ann, s.night)
+    _ = claim_shift(s.dan, s.day)
+    id = offer(s.ann, s.dan, s.night, s.day)
+    statuses =
+      simulate(only: [], () => tasks.map_index(2, _ => answer_swap(s.dan, id, "accept").status()))
+    expect statuses == [200, 200]
+    expect standings(s.period) == ["CERN 4.50 0.00 1.00", "DESY 1.50 0.00 2.00"]
+  })
+}
+
+test "a shift that's offered to two members, who accept at once, goes to one" {
+  with_spring(s => {
+    _ = claim_shift(s.ann, s.night)
+    takers = [s.bo, s.dan]
+    ids = takers.map(taker => offer(s.ann, taker, s.night))
+    statuses = simulate(
+      only: [],
+      () => tasks.map_index(2, i => answer_swap(takers[i], ids[i], "accept").status()),
+    )
+    expect statuses.sorted() == [200, 409]
+    expect crew_of(s.night) == [if statuses[0] == 200 { s.bo.id } else { s.dan.id }]
+  })
+}
+
+test "both qualified members of a crew hand over to trainees at once" {
+  with_spring(s => {
+    _ = qualify(s.lee, s.job, :trainee)
+    shift = add_shift(s.period, s.job, 16, places: 3)
+    for member in [s.ann, s.bo] { _ = claim_shift(member, shift) }
+    (to_tim, to_lee) = (offer(s.ann, s.tim, shift), offer(s.bo, s.lee, shift))
+    (first, second) = simulate(only: [], () => {
+      tasks.all(
+        () => answer_swap(s.tim, to_tim, "accept"),
+        () => answer_swap(s.lee, to_lee, "accept"),
+      )
+    })
+
+    expect refusal(if first.status() == 200 { second } else { first }) == "trainee_alone"
+    expect crew_of(shift)
+      == if first.status() == 200 { [s.bo.id, s.tim.id] } else { [s.ann.id, s.lee.id] }
+  })
+}
+
+test "whatever fails, an exchange is whole or absent, and a retry completes it" {
+  set_time_limit(120s)
+  with_spring(s => {
+    _ = claim_shift(s.ann, s.night)
+    _ = claim_shift(s.dan, s.day)
+    id = offer(s.ann, s.dan, s.night, s.day)
+    reply = simulate(() => answer_swap(s.dan, id, "accept"))
+
+    is_accepted = s.ann.client.get("/swaps/{id}").text_at("status") == "accepted"
+    if reply.end is :status(200) { expect is_accepted }
+    expect crew_of(s.night) + crew_of(s.day)
+      == if is_accepted { [s.dan.id, s.ann.id] } else { [s.ann.id, s.dan.id] }
+
+    expect answer_swap(s.dan, id, "accept").status() == 200
+    expect standings(s.period) == ["CERN 4.50 0.00 1.00", "DESY 1.50 0.00 2.00"]
+  })
+}
+
+test "a proposal that's repeated under its idempotency key isn't made again, even once it's closed" {
+  with_spring(s => {
+    _ = claim_shift(s.ann, s.night)
+    ann = Colleague { id: s.ann.id, client: s.ann.client.with_header("idempotency-key", "k") }
+    id = offer(ann, s.dan, s.night)
+    _ = answer_swap(s.dan, id, "decline")
+    expect offer(ann, s.dan, s.night) == id
+    expect s.dan.client.get("/swaps").int_at("items.size") == 1
   })
 }
