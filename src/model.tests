@@ -1,0 +1,248 @@
+// Runs generated actions on the server and on a plain model, and compares them after each one. The
+// model is written from SPEC.md and NOTES.md, and calls none of the server's code: it makes each
+// change on a copy, and keeps the copy if the rules hold for it.
+import server/scenarios { Reply }
+import ./scenes {
+  Colleague, add_shift, answer_swap, claim_shift, coordinator, crew_of, go_to_hour, move_member,
+  propose, qualify, sign_in_as, standings, unqualify, with_spring,
+}
+
+with scenarios
+
+type Who = ann | bo | dan | tim
+type Training = untrained | trainee | qualified
+
+// In the order of their ids. Each lasts eight hours, so the last overlaps the one before it.
+table Slot | start: Int | places: Int | credit: Int {
+  night    | 0          | 2           | 2
+  day      | 8          | 2           | 1
+  evening  | 12         | 3           | 4
+}
+
+type Action =
+  | claim_slot(Who, Slot)
+  | cancel_place(u8)  // A u8 picks one of the places or swaps that there are.
+  | give(u8, Who)
+  | exchange(u8, u8)
+  | accept(u8)
+  | train(Who, Training)
+  | leave(Who)
+  | move_to_other_institute(Who)
+  | pass_three_hours
+
+type Actions = List<Action> where it.size <= 20
+
+data Place { slot: Slot, who: Who, institute: Int }
+
+data Offer {
+  id: Int,
+  from: Who,
+  to: Who,
+  offered: Slot,
+  wanted: Slot?,
+  is_pending: Bool = true,
+  is_accepted: Bool = false,
+}
+
+data Model {
+  hour: Int = -6,
+  institutes: List<Int?> = [1, 1, 2, 2],
+  training: List<Training> = [:qualified, :qualified, :qualified, :trainee],
+  places: List<Place> = [],
+  offers: List<Offer> = [],
+}
+
+fn Model.is_upcoming(self, slot: Slot) -> Bool { @hour < slot.start }
+
+fn Model.holds(self, who: Who, slot: Slot) -> Bool {
+  @places.any(place => place.who == who and place.slot == slot)
+}
+
+fn Model.keeps_rules(self) -> Bool {
+  @places.all(place => {
+    crew = @places.filter(other => other.slot == place.slot)
+    at_once = @places.count(
+      other => other.who == place.who and (other.slot.start - place.slot.start).abs() < 8
+    )
+    is_trained = @training[Int(place.who)] != :untrained
+      and crew.any(other => @training[Int(other.who)] == :qualified)
+    crew.size <= place.slot.places and at_once == 1 and (is_trained or not @is_upcoming(place.slot))
+  })
+}
+
+fn Model.add(edit self, who: Who, slot: Slot) -> Bool {
+  institute = @institutes[Int(who)] else return false
+  @places.push(Place { slot, who, institute })
+  @is_upcoming(slot)
+}
+
+fn Model.remove(edit self, who: Who, slot: Slot) -> Bool {
+  if not @holds(who, slot) or not @is_upcoming(slot) { return false }
+  @places.retain(place => place.who != who or place.slot != slot)
+  for edit offer in @offers {
+    if (offer.from == who and offer.offered == slot) or (offer.to == who and offer.wanted == slot) {
+      offer.is_pending = false
+    }
+  }
+
+  true
+}
+
+fn Model.swap(edit self, offer: Offer) -> Bool {
+  if @holds(offer.to, offer.offered) { return false }
+  if offer.wanted is some(wanted) {
+    if @holds(offer.from, wanted) or not @remove(offer.to, wanted) or not @add(offer.from, wanted) {
+      return false
+    }
+  }
+
+  @remove(offer.from, offer.offered) and @add(offer.to, offer.offered)
+}
+
+fn Model.standing(self, name: Str, institute: Int, quota: Str) -> Text {
+  own = @places.filter(place => place.institute == institute)
+  earned = own.sum(place => if place.slot.start + 8 <= @hour { place.slot.credit } else { 0 })
+  "{name} {quota} {earned}.00 {own.sum(place => place.slot.credit) - earned}.00"
+}
+
+fn pick<T: Copy>(items: [T], n: u8) -> T? {
+  if items.is_empty() { none } else { copy items[n % items.size] }
+}
+
+fn id_of(slot: Slot) -> Int { Int(slot) + 1 }
+
+type Run { model: Model, people: List<Colleague>, job: Int }
+
+// Expects the server to make a change just when the model allows it.
+fn Run.compare(edit self, reply: Reply, is_possible: Bool, next: Model) {
+  if is_possible and next.keeps_rules() {
+    expect 200 <= reply.status() < 300
+    @model = next
+  } else {
+    expect reply.status() == 409
+  }
+}
+
+fn Run.try_offer(edit self, from: Place, to: Who, wanted: Slot?) {
+  reply = propose(
+    @people[Int(from.who)],
+    @people[Int(to)],
+    id_of(from.slot),
+    wanted.map(slot => id_of(slot)),
+  )
+  offer = Offer { id: 0, from: from.who, to, offered: from.slot, wanted }
+  var swapped = copy @model
+  is_new = not @model.offers.any(other => Offer { ..other, id: 0 } == offer)
+  is_possible = is_new and swapped.swap(offer) and swapped.keeps_rules()
+  expect reply.status() == if is_possible { 201 } else { 409 }
+  if is_possible {
+    @model.offers.push(Offer { ..offer, id: reply.int_at("id") })
+  }
+}
+
+fn Run.act(edit self, action: Action) {
+  var next = copy @model
+  match action {
+    :claim_slot(who, slot) => {
+      if next.institutes[Int(who)] is none { return }
+      is_possible = next.add(who, slot)
+      @compare(claim_shift(@people[Int(who)], id_of(slot)), is_possible, next)
+    }
+    :cancel_place(n) => {
+      place = pick(next.places, n) else return
+      is_possible = next.remove(place.who, place.slot)
+      path = "/shifts/{id_of(place.slot)}/crew/{@people[Int(place.who)].id}"
+      @compare(coordinator().delete(path), is_possible, next)
+    }
+    :give(n, to) => {
+      place = pick(next.places, n) else return
+      if next.institutes[Int(place.who)] is not none { @try_offer(place, to, none) }
+    }
+    :exchange(n, m) => {
+      place = pick(next.places, n) else return
+      other = pick(next.places, m) else return
+      if next.institutes[Int(place.who)] is not none { @try_offer(place, other.who, other.slot) }
+    }
+    :accept(n) => {
+      offer = pick(next.offers, n) else return
+      if next.institutes[Int(offer.to)] is none { return }
+      is_possible = offer.is_accepted or (offer.is_pending and next.swap(offer))
+      next.offers[n % next.offers.size].is_accepted = true
+      @compare(answer_swap(@people[Int(offer.to)], offer.id, "accept"), is_possible, next)
+    }
+    :train(who, training) => {
+      if next.training[Int(who)] == training { return }
+      next.training[Int(who)] = training
+      if training is :untrained {
+        for slot in Slot.all { _ = next.remove(who, slot) }
+      }
+
+      reply = match training {
+        :untrained => unqualify(@people[Int(who)], @job)
+        :trainee => qualify(@people[Int(who)], @job, :trainee)
+        :qualified => qualify(@people[Int(who)], @job, :qualified)
+      }
+
+      @compare(reply, true, next)
+    }
+    :leave(who) => {
+      if next.institutes[Int(who)] is none { return }
+      next.institutes[Int(who)] = none
+      for slot in Slot.all { _ = next.remove(who, slot) }
+      @compare(coordinator().delete("/members/{@people[Int(who)].id}"), true, next)
+    }
+    :move_to_other_institute(who) => {
+      institute = if next.institutes[Int(who)] == 1 { 2 } else { 1 }
+      next.institutes[Int(who)] = institute
+      for edit place in next.places {
+        if place.who == who and @model.is_upcoming(place.slot) { place.institute = institute }
+      }
+
+      @compare(move_member(@people[Int(who)], institute), true, next)
+      @people[Int(who)] = sign_in_as(who.name, @people[Int(who)].id)
+    }
+    :pass_three_hours => {
+      @model.hour += 3
+      go_to_hour(@model.hour)
+    }
+  }
+}
+
+fn Run.expect_agreement(self, period: Int) {
+  for slot in Slot.all {
+    holders =
+      @model.places.filter(place => place.slot == slot).map(place => @people[Int(place.who)].id)
+    expect crew_of(id_of(slot)) == holders.sorted()
+  }
+
+  expect standings(period)
+    == [@model.standing("CERN", 1, "4.50"), @model.standing("DESY", 2, "1.50")]
+}
+
+// Runs start from these, so that few of their actions are spent on empty shifts.
+const opening: List<Action> = [
+  :claim_slot(:ann, :night),
+  :claim_slot(:tim, :night),
+  :claim_slot(:dan, :day),
+  :claim_slot(:bo, :evening),
+  :exchange(0, 2),
+  :give(1, :bo),
+  :give(3, :ann),
+]
+
+test "the server agrees with a plain model" (actions: Actions, is_late: Bool) {
+  set_time_limit(5m)
+  with_spring(s => {
+    expect add_shift(s.period, s.job, Slot.evening.start, places: 3, credit: 4) == id_of(:evening)
+    var run = Run { model: Model {}, people: [s.ann, s.bo, s.dan, s.tim], job: s.job }
+    for action in opening { run.act(action) }
+    if is_late {
+      for _ in 0..4 { run.act(:pass_three_hours) }
+    }
+
+    for action in actions {
+      run.act(action)
+      run.expect_agreement(s.period)
+    }
+  })
+}
