@@ -215,6 +215,10 @@ fn Run.expect_agreement(self, period: Int) {
     expect crew_of(id_of(slot)) == holders.sorted()
   }
 
+  pending = coordinator().get("/swaps?status=pending")
+  pending_ids = List.filled_by(pending.int_at("items.size"), i => pending.int_at("items.{i}.id"))
+  expect pending_ids == @model.offers.filter(offer => offer.is_pending).map(offer => offer.id)
+
   expect standings(period)
     == [@model.standing("CERN", 1, "4.50"), @model.standing("DESY", 2, "1.50")]
 }
