@@ -1,0 +1,95 @@
+// These find each route by themselves, including any that are added later.
+import server/access_test { Customer }
+import server/request_search
+import server/scenarios
+import server/test_db
+import ./scenes {
+  add_institute, add_job, add_leader, add_member, add_period, add_shift, answer_swap, claim_shift,
+  coordinator, offer, open_period, qualify, with_server,
+}
+
+with scenarios
+
+// An institute whose members hold shifts, and have swaps pending.
+fn set_up_institute(name: Str) -> Customer {
+  (institute, job, period) = (add_institute(name), add_job(name), add_period(name))
+  leader = add_leader("{name} leader", institute)
+  (member, trainee) =
+    (add_member("{name} member", institute), add_member("{name} trainee", institute))
+  leaver = add_leader("{name} leaver", institute)
+  for qualified in [leader, member] { _ = qualify(qualified, job, :qualified) }
+  _ = qualify(trainee, job, :trainee)
+
+  shifts = [0, 8, 16, 24].map(hour => add_shift(period, job, hour))
+  draft = add_period("{name} draft")
+  spare = add_shift(draft, job, 0)
+  _ = coordinator().put("/shifts/{spare}/credit", `{"credit":2}`)
+  _ = coordinator().delete("/shifts/{add_shift(draft, job, 8)}")
+  _ = coordinator().delete("/periods/{add_period("{name} mistake")}")
+  _ = open_period(period)
+  for i in 0..3 { _ = claim_shift(member, shifts[i]) }
+  _ = claim_shift(trainee, shifts[0])
+  _ = answer_swap(leader, offer(member, leader, shifts[2]), "accept")
+  _ = answer_swap(member, offer(member, leader, shifts[0]), "withdraw")
+  _ = answer_swap(leader, offer(member, leader, shifts[0]), "decline")
+  _ = offer(member, leader, shifts[0])
+  _ = offer(leader, member, shifts[2], shifts[1])
+
+  _ = coordinator().delete("/members/{leaver.id}")
+  _ = qualify(member, add_job("{name} second job"), :trainee)
+  _ = add_institute("{name} partner")
+  for list in [
+    "/institutes",
+    "/jobs",
+    "/members",
+    "/members/{member.id}/qualifications",
+    "/periods",
+  ] {
+    _ = member.client.get("{list}?after={member.client.get("{list}?limit=1").text_at("next")}")
+  }
+
+  Customer {
+    people: [leader.client, member.client, trainee.client],
+    staff: [coordinator()],
+    staff_only: [
+      "POST /institutes",
+      "POST /jobs",
+      "POST DELETE /periods/*",
+      "POST /shifts",
+      "DELETE /shifts/:id",
+      "PUT /shifts/:id/credit",
+      "PUT /members/:id/role",
+      "PUT /members/:id/institute",
+      "PUT DELETE /members/:member_id/qualifications/:job_id",
+    ],
+    never_changes: [
+      (
+        [leader.client],
+        "select member::text from member where institute_id <> {institute} order by id",
+      ),
+      ([leader.client], "select * from booking where institute_id <> {institute} order by 1, 2"),
+      ([member.client], "select member::text from member where id <> {member.id} order by id"),
+      ([member.client], "select id, name, institute_id, role, is_author from member order by id"),
+      ([trainee.client], "select * from booking where member_id <> {trainee.id} order by 1, 2"),
+      (
+        [trainee.client],
+        "select * from swap where {trainee.id} not in (proposer_id, recipient_id) order by id",
+      ),
+    ],
+    refused: [(leaver.client, "/* except /healthz")],
+  }
+}
+
+// The whole collaboration sees its rosters, shifts and reports, so only the roles are tested here.
+test "no route lets a role do more than it may" {
+  set_time_limit(10m)
+  access_test.run(with_server, set_up_institute, [:shared("/*")], read_rows: test_db.rows)
+}
+
+// A seed takes most of a minute on Postgres, so this tries two, and not all 128.
+test "no sequence of requests breaks a rule of the database, or gets a 500" {
+  set_time_limit(10m)
+  request_search.run(with_server, each(0, 1), name => {
+    Customer { people: [coordinator()] + set_up_institute(name).people }
+  })
+}
