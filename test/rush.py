@@ -1,0 +1,168 @@
+#!/usr/bin/env python3
+"""Runs two copies of the built server on one database, through the rush when a period opens.
+
+A collaboration of 100 institutes claims, cancels and swaps at once. Afterward the rules have to
+hold, and the shifts and the report have to agree with what each client was told.
+"""
+import http.client
+import json
+import os
+import random
+import subprocess
+import time
+from collections import Counter
+from concurrent.futures import ThreadPoolExecutor
+from datetime import datetime, timedelta, timezone
+from decimal import Decimal
+
+INSTITUTES, MEMBERS, SHIFTS, PLACES, CLIENTS = 100, 600, 300, 3, 16
+COORDINATOR = "the-coordinator-of-this-script"
+PORTS = [int(os.environ["PORT"]), int(os.environ["PORT"]) + 1]
+START = datetime.now(timezone.utc).replace(microsecond=0) + timedelta(days=1)
+chance = random.Random(1)
+
+
+def call(token, method, path, body=None, copy=0):
+    connection = http.client.HTTPConnection("127.0.0.1", PORTS[copy % 2], timeout=60)
+    headers = {"Authorization": f"Bearer {token}", "Content-Type": "application/json"}
+    connection.request(method, path, body and json.dumps(body), headers)
+    response = connection.getresponse()
+    text = response.read()
+    connection.close()
+    return response.status, json.loads(text, parse_float=Decimal) if text else None
+
+
+def coordinate(method, path, body=None):
+    status, reply = call(COORDINATOR, method, path, body)
+    assert status < 300, (method, path, status, reply)
+    return reply
+
+
+def together(title, requests):
+    """Sends the requests from several clients, to both copies. Each has to work or get 409."""
+    began = time.monotonic()
+    with ThreadPoolExecutor(CLIENTS) as pool:
+        replies = list(pool.map(lambda i: call(*requests[i], copy=i), range(len(requests))))
+    outcomes = Counter(reply.get("code") if status >= 400 else status for status, reply in replies)
+    print(f"{title}: {len(requests)} in {time.monotonic() - began:.1f} s, {dict(outcomes)}")
+    for status, reply in replies:
+        assert status < 300 or status == 409, (title, status, reply)
+    return replies
+
+
+def wait_until_up(copy):
+    for _ in range(300):
+        try:
+            return call(COORDINATOR, "GET", "/jobs", copy=copy)
+        except ConnectionError:
+            time.sleep(0.1)
+    raise TimeoutError("the server didn't start")
+
+
+def at_hour(hour):
+    return (START + timedelta(hours=hour)).isoformat()
+
+
+def add_members(job):
+    institutes = [coordinate("POST", "/institutes", {"name": f"Institute {i}"}) for i in range(INSTITUTES)]
+    members = {}
+    for i in range(MEMBERS):
+        new = {"name": f"Member {i}", "institute_id": chance.choice(institutes)["id"], "is_author": i % 4 > 0}
+        member = coordinate("POST", "/members", new)
+        path = f"/members/{member['id']}"
+        member["level"] = "trainee" if i % 3 == 0 else "qualified"
+        coordinate("PUT", f"{path}/qualifications/{job}", {"level": member["level"]})
+        member["token"] = coordinate("POST", f"{path}/token")["token"]
+        members[member["id"]] = member
+    return members
+
+
+def add_shifts(period, job):
+    """Each shift overlaps the next."""
+    shifts = {}
+    for i in range(SHIFTS):
+        times = {"starts_at": at_hour(4 * i), "ends_at": at_hour(4 * i + 8)}
+        new = {"period_id": period, "job_id": job, "places": PLACES, "credit": 1 + i % 3 / 4, **times}
+        shift = coordinate("POST", "/shifts", new)
+        shifts[shift["id"]] = shift
+    return shifts
+
+
+def check(period, members, shifts, held):
+    """`held` has the (shift, member) of each place that the clients believe is held."""
+    stored, page = set(), {"next": ""}
+    while page.get("next") is not None:
+        page = coordinate("GET", f"/shifts?period_id={period}&after={page['next']}")
+        for shift in page["items"]:
+            levels = [members[place["member_id"]]["level"] for place in shift["crew"]]
+            assert len(levels) <= PLACES and ("trainee" not in levels or "qualified" in levels), shift
+            stored |= {(shift["id"], place["member_id"]) for place in shift["crew"]}
+    assert stored == held, stored ^ held
+    assert not any((shift + 1, member) in held for shift, member in held)
+
+    booked = Counter()
+    for shift, member in held:
+        booked[members[member]["institute_id"]] += shifts[shift]["credit"]
+    authors = Counter(member["institute_id"] for member in members.values() if member["is_author"])
+    total = PLACES * sum(shift["credit"] for shift in shifts.values())
+    standings = coordinate("GET", f"/periods/{period}/report")["institutes"]
+    assert len(standings) == INSTITUTES and sum(line["quota"] for line in standings) == total
+    for line in standings:
+        share = total * authors[line["institute_id"]] / sum(authors.values())
+        assert abs(line["quota"] - share) < Decimal("0.01"), line
+        assert (line["earned"], line["booked"]) == (0, booked[line["institute_id"]]), line
+
+
+def rush():
+    job = coordinate("POST", "/jobs", {"name": "Shift leader"})["id"]
+    times = {"starts_at": at_hour(0), "ends_at": at_hour(4 * SHIFTS)}
+    period = coordinate("POST", "/periods", {"name": "Run 4", **times})["id"]
+    members, shifts = add_members(job), add_shifts(period, job)
+    coordinate("POST", f"/periods/{period}/open")
+    token = {id: member["token"] for id, member in members.items()}
+
+    # Five members want each shift at the same moment.
+    wishes = [(shift, member) for shift in shifts for member in chance.sample(list(members), 5)]
+    replies = together("claims", [(token[m], "POST", f"/shifts/{s}/crew") for s, m in wishes])
+    held = {wish for wish, (status, _) in zip(wishes, replies) if status == 201}
+    assert len(held) > SHIFTS
+    check(period, members, shifts, held)
+
+    # No place is in two exchanges, so the outcome doesn't depend on their order.
+    places = chance.sample(sorted(held), SHIFTS)
+    proposals = [
+        (token[m], "POST", "/swaps", {"recipient_id": other, "offered_shift_id": s, "wanted_shift_id": wanted})
+        for (s, m), (wanted, other) in zip(places[::2], places[1::2])
+    ]
+    twice = [swap for status, swap in together("proposals", proposals) if status == 201 for _ in range(2)]
+    replies = together("acceptances", [(token[s["recipient_id"]], "POST", f"/swaps/{s['id']}/accept") for s in twice])
+    accepted = {swap["id"]: swap for status, swap in replies if status == 200}.values()
+    assert len(accepted) > SHIFTS / 10
+    held -= {(s["offered_shift_id"], s["proposer_id"]) for s in accepted}
+    held -= {(s["wanted_shift_id"], s["recipient_id"]) for s in accepted}
+    held |= {(s["offered_shift_id"], s["recipient_id"]) for s in accepted}
+    held |= {(s["wanted_shift_id"], s["proposer_id"]) for s in accepted}
+    check(period, members, shifts, held)
+
+    # Everyone who is qualified tries to cancel, and each trainee has to keep one of them.
+    leaving = sorted(place for place in held if members[place[1]]["level"] == "qualified")
+    replies = together("cancellations", [(token[m], "DELETE", f"/shifts/{s}/crew/{m}") for s, m in leaving])
+    held -= {place for place, (status, _) in zip(leaving, replies) if status == 204}
+    check(period, members, shifts, held)
+
+
+def start(port):
+    settings = {**os.environ, "PORT": str(port), "COORDINATOR_TOKEN": COORDINATOR}
+    return subprocess.Popen([os.environ["PROGRAM"]], env=settings, stderr=open(f"{port}.log", "w"))
+
+
+servers = [start(port) for port in PORTS]
+try:
+    for copy in range(len(PORTS)):
+        wait_until_up(copy)
+    rush()
+finally:
+    for server in servers:
+        server.terminate()
+    for server in servers:
+        server.wait(60)
