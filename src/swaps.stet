@@ -98,6 +98,11 @@ fn settle(me: Member, edit tx: Tx, id: Int, answer: Answer) -> Swap {
 
   claim carry_out.calls.size <= 1
 
+  // The first acceptance doesn't succeed without moving them.
+  claim if succeeds and answer is :accept {
+    after judge(_, _) returned :first { carry_out returned _ }
+  }
+
   rows = access.swaps_of(me)
   swap = error.found(tx.find<Swap>(rows, id))
   answerer_id = match answer {
