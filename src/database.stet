@@ -158,6 +158,16 @@ pub Migrations is db.Schema {
         """,
     ),
     db_rules.on_update(
+      "booking_keeps_members_level",
+      "booking",
+      """
+        new.level = (
+          select qualification.level from qualification
+          join shift on shift.job_id = qualification.job_id
+          where shift.id = new.shift_id and qualification.member_id = new.member_id)
+        """,
+    ),
+    db_rules.on_update(
       "new_level_reaches_bookings",
       "qualification",
       """

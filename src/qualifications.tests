@@ -69,6 +69,8 @@ test "the database refuses a booking and a qualification that disagree" {
       "update qualification set level = 'trainee'",
       "new_level_reaches_bookings",
     )
+    _ = claim_shift(s.tim, s.night)
+    expect database_refuses("update booking set level = 'qualified'", "booking_keeps_members_level")
     expect database_refuses("delete from qualification", "revoking_ends_bookings")
   })
 }
