@@ -1,3 +1,107 @@
 # Detector Shift Credits
 
 An HTTP service on Postgres where the institutes that share a detector claim and swap its shifts.
+Each institute owes a quota of credit in proportion to its authors, and a trainee is never left
+alone. [NOTES.md](NOTES.md) has the open questions and the finer rules.
+
+## Running it
+It needs Stet and Postgres 14 or later. This serves http://127.0.0.1:8080, on a development database:
+
+    export COORDINATOR_TOKEN=$(openssl rand -hex 16)
+    stet run
+
+`stet release` builds it into out/. That takes its database from `DATABASE_URL` and creates the
+tables itself. `HOST` and `PORT` say where it listens, and several copies can share one database.
+
+In another shell with the same token, set up a period, claim a shift and read the report:
+
+    api() { curl -s -H "Authorization: Bearer $1" "127.0.0.1:8080$2" "${@:3}"; echo; }
+    C=$COORDINATOR_TOKEN
+    api $C /institutes --json '{"name": "CERN"}'
+    api $C /members --json '{"name": "Ann", "institute_id": 1, "is_author": true}'
+    api $C /jobs --json '{"name": "Shift leader"}'
+    api $C /members/1/qualifications/1 -X PUT --json '{"level": "qualified"}'
+    api $C /periods --json '{"name": "Run 9", "starts_at": "2040-01-01T00:00:00Z", "ends_at": "2040-07-01T00:00:00Z"}'
+    api $C /shifts --json '{"period_id": 1, "job_id": 1, "places": 2, "credit": 1.5,
+      "starts_at": "2040-01-01T00:00:00Z", "ends_at": "2040-01-01T08:00:00Z"}'
+    api $C /periods/1/open -X POST
+    ANN=$(api $C /members/1/token -X POST | jq -r .token)
+    api $ANN /shifts/1/crew -X POST
+    api $ANN /periods/1/report
+
+The report has a line for each institute:
+
+    {"institute_id":1,"name":"CERN","authors":1,"quota":3.00,"earned":0.00,"booked":1.50,"outstanding":1.50}
+
+## Credit and quotas
+A shift is one job for a span of time. It has 1 to 100 places, and each earns the shift's credit
+(0 to 10,000, in hundredths) for its holder's institute. That's *booked* until the shift ends, and
+then *earned*.
+
+Opening a period divides its credit among the institutes by how many of their members are authors.
+Each share is rounded down to a hundredth, and the spare hundredths go to the largest remainders,
+or in a tie to the institute that was added first.
+
+## Routes
+Send a token as `Authorization: Bearer …`. The coordinator's is the setting above, and the
+coordinator isn't a member. "Leader" means the leader of that member's institute, or the coordinator.
+
+| Route | Who | Body or query |
+|-|-|-|
+| `GET /institutes`, `/jobs`, `/periods`, `/periods/:id` | Anyone signed in | |
+| `POST /institutes`, `/jobs` | Coordinator | `name` |
+| `GET /me` | A member | |
+| `GET /members`, `/members/:id` | Anyone signed in | `?institute_id=` |
+| `POST /members` | Leader | `name`, `institute_id`, `is_author` |
+| `PATCH /members/:id` | Leader | `name` or `is_author` |
+| `DELETE /members/:id` | Leader | |
+| `POST /members/:id/token` | That member, or leader | It ends the last token, and shows the new one once |
+| `PUT /members/:id/role` | Coordinator | `role`: `member` or `leader` |
+| `PUT /members/:id/institute` | Coordinator | `institute_id` |
+| `GET /members/:id/qualifications` | Anyone signed in | |
+| `PUT`, `DELETE /members/:id/qualifications/:job_id` | Coordinator | `level`: `trainee` or `qualified` |
+| `POST /periods` | Coordinator | `name`, `starts_at`, `ends_at` |
+| `POST /periods/:id/open` | Coordinator | |
+| `DELETE /periods/:id` | Coordinator, until it opens | |
+| `GET /periods/:id/report` | Anyone signed in | |
+| `GET /shifts`, `/shifts/:id` | Anyone signed in | `?period_id=`, `job_id`, `member_id` |
+| `POST /shifts` | Coordinator | `period_id`, `job_id`, `starts_at`, `ends_at`, `places`, `credit` |
+| `PUT /shifts/:id/credit` | Coordinator | `credit` |
+| `DELETE /shifts/:id` | Coordinator | |
+| `POST /shifts/:id/crew` | A member, to claim a place | |
+| `DELETE /shifts/:id/crew/:member_id` | That member, or leader, to cancel it | |
+| `POST /swaps` | A member | `recipient_id`, `offered_shift_id`, and for an exchange `wanted_shift_id` |
+| `GET /swaps`, `/swaps/:id` | Its two members, or coordinator | `?status=` `pending`, `accepted`, `declined`, `withdrawn` or `lapsed` |
+| `POST /swaps/:id/accept`, `/decline` | Its recipient | |
+| `POST /swaps/:id/withdraw` | Its proposer | |
+| `GET /healthz` | Anyone | |
+
+- A list is `{"items": […], "next": …}`, with up to 200 items. Pass `next` as `?after=` for more.
+- A refusal by a rule is a 409, with a `code` such as `trainee_alone`, `shift_full` or `overlap`.
+- Repeating a swap's answer returns the swap, and changes nothing. To retry another write safely,
+  send an `Idempotency-Key` header. Issuing a token ignores that.
+
+## How sure we are
+**Proved,** for every input:
+- Given a shift's crew, no claim, cancellation, hand-over or change of level gives one that has a
+  trainee with nobody qualified, or more people than places. These rules refuse nothing else, apart
+  from taking a shift that one holds, or giving up one that one doesn't. The other holders stay as
+  they were, and a hand-over changes exactly one place.
+- A request moves a swap's shifts at most once, and only if it's the recipient's acceptance of a
+  swap that it read as pending. Such an acceptance doesn't succeed without the step that moves them.
+- Given a total and the counts of authors, the quotas add up to the total, and each is less than a
+  hundredth from its exact share. None is negative, and no authors means no quota.
+
+The proofs don't see SQL, so loading and saving crews and swaps, and counting the authors and the
+total, are only tested.
+
+**Checked by the database at each commit,** whichever route or program writes:
+- No trainee is alone, no shift is overfull, and nobody holds two shifts at once.
+- A swap that has been answered isn't changed.
+- An open period's quotas add up to its credit, and are never changed or deleted.
+- A shift that's held isn't changed, and nor are the bookings of one that has started.
+
+**Only tested:** who may do what, the report, what leaving or moving does to bookings, that a swap's
+two sides are saved together, and that more authors never means a smaller quota. The tests include
+races, crashes and lost replies, a comparison with a plain model, and test/rush.py, which runs two
+real copies of the server.
