@@ -90,7 +90,9 @@ coordinator isn't a member. "Leader" means the leader of that member's institute
 - A request moves a swap's shifts at most once, and only if it's the recipient's acceptance of a
   swap that it read as pending. Such an acceptance doesn't succeed without the step that moves them.
 - Given a total and the counts of authors, the quotas add up to the total, and each is less than a
-  hundredth from its exact share. None is negative, and no authors means no quota.
+  hundredth from its exact share. None is negative, and no authors means no quota. The spare
+  hundredths go to the largest remainders, or in a tie to the earlier count, and more authors never
+  means a smaller quota.
 
 The proofs don't see SQL, so loading and saving crews and swaps, and counting the authors and the
 total, are only tested.
@@ -101,7 +103,7 @@ total, are only tested.
 - An open period's quotas add up to its credit, and are never changed or deleted.
 - A shift that's held isn't changed, and nor are the bookings of one that has started.
 
-**Only tested:** who may do what, the report, what leaving or moving does to bookings, that a swap's
-two sides are saved together, and that more authors never means a smaller quota. The tests include
+**Only tested:** who may do what, the report, what leaving or moving does to bookings, and that a
+swap's two sides are saved together. The tests include
 races, crashes and lost replies, a comparison with a plain model, and test/rush.py, which runs two
 real copies of the server.

@@ -19,3 +19,13 @@ test "an institute never owes less than one with fewer authors" (
     }
   }
 }
+
+test "the quotas are the library's split by weights" (hundredths: u32, counts: List<u16>) {
+  (total, authors) = (Credit.units(hundredths), counts.map(count => Int(count)))
+  expect apportion(total, authors) == total.split_by_weights(authors)
+}
+
+test "a share is exact even if total * authors doesn't fit in 64 bits" {
+  expect apportion(9_000_000_000_000_000, [1_000_000, 2_000_000])
+    == [3_000_000_000_000_000, 6_000_000_000_000_000]
+}

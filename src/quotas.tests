@@ -41,6 +41,17 @@ test "opening a period divides the credit of all its places by authors" {
   })
 }
 
+test "in a tie, the spare hundredth goes to the institute that was added first" {
+  with_server(() => {
+    institutes = ["IHEP", "DESY", "CERN"].map(name => add_institute(name))
+    for institute in institutes.reversed() { _ = add_member("author {institute}", institute) }
+    period = add_period("Spring")
+    _ = add_shift(period, add_job("Trigger"), 0, places: 1, credit: 1)
+    _ = open_period(period)
+    expect stored_quotas() == ["IHEP: 1: 0.34", "DESY: 1: 0.33", "CERN: 1: 0.33"]
+  })
+}
+
 test "a shift that started before its period opened is owed by nobody" {
   with_server(() => {
     period = draft_period()
