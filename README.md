@@ -100,7 +100,9 @@ total, are only tested.
 **Checked by the database at each commit,** whichever route or program writes:
 - No trainee is alone, no shift is overfull, and nobody holds two shifts at once.
 - A swap that has been answered isn't changed.
-- An open period's quotas add up to its credit, and are never changed or deleted.
+- A period opens with the credit of its upcoming shifts, and a quota for each institute that has
+  authors on its roster. The quotas add up to that credit, and each is less than a hundredth from
+  its exact share. None is added, changed or deleted afterward.
 - A shift that's held isn't changed, and nor are the bookings of one that has started.
 
 **Only tested:** who may do what, the report, what leaving or moving does to bookings, and that a

@@ -208,5 +208,43 @@ pub Migrations is db.Schema {
         """,
     ),
     db_rules.on_update("swap_is_answered_once", "swap", "old.status = 'pending'"),
+
+    // Quotas are written only as their period opens, and from that moment's rosters and shifts.
+    db_rules.always(
+      "quotas_are_in_proportion",
+      "period",
+      """
+        not exists (
+          select 1 from quota where period_id = period.id
+            and abs(credit * (select sum(authors) from quota where period_id = period.id)
+                - period.total_credit * authors)
+              >= 0.01 * (select sum(authors) from quota where period_id = period.id))
+        """,
+    ),
+    db_rules.on_insert("period_begins_as_draft", "period", "new.opened_at is null"),
+    db_rules.on_insert(
+      "quota_comes_with_opening",
+      "quota",
+      "(select opened_at from period where id = new.period_id) = now()",
+    ),
+    db_rules.on_update(
+      "opening_counts_credit",
+      "period",
+      """
+        new.opened_at is null or new.total_credit = (
+          select sum(credit * places) from shift where period_id = new.id and starts_at > now())
+        """,
+    ),
+    db_rules.on_update(
+      "opening_counts_authors",
+      "period",
+      """
+        new.opened_at is null or not exists (
+          select 1 from institute
+          where (select count(*) from member where institute_id = institute.id and is_author)
+            <> coalesce(
+              (select authors from quota where period_id = new.id and institute_id = institute.id), 0))
+        """,
+    ),
   ]
 }

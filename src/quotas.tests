@@ -3,7 +3,7 @@ import server/scenarios
 import server/test_db
 import ./scenes {
   add_institute, add_job, add_leader, add_member, add_period, add_shift, coordinator,
-  database_refuses, go_to_hour, open_period, refusal, with_server,
+  database_refuses, go_to_hour, new_member, open_period, refusal, with_server,
 }
 
 with scenarios
@@ -95,6 +95,22 @@ test "a period that's opened twice at once gets one set of quotas" {
   })
 }
 
+test "an author who joins just as a period opens is counted in full, or not at all" {
+  with_server(() => {
+    period = draft_period()
+    statuses = simulate(only: [], () => {
+      tasks.all(
+        () => open_period(period).status(),
+        () => coordinator().post("/members", new_member("eve", 2)).status(),
+      )
+    })
+
+    expect statuses == (200, 201)
+    expect stored_quotas() == ["CERN: 2: 6.67", "DESY: 1: 3.33"]
+      or stored_quotas() == ["CERN: 2: 5.00", "DESY: 2: 5.00"]
+  })
+}
+
 test "the database refuses any change to an open period's quotas" {
   with_server(() => {
     _ = open_period(draft_period())
@@ -103,5 +119,57 @@ test "the database refuses any change to an open period's quotas" {
     expect database_refuses("insert into quota values (1, 3, 1, 1)", "quotas_add_up")
     expect database_refuses("with q as (delete from quota) delete from period", "quota_is_kept")
     expect database_refuses("update period set opened_at = now()", "period_opens_once")
+  })
+}
+
+test "the database refuses a late quota, even one of 0 that keeps the sum and the proportions" {
+  with_server(() => {
+    _ = draft_period()
+    for id in [1, 2] { _ = coordinator().put("/shifts/{id}/credit", `{"credit":0}`) }
+    _ = open_period(1)
+    _ = add_member("ike", add_institute("IHEP"))
+    expect database_refuses("insert into quota values (1, 3, 1, 0)", "quota_comes_with_opening")
+  })
+}
+
+test "the database refuses an opening that gets the shares, the authors or the credit wrong" {
+  with_server(() => {
+    _ = draft_period()
+    expect database_refuses(
+      """
+        with added as (insert into quota values (1, 1, 2, 6.68), (1, 2, 1, 3.32))
+        update period set opened_at = now(), total_credit = 10
+        """,
+      "quotas_are_in_proportion",
+    )
+    expect database_refuses(
+      """
+        with added as (insert into quota values (1, 1, 2, 5), (1, 2, 2, 5))
+        update period set opened_at = now(), total_credit = 10
+        """,
+      "opening_counts_authors",
+    )
+    expect database_refuses(
+      """
+        with added as (insert into quota values (1, 1, 2, 10))
+        update period set opened_at = now(), total_credit = 10
+        """,
+      "opening_counts_authors",
+    )
+    expect database_refuses(
+      """
+        with added as (insert into quota values (1, 1, 2, 6), (1, 2, 1, 3))
+        update period set opened_at = now(), total_credit = 9
+        """,
+      "opening_counts_credit",
+    )
+    expect database_refuses(
+      """
+        with added as (insert into quota values (2, 1, 1, 10))
+        insert into period values (2, 'Summer', now(), now() + '1 day', now(), 10)
+        """,
+      "period_begins_as_draft",
+    )
+    expect open_period(1).status() == 200
   })
 }
