@@ -103,9 +103,11 @@ total, are only tested.
 - A period opens with the credit of its upcoming shifts, and a quota for each institute that has
   authors on its roster. The quotas add up to that credit, and each is less than a hundredth from
   its exact share. None is added, changed or deleted afterward.
+- A booking is in an open period. Until its shift starts, it names its member's institute, and
+  someone who has left has none.
 - A shift that's held isn't changed, and nor are the bookings of one that has started.
 
-**Only tested:** who may do what, the report, what leaving or moving does to bookings, and that a
-swap's two sides are saved together. The tests include
+**Only tested:** who may do what, the report, and that a swap's two sides are saved together.
+The tests include
 races, crashes and lost replies, a comparison with a plain model, and test/rush.py, which runs two
 real copies of the server.

@@ -116,3 +116,13 @@ test "the database refuses a bad crew, and any change to credit that's being ear
     expect database_refuses("delete from booking", "booking_ends_before_start")
   })
 }
+
+test "the database refuses a booking in a period that hasn't opened" {
+  with_spring(s => {
+    _ = add_shift(add_period("Draft"), s.job, 48)
+    expect database_refuses(
+      "insert into booking values (3, 1, 1, 'qualified')",
+      "booking_is_in_open_period",
+    )
+  })
+}

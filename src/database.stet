@@ -246,5 +246,37 @@ pub Migrations is db.Schema {
               (select authors from quota where period_id = new.id and institute_id = institute.id), 0))
         """,
     ),
+
+    // Until its shift starts, a booking names its member's institute. Someone who has left has
+    // none, so they can't hold an upcoming shift.
+    db_rules.on_insert(
+      "booking_has_members_institute",
+      "booking",
+      "new.institute_id = (select institute_id from member where id = new.member_id)",
+    ),
+    db_rules.on_update(
+      "booking_keeps_members_institute",
+      "booking",
+      "new.institute_id = (select institute_id from member where id = new.member_id)",
+    ),
+    db_rules.on_update(
+      "moving_or_leaving_reaches_bookings",
+      "member",
+      """
+        new.institute_id is not distinct from old.institute_id or not exists (
+          select 1 from booking join shift on shift.id = booking.shift_id
+          where booking.member_id = new.id and shift.starts_at > now()
+            and booking.institute_id is distinct from new.institute_id)
+        """,
+    ),
+    db_rules.on_insert(
+      "booking_is_in_open_period",
+      "booking",
+      """
+        exists (
+          select 1 from shift join period on period.id = shift.period_id
+          where shift.id = new.shift_id and period.opened_at is not null)
+        """,
+    ),
   ]
 }

@@ -3,6 +3,7 @@ import server/scenarios
 import ./scenes {
   add_institute, add_leader, add_member, coordinator, new_member, with_server, with_token, cancel,
   claim_shift, crew_of, go_to_hour, move_member, refusal, sign_in_as, standings, with_spring,
+  database_refuses,
 }
 
 with scenarios
@@ -122,5 +123,54 @@ test "a member claims a shift just as they're removed" {
     })
 
     expect removed.status() == 204 and crew_of(s.night) == []
+  })
+}
+
+test "a member claims a shift just as they move, and its credit goes to their new institute" {
+  with_spring(s => {
+    (claimed, moved) = simulate(only: [], () => {
+      tasks.all(
+        () => claim_shift(s.ann, s.night).status(),
+        () => move_member(s.ann, s.desy).status(),
+      )
+    })
+
+    // The move ends the member's token.
+    expect moved == 200 and claimed is 201 | 401
+    booked = if claimed == 201 { "2.00" } else { "0.00" }
+    expect standings(s.period) == ["CERN 4.50 0.00 0.00", "DESY 1.50 0.00 {booked}"]
+  })
+}
+
+test "the database refuses an upcoming booking for any institute but its member's" {
+  with_spring(s => {
+    _ = claim_shift(s.ann, s.night)
+    expect database_refuses(
+      "insert into booking values (2, 1, 2, 'qualified')",
+      "booking_has_members_institute",
+    )
+    expect database_refuses(
+      "update booking set institute_id = 2",
+      "booking_keeps_members_institute",
+    )
+    expect database_refuses(
+      "update member set institute_id = 2",
+      "moving_or_leaving_reaches_bookings",
+    )
+  })
+}
+
+test "the database refuses an upcoming shift for someone who has left" {
+  with_spring(s => {
+    _ = claim_shift(s.ann, s.night)
+    expect database_refuses(
+      "update member set institute_id = null, token_hash = null",
+      "moving_or_leaving_reaches_bookings",
+    )
+    _ = coordinator().delete("/members/{s.bo.id}")
+    expect database_refuses(
+      "insert into booking values (2, 2, 1, 'qualified')",
+      "booking_has_members_institute",
+    )
   })
 }
