@@ -105,7 +105,7 @@ total, are only tested.
   its exact share. None is added, changed or deleted afterward.
 - A booking is in an open period. Until its shift starts, it names its member's institute, and
   someone who has left has none.
-- A shift that's held isn't changed, and nor are the bookings of one that has started.
+- A shift that's held isn't changed. Once it has started, neither it nor its bookings are.
 
 **Only tested:** who may do what, the report, and that a swap's two sides are saved together.
 The tests include

@@ -126,3 +126,18 @@ test "the database refuses a booking in a period that hasn't opened" {
     )
   })
 }
+
+test "the database refuses to free earned credit by postponing or deleting its shift" {
+  with_spring(s => {
+    _ = claim_shift(s.ann, s.night)
+    go_to_hour(8)
+    expect database_refuses(
+      """
+        with freed as (delete from booking)
+        update shift set starts_at = starts_at + '1 day', ends_at = ends_at + '1 day' where id = 1
+        """,
+      "started_shift_is_fixed",
+    )
+    expect database_refuses("delete from shift where id = 2", "started_shift_is_kept")
+  })
+}

@@ -278,5 +278,22 @@ pub Migrations is db.Schema {
           where shift.id = new.shift_id and period.opened_at is not null)
         """,
     ),
+
+    // The rules on bookings read a shift's start and a qualification's key as they are at the
+    // commit, so changing those in the same transaction would get around them.
+    db_rules.on_update("started_shift_is_fixed", "shift", "old.starts_at > now()"),
+    db_rules.on_delete(
+      "started_shift_is_kept",
+      "shift",
+      """
+        old.starts_at > now()
+          or not exists (select 1 from period where id = old.period_id and opened_at is not null)
+        """,
+    ),
+    db_rules.on_update(
+      "qualification_stays_put",
+      "qualification",
+      "new.member_id = old.member_id and new.job_id = old.job_id",
+    ),
   ]
 }

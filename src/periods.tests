@@ -1,5 +1,5 @@
 import server/scenarios
-import ./scenes { add_job, add_period, coordinator, new_shift, with_server }
+import ./scenes { add_job, add_period, coordinator, go_to_hour, new_shift, with_server }
 
 with scenarios
 
@@ -12,6 +12,15 @@ test "a draft is deleted along with its shifts" {
     expect coordinator().delete("/periods/{period}").status() == 204
     expect coordinator().get("/periods").int_at("items.size") == 0
     expect coordinator().get("/shifts").int_at("items.size") == 0
+  })
+}
+
+test "a draft can be deleted even if one of its shifts has started" {
+  with_server(() => {
+    period = add_period("Spring")
+    _ = coordinator().post("/shifts", new_shift(period, add_job("Trigger"), 0))
+    go_to_hour(1)
+    expect coordinator().delete("/periods/{period}").status() == 204
   })
 }
 

@@ -74,3 +74,13 @@ test "the database refuses a booking and a qualification that disagree" {
     expect database_refuses("delete from qualification", "revoking_ends_bookings")
   })
 }
+
+test "the database refuses to pass a qualification on, which would leave its bookings behind" {
+  with_spring(s => {
+    for member in [s.ann, s.tim] { _ = claim_shift(member, s.night) }
+    expect database_refuses(
+      "update qualification set member_id = 3 where member_id = 1",
+      "qualification_stays_put",
+    )
+  })
+}
