@@ -99,7 +99,9 @@ total, are only tested.
 
 **Checked by the database at each commit,** whichever route or program writes:
 - No trainee is alone, no shift is overfull, and nobody holds two shifts at once.
-- A swap that has been answered isn't changed.
+- A swap begins as pending, and keeps its terms. While it's pending, each giver holds their place.
+  The commit that accepts it leaves each taker holding that place, and its giver not. Once it has
+  been answered, it isn't changed.
 - A period opens with the credit of its upcoming shifts, and a quota for each institute that has
   authors on its roster. The quotas add up to that credit, and each is less than a hundredth from
   its exact share. None is added, changed or deleted afterward.
@@ -107,7 +109,7 @@ total, are only tested.
   someone who has left has none.
 - A shift that's held isn't changed. Once it has started, neither it nor its bookings are.
 
-**Only tested:** who may do what, the report, and that a swap's two sides are saved together.
+**Only tested:** who may do what, and the report.
 The tests include
 races, crashes and lost replies, a comparison with a plain model, and test/rush.py, which runs two
 real copies of the server.

@@ -295,5 +295,49 @@ pub Migrations is db.Schema {
       "qualification",
       "new.member_id = old.member_id and new.job_id = old.job_id",
     ),
+
+    // Each giver holds their place for as long as a swap is pending, and the taker holds it instead
+    // once it's accepted. So the commit that accepts a swap is the one that moves both its sides.
+    db_rules.on_insert("swap_begins_pending", "swap", "new.status = 'pending'"),
+    db_rules.on_update(
+      "swap_keeps_its_terms",
+      "swap",
+      """
+        new.proposer_id = old.proposer_id and new.recipient_id = old.recipient_id
+          and new.offered_shift_id = old.offered_shift_id
+          and new.wanted_shift_id is not distinct from old.wanted_shift_id
+        """,
+    ),
+    db_rules.always(
+      "pending_swap_has_its_places",
+      "swap",
+      """
+        status <> 'pending' or (
+          exists (
+            select 1 from booking
+            where shift_id = swap.offered_shift_id and member_id = swap.proposer_id)
+          and (wanted_shift_id is null or exists (
+            select 1 from booking
+            where shift_id = swap.wanted_shift_id and member_id = swap.recipient_id)))
+        """,
+    ),
+    db_rules.on_update(
+      "acceptance_moves_offered_shift",
+      "swap",
+      """
+        new.status <> 'accepted' or (
+          select bool_and(member_id = new.recipient_id) from booking
+          where shift_id = new.offered_shift_id and member_id in (new.proposer_id, new.recipient_id))
+        """,
+    ),
+    db_rules.on_update(
+      "acceptance_moves_wanted_shift",
+      "swap",
+      """
+        new.status <> 'accepted' or new.wanted_shift_id is null or (
+          select bool_and(member_id = new.proposer_id) from booking
+          where shift_id = new.wanted_shift_id and member_id in (new.proposer_id, new.recipient_id))
+        """,
+    ),
   ]
 }

@@ -189,3 +189,80 @@ test "a proposal that's repeated under its idempotency key isn't made again, eve
     expect s.dan.client.get("/swaps").int_at("items.size") == 1
   })
 }
+
+// Ann offers Dan shift 1 for his shift 2. She's member 1, at institute 1, and he's 4, at 2.
+fn with_pending_exchange(scene: fn()) {
+  with_spring(s => {
+    _ = claim_shift(s.ann, s.night)
+    _ = claim_shift(s.dan, s.day)
+    _ = offer(s.ann, s.dan, s.night, s.day)
+    scene()
+  })
+}
+
+test "the database refuses an acceptance that leaves either side where it was" {
+  with_pending_exchange(() => {
+    expect database_refuses(
+      """
+        with given as (delete from booking where shift_id = 1),
+          taken as (insert into booking values (1, 4, 2, 'qualified'))
+        update swap set status = 'accepted'
+        """,
+      "acceptance_moves_wanted_shift",
+    )
+    expect database_refuses(
+      """
+        with given as (delete from booking where shift_id = 2),
+          taken as (insert into booking values (2, 1, 1, 'qualified'))
+        update swap set status = 'accepted'
+        """,
+      "acceptance_moves_offered_shift",
+    )
+  })
+}
+
+test "the database refuses an acceptance that copies a place, or gives it to someone else" {
+  with_pending_exchange(() => {
+    expect database_refuses(
+      """
+        with given as (delete from booking where shift_id = 2),
+          taken as (insert into booking values (1, 4, 2, 'qualified'), (2, 1, 1, 'qualified'))
+        update swap set status = 'accepted'
+        """,
+      "acceptance_moves_offered_shift",
+    )
+    expect database_refuses(
+      """
+        with given as (delete from booking),
+          taken as (insert into booking values (1, 4, 2, 'qualified'), (2, 2, 1, 'qualified'))
+        update swap set status = 'accepted'
+        """,
+      "acceptance_moves_wanted_shift",
+    )
+  })
+}
+
+test "the database refuses a swap that moves the shifts and leaves their credit behind" {
+  with_pending_exchange(() => {
+    expect database_refuses(
+      """
+        with given as (delete from booking),
+          taken as (insert into booking values (1, 4, 1, 'qualified'), (2, 1, 2, 'qualified'))
+        update swap set status = 'accepted'
+        """,
+      "booking_has_members_institute",
+    )
+  })
+}
+
+test "the database refuses a swap that stays pending without its places, or changes its terms" {
+  with_pending_exchange(() => {
+    expect database_refuses("delete from booking where shift_id = 1", "pending_swap_has_its_places")
+    expect database_refuses("delete from booking where shift_id = 2", "pending_swap_has_its_places")
+    expect database_refuses("update swap set wanted_shift_id = null", "swap_keeps_its_terms")
+    expect database_refuses(
+      "insert into swap values (2, 4, 1, 1, null, 'accepted')",
+      "swap_begins_pending",
+    )
+  })
+}
