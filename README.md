@@ -88,7 +88,11 @@ coordinator isn't a member. "Leader" means the leader of that member's institute
   from taking a shift that one holds, or giving up one that one doesn't. The other holders stay as
   they were, and a hand-over changes exactly one place.
 - A request moves a swap's shifts at most once, and only if it's the recipient's acceptance of a
-  swap that it read as pending. Such an acceptance doesn't succeed without the step that moves them.
+  swap that it read as pending. Such an acceptance succeeds only after saving the swap as accepted,
+  and then each of its sides. A side passes the giver's place to the taker, credits it to the
+  institute that was read for the taker, and leaves the rest of the crew alone.
+- No route writes a booking except by saving a change that has passed the crew's rules. Saving one
+  sends a write for each place that changes, and for no other.
 - Given a total and the counts of authors, the quotas add up to the total, and each is less than a
   hundredth from its exact share. None is negative, and no authors means no quota. The spare
   hundredths go to the largest remainders, or in a tie to the earlier count, and more authors never

@@ -106,7 +106,7 @@ fn upcoming_shifts(edit tx: Tx, member_id: Int, job_id: Int?) -> List<Shift> {
 // ## Changing a crew
 
 // A change to one shift's crew that the rules allow. Saving one is the only way to write bookings.
-pub type Plan { shift_id: Int, before: Crew, after: Crew }
+pub type Plan { pub readonly shift_id: Int, pub readonly before: Crew, pub readonly after: Crew }
 
 // Fails with 409 if the rules refuse the change.
 pub fn plan(edit tx: Tx, shift: Shift, change: pure fn(Crew) -> Crew fails Refusal) -> Plan {
@@ -129,20 +129,46 @@ fn explain(refusal: Refusal, shift_id: Int) -> error.Error {
 }
 
 pub fn Plan.save(self, edit tx: Tx) {
-  rows = access.bookings_to_save()
+  // It writes what the plan changes, and nothing else.
+  claim before delete(_, shift_id, member_id) {
+    shift_id == @shift_id and @before.holders.has(member_id) and not @after.holders.has(member_id)
+  }
+
+  claim before put(_, shift_id, member_id, holder) {
+    shift_id == @shift_id
+      and @after.holders.get(member_id) == some(holder)
+      and @before.holders.get(member_id) != some(holder)
+  }
+
+  // It leaves no change out.
+  claim every id, _ in @before.holders {
+    if succeeds and not @after.holders.has(id) { delete(member_id: id) returned _ }
+  }
+
+  claim every id, holder in @after.holders {
+    if succeeds and @before.holders.get(id) != some(holder) { put(member_id: id) returned _ }
+  }
+
   for member_id, _ in @before.holders {
-    if @after.holders.has(member_id) { continue }
-    tx.must_change("delete from {rows} where shift_id = {@shift_id} and member_id = {member_id}")
-    swaps.lapse(edit tx, @shift_id, member_id)
+    if not @after.holders.has(member_id) { delete(edit tx, @shift_id, member_id) }
   }
 
   for member_id, holder in @after.holders {
-    if @before.holders.get(member_id) == some(holder) { continue }
-    tx.execute("""
-      insert into {rows} (shift_id, member_id, institute_id, level)
-      values ({@shift_id}, {member_id}, {holder.institute_id}, {holder.level})
-      on conflict (shift_id, member_id)
-      do update set institute_id = excluded.institute_id, level = excluded.level
-      """)
+    if @before.holders.get(member_id) != some(holder) { put(edit tx, @shift_id, member_id, holder) }
   }
+}
+
+fn delete(edit tx: Tx, shift_id: Int, member_id: Int) {
+  rows = access.bookings_to_save()
+  tx.must_change("delete from {rows} where shift_id = {shift_id} and member_id = {member_id}")
+  swaps.lapse(edit tx, shift_id, member_id)
+}
+
+fn put(edit tx: Tx, shift_id: Int, member_id: Int, holder: Holder) {
+  tx.execute("""
+    insert into {access.bookings_to_save()} (shift_id, member_id, institute_id, level)
+    values ({shift_id}, {member_id}, {holder.institute_id}, {holder.level})
+    on conflict (shift_id, member_id)
+    do update set institute_id = excluded.institute_id, level = excluded.level
+    """)
 }

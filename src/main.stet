@@ -21,6 +21,12 @@ import ./report
 import ./shifts
 import ./swaps
 
+// No route carries out a swap except through `settle`, whose claims say when it may.
+claim never uses swaps.carry_out except [swaps.settle]
+
+// No route writes a booking except by saving a plan, whose crew has passed the rules.
+claim never uses access.bookings_to_save except [bookings.Plan.save]
+
 fn add_routes(edit router: http.Router<Text>) {
   institutes.add_routes(edit router)
   members.add_routes(edit router)

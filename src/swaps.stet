@@ -9,6 +9,7 @@ import server/verbs { Verbs }
 import ./access { Member, User }
 import ./api { Paging }
 import ./bookings { Plan }
+import ./members
 import ./shifts
 
 pub fn add_routes(edit router: http.Router<Text>) {
@@ -74,6 +75,8 @@ fn show_swap(user: User, edit tx: Tx, id: Int) -> Swap {
 data Terms is Json { recipient_id: Int, offered_shift_id: Int, wanted_shift_id: Int? = none }
 
 fn create_swap(me: Member, edit tx: Tx, terms: Terms) -> Created<Swap> {
+  claim never uses Plan.save
+
   // This refuses a swap that couldn't be accepted today. It's planned afresh when it's accepted.
   _ = plan_swap(edit tx, me.id, terms)
   added = tx.execute_one<Swap>("""
@@ -97,14 +100,27 @@ fn settle(me: Member, edit tx: Tx, id: Int, answer: Answer) -> Swap {
   }
 
   claim carry_out.calls.size <= 1
+  claim never uses Plan.save except [carry_out]
+
+  // It's the swap that was asked for, and it has been saved as accepted.
+  claim before carry_out(_, swap) {
+    any find_own(_, _, asked) returned found { asked == id and found == swap }
+  }
+
+  claim before carry_out(_, swap) { close(swap: swap, status: :accepted) returned _ }
+
+  // A swap is saved with this answer or not at all, and as accepted only if its shifts then move.
+  claim before close(_, _, swap, status) { swap.status is :pending and status == answer.status }
+  claim if succeeds and answer is :accept {
+    after close returned _ { carry_out returned _ }
+  }
 
   // The first acceptance doesn't succeed without moving them.
   claim if succeeds and answer is :accept {
     after judge(_, _) returned :first { carry_out returned _ }
   }
 
-  rows = access.swaps_of(me)
-  swap = error.found(tx.find<Swap>(rows, id))
+  swap = find_own(me, edit tx, id)
   answerer_id = match answer {
     :accept | :decline => swap.recipient_id
     :withdraw => swap.proposer_id
@@ -121,15 +137,36 @@ fn settle(me: Member, edit tx: Tx, id: Int, answer: Answer) -> Swap {
   }
 
   // The status is saved first, or moving the shifts would make this swap lapse too.
-  settled = Swap { ..swap, status: answer.status }
-  tx.save(rows, swap, settled)
+  settled = close(me, edit tx, swap, answer.status)
   if answer is :accept { carry_out(edit tx, swap) }
   settled
+}
+
+fn find_own(me: Member, edit tx: Tx, id: Int) -> Swap {
+  error.found(tx.find<Swap>(access.swaps_of(me), id))
+}
+
+fn close(me: Member, edit tx: Tx, swap: Swap, status: Status) -> Swap {
+  closed = Swap { ..swap, status }
+  tx.save(access.swaps_of(me), swap, closed)
+  closed
 }
 
 // ## Moving the shifts
 
 fn carry_out(edit tx: Tx, swap: Swap) {
+  // It saves each side of the swap, and nothing else.
+  claim if succeeds {
+    any Plan.save(plan, _) returned _ { is_offered_side(plan, swap) }
+  }
+
+  claim if succeeds and swap.wanted_shift_id is not none {
+    any Plan.save(plan, _) returned _ { is_wanted_side(plan, swap) }
+  }
+
+  claim before Plan.save(plan, _) { is_offered_side(plan, swap) or is_wanted_side(plan, swap) }
+  claim Plan.save.calls.size <= if swap.wanted_shift_id is none { 1 } else { 2 }
+
   terms = Terms {
     recipient_id: swap.recipient_id,
     offered_shift_id: swap.offered_shift_id,
@@ -137,6 +174,35 @@ fn carry_out(edit tx: Tx, swap: Swap) {
   }
 
   for plan in plan_swap(edit tx, swap.proposer_id, terms) { plan.save(edit tx) }
+}
+
+spec fn is_offered_side(plan: Plan, swap: Swap) -> Bool {
+  hands_over(plan, swap.offered_shift_id, swap.proposer_id, swap.recipient_id)
+}
+
+spec fn is_wanted_side(plan: Plan, swap: Swap) -> Bool {
+  swap.wanted_shift_id is some(wanted)
+    and hands_over(plan, wanted, swap.recipient_id, swap.proposer_id)
+}
+
+// The plan passes the giver's place on that shift to the taker, and its credit to the institute on
+// the taker's row. Everyone else keeps their place and their credit.
+spec fn hands_over(plan: Plan, shift_id: Int, giver_id: Int, taker_id: Int) -> Bool {
+  (before, after) = (plan.before.holders, plan.after.holders)
+  before.has(giver_id)
+    and not before.has(taker_id)
+    and not after.has(giver_id)
+    and every id: Int {
+      id == giver_id or id == taker_id or after.get(id) == before.get(id)
+    }
+    and any shifts.find_upcoming(_, id) returned shift {
+      id == shift_id and shift.id == plan.shift_id
+    }
+    and any members.find(_, id) returned taker {
+      id == taker_id
+        and after.get(taker_id) is some(taken)
+        and taker.institute_id == some(taken.institute_id)
+    }
 }
 
 // Both sides are planned from the crews as they are now. They can't be the same shift, because a
