@@ -145,29 +145,29 @@ pub data Spring {
   tim: Colleague,  // A trainee at DESY, who isn't an author.
 }
 
-pub fn with_spring(scene: fn(Spring)) {
-  with_server(() => {
-    (period, job) = (add_period("Spring"), add_job("Trigger"))
-    (cern, desy) = (add_institute("CERN"), add_institute("DESY"))
-    spring = Spring {
-      period,
-      job,
-      night: add_shift(period, job, 0, credit: 2),
-      day: add_shift(period, job, 8, credit: 1),
-      cern,
-      desy,
-      ann: add_member("ann", cern),
-      bo: add_member("bo", cern),
-      lee: add_leader("lee", cern),
-      dan: add_member("dan", desy),
-      tim: add_member("tim", desy, is_author: false),
-    }
+pub fn with_spring(scene: fn(Spring)) { with_server(() => scene(set_up_spring())) }
 
-    for member in [spring.ann, spring.bo, spring.dan] { _ = qualify(member, job, :qualified) }
-    _ = qualify(spring.tim, job, :trainee)
-    expect open_period(period).status() == 200
-    scene(spring)
-  })
+pub fn set_up_spring() -> Spring {
+  (period, job) = (add_period("Spring"), add_job("Trigger"))
+  (cern, desy) = (add_institute("CERN"), add_institute("DESY"))
+  spring = Spring {
+    period,
+    job,
+    night: add_shift(period, job, 0, credit: 2),
+    day: add_shift(period, job, 8, credit: 1),
+    cern,
+    desy,
+    ann: add_member("ann", cern),
+    bo: add_member("bo", cern),
+    lee: add_leader("lee", cern),
+    dan: add_member("dan", desy),
+    tim: add_member("tim", desy, is_author: false),
+  }
+
+  for member in [spring.ann, spring.bo, spring.dan] { _ = qualify(member, job, :qualified) }
+  _ = qualify(spring.tim, job, :trainee)
+  expect open_period(period).status() == 200
+  spring
 }
 
 pub fn claim_shift(member: Colleague, shift_id: Int) -> Reply {

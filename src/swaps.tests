@@ -1,8 +1,11 @@
 import tasks
-import server/scenarios
+import server/scenarios { TestClient, anonymous }
+import server/test_db
+import server/two_worlds
 import ./scenes {
   Colleague, qualify, add_shift, answer_swap, cancel, claim_shift, coordinator, crew_of,
-  database_refuses, go_to_hour, offer, propose, refusal, standings, with_spring,
+  database_refuses, go_to_hour, offer, propose, refusal, standings, with_spring, with_server,
+  set_up_spring,
 }
 
 with scenarios
@@ -265,4 +268,109 @@ test "the database refuses a swap that stays pending without its places, or chan
       "swap_begins_pending",
     )
   })
+}
+
+// ## Who sees a swap
+
+fn listed_swaps(client: TestClient, query: Str) -> List<Int> {
+  page = client.get("/swaps{query}")
+  List.filled_by(page.int_at("items.size"), i => page.int_at("items.{i}.id"))
+}
+
+test "a member lists only their own swaps, and a leader doesn't list their members'" {
+  with_spring(s => {
+    _ = claim_shift(s.ann, s.night)
+    _ = claim_shift(s.dan, s.day)
+    ann_to_dan = offer(s.ann, s.dan, s.night)
+    dan_to_bo = offer(s.dan, s.bo, s.day)
+    ann_to_bo = offer(s.ann, s.bo, s.night)
+    _ = answer_swap(s.bo, dan_to_bo, "decline")
+
+    expect listed_swaps(coordinator(), "") == [ann_to_dan, dan_to_bo, ann_to_bo]
+    expect listed_swaps(s.ann.client, "") == [ann_to_dan, ann_to_bo]
+    expect listed_swaps(s.dan.client, "") == [ann_to_dan, dan_to_bo]
+    expect listed_swaps(s.bo.client, "") == [dan_to_bo, ann_to_bo]
+    expect listed_swaps(s.dan.client, "?status=pending") == [ann_to_dan]
+    expect listed_swaps(s.ann.client, "?status=declined") == []
+    for outsider in [s.lee, s.tim] { expect listed_swaps(outsider.client, "") == [] }
+  })
+}
+
+const swap_lists: List<Text> = ["/swaps?limit=1", "/swaps?status=pending", "/swaps?status=declined"]
+
+// Swaps are numbered in order, so proposing one shows how many there have been.
+test "nobody else can tell that two members have a swap, except from a later swap's id" {
+  set_time_limit(10m)
+  two_worlds.run(
+    with_server,
+    worlds => {
+      s = set_up_spring()
+      _ = claim_shift(s.ann, s.night)
+      _ = claim_shift(s.dan, s.day)
+      _ = claim_shift(s.bo, s.night)
+      _ = offer(s.bo, s.dan, s.night)
+      id = worlds
+        .secretly(
+          owner: s.ann.client,
+          outsiders: [s.bo.client, s.lee.client, anonymous()],
+          () => propose(s.ann, s.dan, s.night, s.day),
+        )
+        .int_at("id")
+      worlds.also_get(swap_lists + ["/swaps/{id}"])
+    },
+    except: ["POST /swaps"],
+  )
+}
+
+test "a third member can't tell what a swap's terms are, even by proposing their own" {
+  set_time_limit(10m)
+  two_worlds.run(with_server, worlds => {
+    s = set_up_spring()
+    _ = claim_shift(s.ann, s.night)
+    _ = claim_shift(s.dan, s.day)
+    _ = claim_shift(s.bo, s.night)
+    _ = worlds.secretly_either(
+      owner: s.ann.client,
+      outsiders: [s.bo.client],
+      () => propose(s.ann, s.dan, s.night, s.day),
+      () => propose(s.ann, s.tim, s.night),
+    )
+    _ = propose(s.bo, s.dan, s.night, s.day)
+    worlds.also_get(swap_lists)
+  })
+}
+
+// The access test can't run its queries around this route.
+test "a proposal adds one swap, in its sender's name, and changes nothing else" {
+  with_spring(s => {
+    _ = claim_shift(s.ann, s.night)
+    _ = claim_shift(s.dan, s.day)
+    _ = offer(s.dan, s.bo, s.day)
+    before = stored_rows()
+
+    forged = `{"proposer_id":1,"recipient_id":2,"offered_shift_id":1}`
+    expect s.lee.client.post("/swaps", forged).status() == 400
+    expect refusal(propose(s.lee, s.bo, s.night)) == "not_held"
+    expect coordinator().post("/swaps", `{"recipient_id":2,"offered_shift_id":1}`).status() == 403
+    expect stored_rows() == before
+
+    _ = offer(s.ann, s.dan, s.night, s.day)
+    expect stored_rows() == before + ["swap (2,1,4,1,2,pending)"]
+  })
+}
+
+fn stored_rows() -> List<Text> {
+  test_db.rows("""
+    select 'booking ' || booking::text from booking
+    union all select 'institute ' || institute::text from institute
+    union all select 'job ' || job::text from job
+    union all select 'member ' || member::text from member
+    union all select 'period ' || period::text from period
+    union all select 'qualification ' || qualification::text from qualification
+    union all select 'quota ' || quota::text from quota
+    union all select 'shift ' || shift::text from shift
+    union all select 'swap ' || swap::text from swap
+    order by 1
+    """)
+    .map(cells => cells[0] else "null")
 }
