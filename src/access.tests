@@ -1,7 +1,7 @@
 // These find each route by themselves, including any that are added later.
 import server/access_test { Customer }
 import server/request_search
-import server/scenarios
+import server/scenarios { TestClient }
 import server/test_db
 import ./scenes {
   add_institute, add_job, add_leader, add_member, add_period, add_shift, answer_swap, claim_shift,
@@ -17,6 +17,7 @@ fn set_up_institute(name: Str) -> Customer {
   (member, trainee) =
     (add_member("{name} member", institute), add_member("{name} trainee", institute))
   leaver = add_leader("{name} leaver", institute)
+  _ = add_leader("{name} deputy", institute)
   for qualified in [leader, member] { _ = qualify(qualified, job, :qualified) }
   _ = qualify(trainee, job, :trainee)
 
@@ -48,8 +49,9 @@ fn set_up_institute(name: Str) -> Customer {
     _ = member.client.get("{list}?after={member.client.get("{list}?limit=1").text_at("next")}")
   }
 
+  people: List<TestClient> = [leader.client, member.client, trainee.client]
   Customer {
-    people: [leader.client, member.client, trainee.client],
+    people,
     staff: [coordinator()],
     staff_only: [
       "POST /institutes",
@@ -63,6 +65,14 @@ fn set_up_institute(name: Str) -> Customer {
       "PUT DELETE /members/:member_id/qualifications/:job_id",
     ],
     never_changes: [
+      // These are the coordinator's, even through a route that `staff_only` doesn't list.
+      (people, "select * from institute order by id"),
+      (people, "select * from job order by id"),
+      (people, "select * from qualification order by 1, 2"),
+      (people, "select * from period order by id"),
+      (people, "select * from quota order by 1, 2"),
+      (people, "select * from shift order by id"),
+      (people, "select id from member where role = 'leader' and id <> {leader.id} order by id"),
       (
         [leader.client],
         "select member::text from member where institute_id <> {institute} order by id",
@@ -76,14 +86,37 @@ fn set_up_institute(name: Str) -> Customer {
         "select * from swap where {trainee.id} not in (proposer_id, recipient_id) order by id",
       ),
     ],
+    never_sees: [
+      (
+        people + [coordinator()],
+        "select encode(token_hash, 'hex') from member where token_hash is not null",
+      ),
+      (
+        people + [coordinator()],
+        "select encode(token_hash, 'base64') from member where token_hash is not null",
+      ),
+    ],
     refused: [(leaver.client, "/* except /healthz")],
   }
 }
 
-// The whole collaboration sees its rosters, shifts and reports, so only the roles are tested here.
+// The whole collaboration sees its rosters, shifts and reports, so only the roles are tested on
+// those. Any other route, including a new one, also has to keep one institute's records from
+// another.
+const shared_routes: List<Text> = [
+  "/institutes/*",
+  "/jobs/*",
+  "/members/*",
+  "/periods/*",
+  "/shifts/*",
+  "POST /swaps",             // A swap may be proposed to anyone.
+  "POST /swaps/:id/accept",  // The test can't set this up twice. swaps.tests has outsiders try it.
+]
+
 test "no route lets a role do more than it may" {
   set_time_limit(10m)
-  access_test.run(with_server, set_up_institute, [:shared("/*")], read_rows: test_db.rows)
+  exceptions = shared_routes.map(routes => access_test.Exception.shared(routes))
+  access_test.run(with_server, set_up_institute, exceptions, read_rows: test_db.rows)
 }
 
 // A seed takes most of a minute on Postgres, so this tries two, and not all 128.
