@@ -1,7 +1,7 @@
 // Runs generated actions on the server and on a plain model, and compares them after each one. The
 // model is written from SPEC.md and NOTES.md, and calls none of the server's code: it makes each
 // change on a copy, and keeps the copy if the rules hold for it.
-import server/scenarios { Reply }
+import server/scenarios { Reply, TestClient }
 import ./scenes {
   Colleague, add_shift, answer_swap, claim_shift, coordinator, crew_of, go_to_hour, move_member,
   propose, qualify, sign_in_as, standings, unqualify, with_spring,
@@ -19,12 +19,22 @@ table Slot | start: Int | places: Int | credit: Int {
   evening  | 12         | 3           | 4
 }
 
+type Status = pending | accepted | declined | withdrawn | lapsed
+
+table Answer | status: Status {
+  accept     | :accepted
+  decline    | :declined
+  withdraw   | :withdrawn
+}
+
 type Action =
   | claim_slot(Who, Slot)
   | cancel_place(u8)  // A u8 picks one of the places or swaps that there are.
   | give(u8, Who)
   | exchange(u8, u8)
   | accept(u8)
+  | answer(u8, Answer)
+  | answer_as(Who, u8, Answer)
   | train(Who, Training)
   | leave(Who)
   | move_to_other_institute(Who)
@@ -34,14 +44,12 @@ type Actions = List<Action> where it.size <= 20
 
 data Place { slot: Slot, who: Who, institute: Int }
 
-data Offer {
-  id: Int,
-  from: Who,
-  to: Who,
-  offered: Slot,
-  wanted: Slot?,
-  is_pending: Bool = true,
-  is_accepted: Bool = false,
+data Offer { id: Int, from: Who, to: Who, offered: Slot, wanted: Slot?, status: Status = :pending }
+
+fn Offer.names(self, who: Who) -> Bool { @from == who or @to == who }
+
+fn Offer.answerer(self, answer: Answer) -> Who {
+  if answer is :withdraw { @from } else { @to }
 }
 
 data Model {
@@ -80,8 +88,9 @@ fn Model.remove(edit self, who: Who, slot: Slot) -> Bool {
   if not @holds(who, slot) or not @is_upcoming(slot) { return false }
   @places.retain(place => place.who != who or place.slot != slot)
   for edit offer in @offers {
+    if offer.status is not :pending { continue }
     if (offer.from == who and offer.offered == slot) or (offer.to == who and offer.wanted == slot) {
-      offer.is_pending = false
+      offer.status = :lapsed
     }
   }
 
@@ -140,6 +149,22 @@ fn Run.try_offer(edit self, from: Place, to: Who, wanted: Slot?) {
   }
 }
 
+fn Run.try_answer(edit self, who: Who, n: u8, answer: Answer) {
+  offer = pick(@model.offers, n) else return
+  reply = answer_swap(@people[Int(who)], offer.id, answer.name)
+  if @model.institutes[Int(who)] is none {
+    expect reply.status() == 401
+  } else if who != offer.answerer(answer) {
+    expect reply.status() == if offer.names(who) { 403 } else { 404 }
+  } else {
+    var next = copy @model
+    is_possible = offer.status == answer.status
+      or (offer.status is :pending and (answer is not :accept or next.swap(offer)))
+    next.offers[n % next.offers.size].status = answer.status
+    @compare(reply, is_possible, next)
+  }
+}
+
 fn Run.act(edit self, action: Action) {
   var next = copy @model
   match action {
@@ -163,13 +188,12 @@ fn Run.act(edit self, action: Action) {
       other = pick(next.places, m) else return
       if next.institutes[Int(place.who)] is not none { @try_offer(place, other.who, other.slot) }
     }
-    :accept(n) => {
+    :accept(n) => @act(:answer(n, :accept))
+    :answer(n, answer) => {
       offer = pick(next.offers, n) else return
-      if next.institutes[Int(offer.to)] is none { return }
-      is_possible = offer.is_accepted or (offer.is_pending and next.swap(offer))
-      next.offers[n % next.offers.size].is_accepted = true
-      @compare(answer_swap(@people[Int(offer.to)], offer.id, "accept"), is_possible, next)
+      @try_answer(offer.answerer(answer), n, answer)
     }
+    :answer_as(who, n, answer) => @try_answer(who, n, answer)
     :train(who, training) => {
       if next.training[Int(who)] == training { return }
       next.training[Int(who)] = training
@@ -208,6 +232,23 @@ fn Run.act(edit self, action: Action) {
   }
 }
 
+fn Offer.summary(self) -> Text { "{@id} {@status}" }
+
+fn swaps_seen_by(client: TestClient) -> List<Text> {
+  swaps = client.get("/swaps")
+  List.filled_by(swaps.int_at("items.size"), i => {
+    "{swaps.int_at("items.{i}.id")} {swaps.text_at("items.{i}.status")}"
+  })
+}
+
+fn Run.expect_own_swaps(self) {
+  for who in Who.all {
+    if @model.institutes[Int(who)] is none { continue }
+    own = @model.offers.filter(offer => offer.names(who))
+    expect swaps_seen_by(@people[Int(who)].client) == own.map(offer => offer.summary())
+  }
+}
+
 fn Run.expect_agreement(self, period: Int) {
   for slot in Slot.all {
     holders =
@@ -215,10 +256,7 @@ fn Run.expect_agreement(self, period: Int) {
     expect crew_of(id_of(slot)) == holders.sorted()
   }
 
-  pending = coordinator().get("/swaps?status=pending")
-  pending_ids = List.filled_by(pending.int_at("items.size"), i => pending.int_at("items.{i}.id"))
-  expect pending_ids == @model.offers.filter(offer => offer.is_pending).map(offer => offer.id)
-
+  expect swaps_seen_by(coordinator()) == @model.offers.map(offer => offer.summary())
   expect standings(period)
     == [@model.standing("CERN", 1, "4.50"), @model.standing("DESY", 2, "1.50")]
 }
@@ -248,5 +286,7 @@ test "the server agrees with a plain model" (actions: Actions, is_late: Bool) {
       run.act(action)
       run.expect_agreement(s.period)
     }
+
+    run.expect_own_swaps()
   })
 }
