@@ -9,7 +9,11 @@ import ./scenes {
 
 with scenarios
 
-type Who = ann | bo | dan | tim
+type Who = ann | bo | lee | dan | tim
+
+// Who sends a request that's about a member.
+type Sender = coordinator | themselves | lee | member(Who)
+
 type Training = untrained | trainee | qualified
 
 // In the order of their ids. Each lasts eight hours, so the last overlaps the one before it.
@@ -29,18 +33,21 @@ table Answer | status: Status {
 
 type Action =
   | claim_slot(Who, Slot)
-  | cancel_place(u8)  // A u8 picks one of the places or swaps that there are.
+  | cancel_place(Sender, u8)  // A u8 picks one of the places or swaps that there are.
   | give(u8, Who)
   | exchange(u8, u8)
   | accept(u8)
   | answer(u8, Answer)
   | answer_as(Who, u8, Answer)
   | train(Who, Training)
-  | leave(Who)
+  | remove(Sender, Who)
+  | set_leader(Who, Bool)
   | move_to_other_institute(Who)
   | pass_three_hours
 
 type Actions = List<Action> where it.size <= 20
+
+data Person { institute: Int?, training: Training = :qualified, is_leader: Bool = false }
 
 data Place { slot: Slot, who: Who, institute: Int }
 
@@ -54,13 +61,44 @@ fn Offer.answerer(self, answer: Answer) -> Who {
 
 data Model {
   hour: Int = -6,
-  institutes: List<Int?> = [1, 1, 2, 2],
-  training: List<Training> = [:qualified, :qualified, :qualified, :trainee],
+  people: List<Person> = [
+    Person { institute: 1 },
+    Person { institute: 1 },
+    Person { institute: 1, training: :untrained, is_leader: true },
+    Person { institute: 2 },
+    Person { institute: 2, training: :trainee },
+  ],
   places: List<Place> = [],
   offers: List<Offer> = [],
 }
 
 fn Model.is_upcoming(self, slot: Slot) -> Bool { @hour < slot.start }
+
+fn Model.has_left(self, who: Who) -> Bool { @people[Int(who)].institute is none }
+
+// None stands for the coordinator.
+fn Sender.acting_on(self, who: Who) -> Who? {
+  match self {
+    :coordinator => none
+    :themselves => who
+    :lee => Who.lee
+    :member(other) => other
+  }
+}
+
+// The status that a sender gets if they may not act for this member. Only a leader acts on a
+// roster.
+fn Model.denial(self, sender: Sender, who: Who, is_roster: Bool) -> Int? {
+  actor = try sender.acting_on(who)
+  (by, of) = (@people[Int(actor)], @people[Int(who)])
+  if @has_left(actor) { return 401 }
+  if is_roster and not by.is_leader { return 403 }
+  if actor == who or (by.is_leader and of.institute == by.institute and not of.is_leader) {
+    return none
+  }
+
+  404
+}
 
 fn Model.holds(self, who: Who, slot: Slot) -> Bool {
   @places.any(place => place.who == who and place.slot == slot)
@@ -72,14 +110,14 @@ fn Model.keeps_rules(self) -> Bool {
     at_once = @places.count(
       other => other.who == place.who and (other.slot.start - place.slot.start).abs() < 8
     )
-    is_trained = @training[Int(place.who)] != :untrained
-      and crew.any(other => @training[Int(other.who)] == :qualified)
+    is_trained = @people[Int(place.who)].training != :untrained
+      and crew.any(other => @people[Int(other.who)].training == :qualified)
     crew.size <= place.slot.places and at_once == 1 and (is_trained or not @is_upcoming(place.slot))
   })
 }
 
 fn Model.add(edit self, who: Who, slot: Slot) -> Bool {
-  institute = @institutes[Int(who)] else return false
+  institute = @people[Int(who)].institute else return false
   @places.push(Place { slot, who, institute })
   @is_upcoming(slot)
 }
@@ -132,6 +170,11 @@ fn Run.compare(edit self, reply: Reply, is_possible: Bool, next: Model) {
   }
 }
 
+fn Run.client(self, sender: Sender, who: Who) -> TestClient {
+  actor = sender.acting_on(who) else return coordinator()
+  @people[Int(actor)].client
+}
+
 fn Run.try_offer(edit self, from: Place, to: Who, wanted: Slot?) {
   reply = propose(
     @people[Int(from.who)],
@@ -152,7 +195,7 @@ fn Run.try_offer(edit self, from: Place, to: Who, wanted: Slot?) {
 fn Run.try_answer(edit self, who: Who, n: u8, answer: Answer) {
   offer = pick(@model.offers, n) else return
   reply = answer_swap(@people[Int(who)], offer.id, answer.name)
-  if @model.institutes[Int(who)] is none {
+  if @model.has_left(who) {
     expect reply.status() == 401
   } else if who != offer.answerer(answer) {
     expect reply.status() == if offer.names(who) { 403 } else { 404 }
@@ -169,24 +212,30 @@ fn Run.act(edit self, action: Action) {
   var next = copy @model
   match action {
     :claim_slot(who, slot) => {
-      if next.institutes[Int(who)] is none { return }
+      if next.has_left(who) { return }
       is_possible = next.add(who, slot)
       @compare(claim_shift(@people[Int(who)], id_of(slot)), is_possible, next)
     }
-    :cancel_place(n) => {
+    :cancel_place(sender, n) => {
       place = pick(next.places, n) else return
-      is_possible = next.remove(place.who, place.slot)
       path = "/shifts/{id_of(place.slot)}/crew/{@people[Int(place.who)].id}"
-      @compare(coordinator().delete(path), is_possible, next)
+      reply = @client(sender, place.who).delete(path)
+      if next.denial(sender, place.who, is_roster: false) is some(status) {
+        expect reply.status() == status
+        return
+      }
+
+      is_possible = next.remove(place.who, place.slot)
+      @compare(reply, is_possible, next)
     }
     :give(n, to) => {
       place = pick(next.places, n) else return
-      if next.institutes[Int(place.who)] is not none { @try_offer(place, to, none) }
+      if not next.has_left(place.who) { @try_offer(place, to, none) }
     }
     :exchange(n, m) => {
       place = pick(next.places, n) else return
       other = pick(next.places, m) else return
-      if next.institutes[Int(place.who)] is not none { @try_offer(place, other.who, other.slot) }
+      if not next.has_left(place.who) { @try_offer(place, other.who, other.slot) }
     }
     :accept(n) => @act(:answer(n, :accept))
     :answer(n, answer) => {
@@ -195,8 +244,8 @@ fn Run.act(edit self, action: Action) {
     }
     :answer_as(who, n, answer) => @try_answer(who, n, answer)
     :train(who, training) => {
-      if next.training[Int(who)] == training { return }
-      next.training[Int(who)] = training
+      if next.people[Int(who)].training == training { return }
+      next.people[Int(who)].training = training
       if training is :untrained {
         for slot in Slot.all { _ = next.remove(who, slot) }
       }
@@ -209,15 +258,27 @@ fn Run.act(edit self, action: Action) {
 
       @compare(reply, true, next)
     }
-    :leave(who) => {
-      if next.institutes[Int(who)] is none { return }
-      next.institutes[Int(who)] = none
+    :remove(sender, who) => {
+      reply = @client(sender, who).delete("/members/{@people[Int(who)].id}")
+      denial = next.denial(sender, who, is_roster: true)
+      if denial is not none or next.has_left(who) {
+        expect reply.status() == (denial else 404)
+        return
+      }
+
+      next.people[Int(who)] = Person { ..next.people[Int(who)], institute: none, is_leader: false }
       for slot in Slot.all { _ = next.remove(who, slot) }
-      @compare(coordinator().delete("/members/{@people[Int(who)].id}"), true, next)
+      @compare(reply, true, next)
+    }
+    :set_leader(who, is_leader) => {
+      if next.has_left(who) { return }
+      next.people[Int(who)].is_leader = is_leader
+      body = if is_leader { `{"role":"leader"}` } else { `{"role":"member"}` }
+      @compare(coordinator().put("/members/{@people[Int(who)].id}/role", body), true, next)
     }
     :move_to_other_institute(who) => {
-      institute = if next.institutes[Int(who)] == 1 { 2 } else { 1 }
-      next.institutes[Int(who)] = institute
+      institute = if next.people[Int(who)].institute == 1 { 2 } else { 1 }
+      next.people[Int(who)] = Person { ..next.people[Int(who)], institute, is_leader: false }
       for edit place in next.places {
         if place.who == who and @model.is_upcoming(place.slot) { place.institute = institute }
       }
@@ -243,7 +304,7 @@ fn swaps_seen_by(client: TestClient) -> List<Text> {
 
 fn Run.expect_own_swaps(self) {
   for who in Who.all {
-    if @model.institutes[Int(who)] is none { continue }
+    if @model.has_left(who) { continue }
     own = @model.offers.filter(offer => offer.names(who))
     expect swaps_seen_by(@people[Int(who)].client) == own.map(offer => offer.summary())
   }
@@ -276,7 +337,7 @@ test "the server agrees with a plain model" (actions: Actions, is_late: Bool) {
   set_time_limit(5m)
   with_spring(s => {
     expect add_shift(s.period, s.job, Slot.evening.start, places: 3, credit: 4) == id_of(:evening)
-    var run = Run { model: Model {}, people: [s.ann, s.bo, s.dan, s.tim], job: s.job }
+    var run = Run { model: Model {}, people: [s.ann, s.bo, s.lee, s.dan, s.tim], job: s.job }
     for action in opening { run.act(action) }
     if is_late {
       for _ in 0..4 { run.act(:pass_three_hours) }
