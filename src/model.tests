@@ -1,10 +1,11 @@
 // Runs generated actions on the server and on a plain model, and compares them after each one. The
 // model is written from SPEC.md and NOTES.md, and calls none of the server's code: it makes each
 // change on a copy, and keeps the copy if the rules hold for it.
+import json
 import server/scenarios { Reply, TestClient }
 import ./scenes {
-  Colleague, add_shift, answer_swap, claim_shift, coordinator, crew_of, go_to_hour, move_member,
-  propose, qualify, sign_in_as, standings, unqualify, with_spring,
+  Colleague, add_job, add_period, add_shift, open_period, answer_swap, claim_shift, coordinator,
+  crew_of, go_to_hour, move_member, propose, qualify, sign_in_as, standings, unqualify, with_spring,
 }
 
 with scenarios
@@ -16,12 +17,20 @@ type Sender = coordinator | themselves | lee | member(Who)
 
 type Training = untrained | trainee | qualified
 
-// In the order of their ids. Each lasts eight hours, so the last overlaps the one before it.
-table Slot | start: Int | places: Int | credit: Int {
-  night    | 0          | 2           | 2
-  day      | 8          | 2           | 1
-  evening  | 12         | 3           | 4
+// Jobs, periods and slots are each in the order of their ids.
+type Job = trigger | magnet
+type Period = spring | summer  // Spring is open from the start, and summer is a draft.
+
+// Each lasts eight hours, so several overlap.
+table Slot | period: Period | job: Job | start: Int | places: Int {
+  night    | :spring        | :trigger | 0          | 2
+  day      | :spring        | :trigger | 8          | 2
+  evening  | :spring        | :trigger | 12         | 3
+  ramp     | :summer        | :magnet  | 6          | 1
+  watch    | :summer        | :magnet  | 18         | 3
 }
+
+type Hundredths = Int where 0 <= it <= 500
 
 type Status = pending | accepted | declined | withdrawn | lapsed
 
@@ -39,7 +48,10 @@ type Action =
   | accept(u8)
   | answer(u8, Answer)
   | answer_as(Who, u8, Answer)
-  | train(Who, Training)
+  | train(Who, Job, Training)
+  | set_author(Sender, Who, Bool)
+  | set_credit(Slot, Hundredths)
+  | open_summer
   | remove(Sender, Who)
   | set_leader(Who, Bool)
   | move_to_other_institute(Who)
@@ -47,7 +59,12 @@ type Action =
 
 type Actions = List<Action> where it.size <= 20
 
-data Person { institute: Int?, training: Training = :qualified, is_leader: Bool = false }
+data Person {
+  institute: Int?,
+  training: List<Training>,  // For each job.
+  is_author: Bool = true,
+  is_leader: Bool = false,
+}
 
 data Place { slot: Slot, who: Who, institute: Int }
 
@@ -62,12 +79,14 @@ fn Offer.answerer(self, answer: Answer) -> Who {
 data Model {
   hour: Int = -6,
   people: List<Person> = [
-    Person { institute: 1 },
-    Person { institute: 1 },
-    Person { institute: 1, training: :untrained, is_leader: true },
-    Person { institute: 2 },
-    Person { institute: 2, training: :trainee },
+    Person { institute: 1, training: [:qualified, :trainee] },
+    Person { institute: 1, training: [:qualified, :untrained] },
+    Person { institute: 1, training: [:untrained, :qualified], is_leader: true },
+    Person { institute: 2, training: [:qualified, :qualified] },
+    Person { institute: 2, training: [:trainee, :qualified], is_author: false },
   ],
+  credits: List<Int> = [200, 100, 400, 75, 125],  // For each slot, in hundredths.
+  quotas: Map<Period, List<Int>> = Map.of_pairs([(:spring, [450, 150])]),  // For each open period.
   places: List<Place> = [],
   offers: List<Offer> = [],
 }
@@ -110,8 +129,9 @@ fn Model.keeps_rules(self) -> Bool {
     at_once = @places.count(
       other => other.who == place.who and (other.slot.start - place.slot.start).abs() < 8
     )
-    is_trained = @people[Int(place.who)].training != :untrained
-      and crew.any(other => @people[Int(other.who)].training == :qualified)
+    job = Int(place.slot.job)
+    is_trained = @people[Int(place.who)].training[job] != :untrained
+      and crew.any(other => @people[Int(other.who)].training[job] == :qualified)
     crew.size <= place.slot.places and at_once == 1 and (is_trained or not @is_upcoming(place.slot))
   })
 }
@@ -119,7 +139,7 @@ fn Model.keeps_rules(self) -> Bool {
 fn Model.add(edit self, who: Who, slot: Slot) -> Bool {
   institute = @people[Int(who)].institute else return false
   @places.push(Place { slot, who, institute })
-  @is_upcoming(slot)
+  @is_upcoming(slot) and @quotas.has(slot.period)
 }
 
 fn Model.remove(edit self, who: Who, slot: Slot) -> Bool {
@@ -146,10 +166,27 @@ fn Model.swap(edit self, offer: Offer) -> Bool {
   @remove(offer.from, offer.offered) and @add(offer.to, offer.offered)
 }
 
-fn Model.standing(self, name: Str, institute: Int, quota: Str) -> Text {
-  own = @places.filter(place => place.institute == institute)
-  earned = own.sum(place => if place.slot.start + 8 <= @hour { place.slot.credit } else { 0 })
-  "{name} {quota} {earned}.00 {own.sum(place => place.slot.credit) - earned}.00"
+// With two institutes, the largest remainder is the one over a half, and the first wins a tie. So
+// the first one's share is rounded to the nearest hundredth, and the second owes the rest.
+fn Model.open(edit self, period: Period) -> Bool {
+  slots = Slot.all.filter(slot => slot.period == period and @is_upcoming(slot))
+  total = slots.sum(slot => slot.places * @credits[Int(slot)])
+  authors = @people.filter(person => person.is_author and person.institute is not none)
+  if @quotas.has(period) or slots.is_empty() or authors.is_empty() { return false }
+  first =
+    (2 * total * authors.count(person => person.institute == 1) + authors.size) / (2 * authors.size)
+  @quotas[period] = [first, total - first]
+  true
+}
+
+fn amount(hundredths: Int) -> Text { "{hundredths / 100}.{(hundredths % 100).zero_pad(2)}" }
+
+fn Model.standing(self, period: Period, name: Str, institute: Int, quota: Int) -> Text {
+  own = @places.filter(place => place.slot.period == period and place.institute == institute)
+  held = own.sum(place => @credits[Int(place.slot)])
+  earned =
+    own.filter(place => place.slot.start + 8 <= @hour).sum(place => @credits[Int(place.slot)])
+  "{name} {amount(quota)} {amount(earned)} {amount(held - earned)}"
 }
 
 fn pick<T: Copy>(items: [T], n: u8) -> T? {
@@ -158,7 +195,7 @@ fn pick<T: Copy>(items: [T], n: u8) -> T? {
 
 fn id_of(slot: Slot) -> Int { Int(slot) + 1 }
 
-type Run { model: Model, people: List<Colleague>, job: Int }
+type Run { model: Model, people: List<Colleague> }
 
 // Expects the server to make a change just when the model allows it.
 fn Run.compare(edit self, reply: Reply, is_possible: Bool, next: Model) {
@@ -243,20 +280,42 @@ fn Run.act(edit self, action: Action) {
       @try_answer(offer.answerer(answer), n, answer)
     }
     :answer_as(who, n, answer) => @try_answer(who, n, answer)
-    :train(who, training) => {
-      if next.people[Int(who)].training == training { return }
-      next.people[Int(who)].training = training
+    :train(who, job, training) => {
+      if next.people[Int(who)].training[Int(job)] == training { return }
+      next.people[Int(who)].training[Int(job)] = training
       if training is :untrained {
-        for slot in Slot.all { _ = next.remove(who, slot) }
+        for slot in Slot.all.filter(slot => slot.job == job) { _ = next.remove(who, slot) }
       }
 
       reply = match training {
-        :untrained => unqualify(@people[Int(who)], @job)
-        :trainee => qualify(@people[Int(who)], @job, :trainee)
-        :qualified => qualify(@people[Int(who)], @job, :qualified)
+        :untrained => unqualify(@people[Int(who)], Int(job) + 1)
+        :trainee => qualify(@people[Int(who)], Int(job) + 1, :trainee)
+        :qualified => qualify(@people[Int(who)], Int(job) + 1, :qualified)
       }
 
       @compare(reply, true, next)
+    }
+    :set_author(sender, who, is_author) => {
+      body = json.object().put("is_author", is_author).finish()
+      reply = @client(sender, who).patch("/members/{@people[Int(who)].id}", body)
+      if next.denial(sender, who, is_roster: true) is some(status) {
+        expect reply.status() == status
+        return
+      }
+
+      next.people[Int(who)].is_author = is_author
+      @compare(reply, true, next)
+    }
+    :set_credit(slot, hundredths) => {
+      next.credits[Int(slot)] = hundredths
+      is_possible = next.is_upcoming(slot) and not next.places.any(place => place.slot == slot)
+      reply =
+        coordinator().put("/shifts/{id_of(slot)}/credit", "\{\"credit\":{amount(hundredths)}}")
+      @compare(reply, is_possible, next)
+    }
+    :open_summer => {
+      is_possible = next.open(:summer)
+      @compare(open_period(Int(Period.summer) + 1), is_possible, next)
     }
     :remove(sender, who) => {
       reply = @client(sender, who).delete("/members/{@people[Int(who)].id}")
@@ -310,7 +369,7 @@ fn Run.expect_own_swaps(self) {
   }
 }
 
-fn Run.expect_agreement(self, period: Int) {
+fn Run.expect_agreement(self) {
   for slot in Slot.all {
     holders =
       @model.places.filter(place => place.slot == slot).map(place => @people[Int(place.who)].id)
@@ -318,8 +377,12 @@ fn Run.expect_agreement(self, period: Int) {
   }
 
   expect swaps_seen_by(coordinator()) == @model.offers.map(offer => offer.summary())
-  expect standings(period)
-    == [@model.standing("CERN", 1, "4.50"), @model.standing("DESY", 2, "1.50")]
+  for period, quotas in @model.quotas {
+    expect standings(Int(period) + 1) == [
+      @model.standing(period, "CERN", 1, quotas[0]),
+      @model.standing(period, "DESY", 2, quotas[1]),
+    ]
+  }
 }
 
 // Runs start from these, so that few of their actions are spent on empty shifts.
@@ -333,21 +396,74 @@ const opening: List<Action> = [
   :give(3, :ann),
 ]
 
-test "the server agrees with a plain model" (actions: Actions, is_late: Bool) {
-  set_time_limit(5m)
-  with_spring(s => {
-    expect add_shift(s.period, s.job, Slot.evening.start, places: 3, credit: 4) == id_of(:evening)
-    var run = Run { model: Model {}, people: [s.ann, s.bo, s.lee, s.dan, s.tim], job: s.job }
-    for action in opening { run.act(action) }
-    if is_late {
-      for _ in 0..4 { run.act(:pass_three_hours) }
-    }
+// Some runs go on with these, and others leave summer to be opened by chance.
+const summer_opening: List<Action> = [
+  :open_summer,
+  :claim_slot(:lee, :ramp),
+  :claim_slot(:tim, :watch),
+  :claim_slot(:ann, :watch),
+  :exchange(6, 2),  // This one crosses jobs and periods.
+  :give(5, :lee),
+]
 
+fn compare_with_model(start: [Action], actions: [Action]) {
+  with_spring(s => {
+    (summer, magnet) = (add_period("Summer"), add_job("Magnet"))
+    expect add_shift(s.period, s.job, Slot.evening.start, places: 3, credit: 4) == id_of(:evening)
+    expect add_shift(summer, magnet, Slot.ramp.start, places: 1, credit: 0.75) == id_of(:ramp)
+    expect add_shift(summer, magnet, Slot.watch.start, places: 3, credit: 1.25) == id_of(:watch)
+    for member in [s.lee, s.dan, s.tim] { _ = qualify(member, magnet, :qualified) }
+    _ = qualify(s.ann, magnet, :trainee)
+
+    var run = Run { model: Model {}, people: [s.ann, s.bo, s.lee, s.dan, s.tim] }
+    for action in start { run.act(action) }
+    run.expect_agreement()
     for action in actions {
       run.act(action)
-      run.expect_agreement(s.period)
+      run.expect_agreement()
     }
 
     run.expect_own_swaps()
   })
+}
+
+test "the server agrees with a plain model" (
+  actions: Actions,
+  is_summer_open: Bool,
+  is_late: Bool,
+) {
+  set_time_limit(5m)
+  var start = copy opening
+  if is_summer_open { start.extend(summer_opening) }
+  if is_late { start.grow_by(4, :pass_three_hours) }
+  compare_with_model(start, actions)
+}
+
+// Generated actions seldom get far enough for all of this.
+test "the server agrees with a plain model, from a draft until every shift has ended" {
+  set_time_limit(5m)
+  drafting: List<Action> = [
+    :claim_slot(:lee, :ramp),
+    :set_author(:lee, :bo, false),
+    :set_author(:lee, :tim, true),
+    :set_author(:coordinator, :tim, true),
+    :set_credit(:ramp, 76),
+  ]
+  running: List<Action> = [
+    :answer(1, :decline),
+    :answer(2, :withdraw),
+    :accept(4),
+    :accept(3),
+    :accept(3),
+    :accept(0),
+    :train(:dan, :magnet, :untrained),
+    :cancel_place(:lee, 2),
+    :move_to_other_institute(:lee),
+  ]
+  leaving: List<Action> = [:remove(:coordinator, :dan), :move_to_other_institute(:bo), :open_summer]
+  half_a_day = List.filled(4, Action.pass_three_hours)
+  compare_with_model(
+    opening,
+    drafting + summer_opening + running + half_a_day + leaving + half_a_day + half_a_day,
+  )
 }
