@@ -456,6 +456,7 @@ test "the server agrees with a plain model, from a draft until every shift has e
     :accept(3),
     :accept(3),
     :accept(0),
+    :train(:ann, :magnet, :untrained),
     :train(:dan, :magnet, :untrained),
     :cancel_place(:lee, 2),
     :move_to_other_institute(:lee),
