@@ -119,10 +119,13 @@ test "no route lets a role do more than it may" {
   access_test.run(with_server, set_up_institute, exceptions, read_rows: test_db.rows)
 }
 
-// A seed takes most of a minute on Postgres, so this tries two, and not all 128.
-test "no sequence of requests breaks a rule of the database, or gets a 500" {
+// All 128 seeds take over 20 minutes on four cores, which is too long for the gate. To run them
+// after a large change, remove the `where`.
+type Seed = request_search.Seed where it < 16
+
+test "no sequence of requests breaks a rule of the database, or gets a 500" (seed: Seed) {
   set_time_limit(10m)
-  request_search.run(with_server, each(0, 1), name => {
+  request_search.run(with_server, seed, name => {
     Customer { people: [coordinator()] + set_up_institute(name).people }
   })
 }
