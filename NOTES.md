@@ -13,6 +13,11 @@ SPEC.md doesn't settle these. Each says what the service does until the owner de
   their quota that way, so the coordinator should look at the rosters before opening a period.
 - **What if someone doesn't turn up?** Attendance isn't recorded. Whoever holds a shift when it
   starts has earned its credit when it ends.
+- **May a leader know a member's token?** Yes, if they issued it. They can then act as that member
+  and see their swaps, until the member replaces it. That lasts even if the leader is demoted or
+  removed, or the member becomes a leader, so members should replace the token that they're given.
+- **Is the number of swaps private?** No. Swaps are numbered in order, so a member can tell from
+  their own roughly how many others there have been, though not whose or of what.
 
 ## What must always hold
 1. A trainee never holds a shift without someone who is qualified for its job.
@@ -22,6 +27,9 @@ SPEC.md doesn't settle these. Each says what the service does until the owner de
 5. No shift has more people than places, and nobody holds two shifts at the same time.
 6. Members act only for themselves, leaders only for their own institute, and only the coordinator
    sets credit and opens periods.
+7. A booking is in an open period. Until its shift starts, its credit is booked to its member's
+   institute, and someone who has left holds no such shift.
+8. A swap is shown only to its two members and the coordinator.
 
 ## Other rules
 - A leader can't edit, remove or issue a token for another leader.

@@ -87,10 +87,11 @@ coordinator isn't a member. "Leader" means the leader of that member's institute
   trainee with nobody qualified, or more people than places. These rules refuse nothing else, apart
   from taking a shift that one holds, or giving up one that one doesn't. The other holders stay as
   they were, and a hand-over changes exactly one place.
-- A request moves a swap's shifts at most once, and only if it's the recipient's acceptance of a
-  swap that it read as pending. Such an acceptance succeeds only after saving the swap as accepted,
-  and then each of its sides. A side passes the giver's place to the taker, credits it to the
-  institute that was read for the taker, and leaves the rest of the crew alone.
+- Answering a swap moves its shifts at most once, and only if it's the recipient's acceptance of a
+  swap that was read as pending. Proposing, declining or withdrawing one moves nothing.
+- Such an acceptance succeeds only after saving the swap as accepted, and then each of its sides. A
+  side passes the giver's place to the taker, credits it to the institute that was read for the
+  taker, and leaves the rest of the crew alone.
 - No route writes a booking except by saving a change that has passed the crew's rules. Saving one
   sends a write for each place that changes, and for no other.
 - Given a total and the counts of authors, the quotas add up to the total, and each is less than a
@@ -98,11 +99,12 @@ coordinator isn't a member. "Leader" means the leader of that member's institute
   hundredths go to the largest remainders, or in a tie to the earlier count, and more authors never
   means a smaller quota.
 
-The proofs don't see SQL, so loading and saving crews and swaps, and counting the authors and the
-total, are only tested.
+The proofs stop at SQL. They know which reads and writes are called for, and not what those find or
+change. Nor do they say that a fair request succeeds, beyond the crew's rules and the quotas.
 
 **Checked by the database at each commit,** whichever route or program writes:
-- No trainee is alone, no shift is overfull, and nobody holds two shifts at once.
+- No trainee is alone, no shift is overfull, and nobody holds two shifts at once. Until its shift
+  starts, a booking has its member's level for that job.
 - A swap begins as pending, and keeps its terms. While it's pending, each giver holds their place.
   The commit that accepts it leaves each taker holding that place, and its giver not. Once it has
   been answered, it isn't changed.
@@ -113,7 +115,15 @@ total, are only tested.
   someone who has left has none.
 - A shift that's held isn't changed. Once it has started, neither it nor its bookings are.
 
-**Only tested:** who may do what, and the report.
-The tests include
-races, crashes and lost replies, a comparison with a plain model, and test/rush.py, which runs two
-real copies of the server.
+"Upcoming" and "started" go by the time at which the transaction began.
+
+**Only tested:**
+- That fair requests succeed, and that the report's sums are right.
+- Who may do what, and that no reply has a token's hash.
+- That a swap is shown only to its two members and the coordinator. Its id is no secret (NOTES.md).
+- That the spare hundredths are stored as they were worked out, with a tie going to the institute
+  that was added first.
+
+The tests include races, crashes and lost replies, every route as every role, a comparison with a
+plain model, a search for a request that breaks a rule (16 of its 128 seeds), and test/rush.py,
+which runs two real copies of the server.
