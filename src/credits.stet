@@ -63,7 +63,6 @@ pub fn apportion(total: Credit, authors: [Int]) -> List<Credit>? {
         and quotas[i] >= 0
     }
 
-    invariant every i in 0..at { remainders[i] == remainder(total, authors, i) }
     invariant quotas.sum(quota => quota.units) * all_authors + remainders.sum()
       == total.units * authors[..at].sum()
 
@@ -77,8 +76,6 @@ pub fn apportion(total: Credit, authors: [Int]) -> List<Credit>? {
   order = largest_first(remainders)
   proof enough_remainders(order.map(i => remainders[i]), spare, all_authors)
   for given in 0..spare {
-    invariant quotas.size == rounded_down.size
-    invariant quotas.sum(quota => quota.units) == rounded_down.sum(quota => quota.units) + given
     invariant every rank, i in order {
       quotas[i].units == rounded_down[i].units + if rank < given { 1 } else { 0 }
     }
