@@ -89,9 +89,17 @@ fn create_swap(me: Member, edit tx: Tx, terms: Terms) -> Created<Swap> {
 
 fn accept(me: Member, edit tx: Tx, id: Int) -> Swap { settle(me, edit tx, id, :accept) }
 
-fn decline(me: Member, edit tx: Tx, id: Int) -> Swap { settle(me, edit tx, id, :decline) }
+fn decline(me: Member, edit tx: Tx, id: Int) -> Swap {
+  claim carry_out never called
 
-fn withdraw(me: Member, edit tx: Tx, id: Int) -> Swap { settle(me, edit tx, id, :withdraw) }
+  settle(me, edit tx, id, :decline)
+}
+
+fn withdraw(me: Member, edit tx: Tx, id: Int) -> Swap {
+  claim carry_out never called
+
+  settle(me, edit tx, id, :withdraw)
+}
 
 fn settle(me: Member, edit tx: Tx, id: Int, answer: Answer) -> Swap {
   // Shifts move only when the recipient accepts a swap that's still pending, and only once.
