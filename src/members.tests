@@ -1,5 +1,5 @@
 import tasks
-import server/scenarios
+import server/scenarios { wait }
 import ./scenes {
   add_institute, add_leader, add_member, coordinator, new_member, with_server, with_token, cancel,
   claim_shift, crew_of, go_to_hour, move_member, refusal, sign_in_as, standings, with_spring,
@@ -61,6 +61,23 @@ test "a member replaces only their own token, which ends the last one" {
     expect ann.client.get("/me").status() == 401
     expect with_token("ann", token).get("/me").text_at("name") == "ann"
     expect coordinator().get("/me").status() == 403
+  })
+}
+
+test "a request that's still arriving can't use a token that has been replaced to get another" {
+  with_server(() => {
+    ann = add_member("ann", add_institute("CERN"))
+    thief = ann.client.with_slow_body(2s)
+    (stolen, replaced) = tasks.all(
+      () => thief.post("/members/{ann.id}/token", `{}`),
+      () => {
+        wait(500ms)
+        ann.client.post("/members/{ann.id}/token", "")
+      },
+    )
+
+    expect stolen.status() == 401
+    expect with_token("ann", replaced.text_at("token")).get("/me").status() == 200
   })
 }
 
