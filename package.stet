@@ -10,3 +10,7 @@ limits src/main.stet
   only src/bookings may use src/access.bookings_to_save
   only src/swaps may use src/access.swaps_of_place
   nobody may use db.unchecked
+
+  // The library's own callers were signed in before the request's body arrived. Those of
+  // src/access check the token again, in the request's transaction.
+  nobody may use http.SignedIn.admit, http.IfSignedIn.admit, http.MaybeStaff.admit, verbs.HasRole.admit
