@@ -30,6 +30,7 @@ SPEC.md doesn't settle these. Each says what the service does until the owner de
 7. A booking is in an open period. Until its shift starts, its credit is booked to its member's
    institute, and someone who has left holds no such shift.
 8. A swap is shown only to its two members and the coordinator.
+9. A member's token that has ended is refused, even in a request that was still arriving.
 
 ## Other rules
 - A leader can't edit, remove or issue a token for another leader.

@@ -119,7 +119,7 @@ change. Nor do they say that a fair request succeeds, beyond the crew's rules an
 
 **Only tested:**
 - That fair requests succeed, and that the report's sums are right.
-- Who may do what, and that no reply has a token's hash.
+- Who may do what, that an ended token is refused at once, and that no reply has a token's hash.
 - That a swap is shown only to its two members and the coordinator. Its id is no secret (NOTES.md).
 - That the spare hundredths are stored as they were worked out, with a tie going to the institute
   that was added first.

@@ -19,63 +19,80 @@ pub type Role = member | leader
 pub Role is Json
 pub Role is Row
 
+// Whose token a request came with.
+pub type Bearer = coordinator | member(MemberToken)
+
+pub type MemberToken { member_id: Int, hash: [u8; 32] }
+
+fn Bearer.account_id(self) -> Text {
+  match self {
+    :coordinator => "coordinator"
+    :member(token) => "{token.member_id}"
+  }
+}
+
 // The coordinator outranks every member, but isn't one, and belongs to no institute.
-pub type Coordinator = Staff<Text>
+pub type Coordinator = Staff<Bearer>
 
 pub const coordinator_rank = Role.all.size
-const coordinator_id: Str = "coordinator"
 
 data Membership is Row { id: Int, institute_id: Int, role: Role }
 
 // The coordinator's token is a setting. A member's is stored, as its hash.
-pub fn sign_in(request: http.SignInRequest, coordinator_token: keys.Key) -> auth.SignIn<Text> {
+pub fn sign_in(request: http.SignInRequest, coordinator_token: keys.Key) -> auth.SignIn<Bearer> {
   proof = auth.verify_key("COORDINATOR_TOKEN", request.bearer(), coordinator_token) catch e {
     return auth.key_unavailable(e)
   }
 
   if proof is not none {
-    return auth.by_proof_lookup(proof, _ => :found(copy coordinator_id, coordinator_rank))
+    return auth.by_proof_lookup_with_id(
+      proof,
+      _ => :found(Bearer.coordinator, coordinator_rank),
+      bearer => bearer.account_id(),
+    )
   }
 
-  auth.by_hash(request.bearer(), hash => {
-    found = Members.whole().find_by_token<TokenOwner>("token_hash", hash) else return :unknown
-    :found("{found.id}", Int(found.role))
-  })
+  auth.by_hash_with_id(request.bearer(), hash => find_bearer(hash), bearer => bearer.account_id())
 }
 
 data TokenOwner is Row { id: Int, role: Role }
 
-// Reads the caller's row again in the request's own transaction, since their role or institute may
-// have changed since they were signed in.
-fn membership_of(edit tx: Tx, caller: SignedIn<Text>) -> Membership {
-  id = caller.id.to_int() else panic("a member is signed in by their row's id")
+fn find_bearer(hash: [u8; 32]) -> auth.LookupResult<Bearer> {
+  found = Members.whole().find_by_token<TokenOwner>("token_hash", hash) else return :unknown
+  :found(:member(MemberToken { member_id: found.id, hash }), Int(found.role))
+}
+
+// A request is signed in before its body has arrived, and its token may have ended since. So this
+// looks for it again, in the request's own transaction.
+fn membership_of(edit tx: Tx, token: MemberToken) -> Membership {
   tx.one<Membership>("""
-    select id, institute_id, role from {Members.rows()} where id = {id} and institute_id is not null
+    select id, institute_id, role from {Members.rows()}
+    where id = {token.member_id} and token_hash = {token.hash} and institute_id is not null
     """)
-    else fail error.new(401, "You have left the collaboration.")
+    else fail error.new(401, "That token has ended.")
 }
 
 type Identity = coordinator | member(Membership)
 
-// The coordinator or a member, for a route whose reach depends on which.
+// The coordinator or a member.
 pub check User { identity: Identity }
 
-pub User is verbs.Caller<Text> {
+pub User is verbs.Caller<Bearer> {
   checks = ["coordinator or current member"]
-  fn admit(take by: SignedIn<Text>, _given: (), edit tx: Tx) -> User {
-    if by.id == coordinator_id { return User { identity: :coordinator } }
-    User { identity: :member(membership_of(edit tx, by)) }
+  fn admit(take by: SignedIn<Bearer>, _given: (), edit tx: Tx) -> User {
+    :member(token) = by.id else return User { identity: :coordinator }
+    User { identity: :member(membership_of(edit tx, token)) }
   }
 }
 
 // A member, acting for themselves.
 pub check Member { pub readonly id: Int }
 
-pub Member is verbs.Caller<Text> {
+pub Member is verbs.Caller<Bearer> {
   checks = ["current member"]
-  fn admit(take by: SignedIn<Text>, _given: (), edit tx: Tx) -> Member {
-    if by.id == coordinator_id { fail error.forbidden("The coordinator isn't a member.") }
-    Member { id: membership_of(edit tx, by).id }
+  fn admit(take by: SignedIn<Bearer>, _given: (), edit tx: Tx) -> Member {
+    :member(token) = by.id else fail error.forbidden("The coordinator isn't a member.")
+    Member { id: membership_of(edit tx, token).id }
   }
 }
 

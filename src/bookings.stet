@@ -14,7 +14,7 @@ import ./qualifications
 import ./shifts { Shift }
 import ./swaps
 
-pub fn add_routes(edit router: http.Router<Text>) {
+pub fn add_routes(edit router: http.Router<access.Bearer>) {
   router.change("POST /shifts/:shift_id/crew", claim_place)
   router.change("DELETE /shifts/:shift_id/crew/:member_id", cancel_place)
 }

@@ -3,14 +3,14 @@ import error
 import json { Json }
 import sql { Row }
 import server/db { Page, Tx }
-import server/http { Created, SignedIn }
+import server/http { Created }
 import server/row_ids { Id }
 import server/verbs { Verbs }
-import ./access { Coordinator, Institutes }
+import ./access { Coordinator, Institutes, User }
 import ./api { Name, Paging }
 
-pub fn add_routes(edit router: http.Router<Text>) {
-  router.read("GET /institutes", list_institutes)
+pub fn add_routes(edit router: http.Router<access.Bearer>) {
+  router.query("GET /institutes", list_institutes)
   router.change("POST /institutes", create_institute)
 }
 
@@ -21,8 +21,8 @@ pub fn require_known(edit tx: Tx, id: Int) {
   _ = tx.find<Institute>(access.institutes(), id) else fail error.not_found("No such institute.")
 }
 
-fn list_institutes(_: SignedIn<Text>, paging: Paging) -> Page<Institute> {
-  db.page<Institute>(access.institutes(), "id", paging.page())
+fn list_institutes(_: User, edit tx: Tx, paging: Paging) -> Page<Institute> {
+  tx.page<Institute>(access.institutes(), "id", paging.page())
 }
 
 data NewInstitute is Json { name: Name }

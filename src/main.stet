@@ -27,7 +27,7 @@ claim never uses swaps.carry_out except [swaps.settle]
 // No route writes a booking except by saving a plan, whose crew has passed the rules.
 claim never uses access.bookings_to_save except [bookings.Plan.save]
 
-fn add_routes(edit router: http.Router<Text>) {
+fn add_routes(edit router: http.Router<access.Bearer>) {
   institutes.add_routes(edit router)
   members.add_routes(edit router)
   qualifications.add_routes(edit router)

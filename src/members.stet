@@ -4,7 +4,7 @@ import json { Json }
 import sql { Row }
 import server/auth
 import server/db { Page, Tx }
-import server/http { Created, SignedIn }
+import server/http { Created }
 import server/row
 import server/row_ids { Id }
 import server/verbs { Verbs }
@@ -13,9 +13,9 @@ import ./api { Name, Paging }
 import ./bookings
 import ./institutes
 
-pub fn add_routes(edit router: http.Router<Text>) {
+pub fn add_routes(edit router: http.Router<access.Bearer>) {
   router.query("GET /me", show_self)
-  router.read("GET /members", list_members)
+  router.query("GET /members", list_members)
   router.query("GET /members/:id", show_member)
   router.change("POST /members", create_member)
   router.change("PATCH /members/:id", edit_member)
@@ -37,14 +37,14 @@ pub fn find(edit tx: Tx, id: Int) -> Person { error.found(tx.find<Person>(access
 
 fn show_self(me: Member, edit tx: Tx) -> Person { find(edit tx, me.id) }
 
-fn show_member(_: SignedIn<Text>, edit tx: Tx, id: Int) -> Person { find(edit tx, id) }
+fn show_member(_: User, edit tx: Tx, id: Int) -> Person { find(edit tx, id) }
 
 data Filter is http.Query { institute_id: Int? = none }
 
-fn list_members(_: SignedIn<Text>, filter: Filter, paging: Paging) -> Page<Person> {
+fn list_members(_: User, edit tx: Tx, filter: Filter, paging: Paging) -> Page<Person> {
   var rows = access.members().where("institute_id is not null")
   if filter.institute_id is some(id) { rows = rows.where("institute_id = {id}") }
-  db.page<Person>(rows, "id", paging.page())
+  tx.page<Person>(rows, "id", paging.page())
 }
 
 data NewMember is Json { name: Name, institute_id: Int, is_author: Bool }

@@ -3,15 +3,15 @@ import error
 import json { Json }
 import sql { Row }
 import server/db { Page, Tx }
-import server/http { Created, SignedIn }
+import server/http { Created }
 import server/row_ids { Id }
 import server/verbs { Verbs }
-import ./access { Coordinator, Periods }
+import ./access { Coordinator, Periods, User }
 import ./api { Name, Paging }
 import ./credits { Credit }
 
-pub fn add_routes(edit router: http.Router<Text>) {
-  router.read("GET /periods", list_periods)
+pub fn add_routes(edit router: http.Router<access.Bearer>) {
+  router.query("GET /periods", list_periods)
   router.query("GET /periods/:id", show_period)
   router.change("POST /periods", create_period)
   router.change("DELETE /periods/:id", delete_draft)
@@ -47,11 +47,11 @@ pub fn require_open(edit tx: Tx, id: Int) {
   }
 }
 
-fn list_periods(_: SignedIn<Text>, paging: Paging) -> Page<Period> {
-  db.page<Period>(access.periods(), "id", paging.page())
+fn list_periods(_: User, edit tx: Tx, paging: Paging) -> Page<Period> {
+  tx.page<Period>(access.periods(), "id", paging.page())
 }
 
-fn show_period(_: SignedIn<Text>, edit tx: Tx, id: Int) -> Period { find(edit tx, id) }
+fn show_period(_: User, edit tx: Tx, id: Int) -> Period { find(edit tx, id) }
 
 data NewPeriod is Json { name: Name, starts_at: Moment, ends_at: Moment }
   where starts_at < ends_at, "must end after it starts"

@@ -3,17 +3,17 @@ import error
 import json { Json }
 import sql { Row }
 import server/db { Page, Tx }
-import server/http { Created, SignedIn }
+import server/http { Created }
 import server/row_ids { Id }
 import server/verbs { Verbs }
-import ./access { Coordinator, Jobs }
+import ./access { Coordinator, Jobs, User }
 import ./api { Name, Paging }
 import ./bookings
 import ./crews { Level }
 import ./members
 
-pub fn add_routes(edit router: http.Router<Text>) {
-  router.read("GET /jobs", list_jobs)
+pub fn add_routes(edit router: http.Router<access.Bearer>) {
+  router.query("GET /jobs", list_jobs)
   router.change("POST /jobs", create_job)
   router.query("GET /members/:member_id/qualifications", list_qualifications)
   router.change("PUT /members/:member_id/qualifications/:job_id", grant)
@@ -27,8 +27,8 @@ pub fn require_job(edit tx: Tx, id: Int) {
   _ = tx.find<Job>(access.jobs(), id) else fail error.not_found("No such job.")
 }
 
-fn list_jobs(_: SignedIn<Text>, paging: Paging) -> Page<Job> {
-  db.page<Job>(access.jobs(), "id", paging.page())
+fn list_jobs(_: User, edit tx: Tx, paging: Paging) -> Page<Job> {
+  tx.page<Job>(access.jobs(), "id", paging.page())
 }
 
 data NewJob is Json { name: Name }
@@ -50,7 +50,7 @@ pub fn level_of(edit tx: Tx, member_id: Int, job_id: Int) -> Level? {
 }
 
 fn list_qualifications(
-  _: SignedIn<Text>,
+  _: User,
   edit tx: Tx,
   member_id: Int,
   paging: Paging,

@@ -9,7 +9,9 @@ import ./access { Coordinator }
 import ./credits { Credit }
 import ./periods { Period }
 
-pub fn add_routes(edit router: http.Router<Text>) { router.change("POST /periods/:id/open", open) }
+pub fn add_routes(edit router: http.Router<access.Bearer>) {
+  router.change("POST /periods/:id/open", open)
+}
 
 data Authorship is Row { institute_id: Int, authors: Int }
 data Quota is Row { period_id: Int, institute_id: Int, authors: Int, credit: Credit }

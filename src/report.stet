@@ -2,13 +2,13 @@
 import json { Json }
 import sql { Row }
 import server/db { Tx }
-import server/http { SignedIn }
+import server/http
 import server/verbs { Verbs }
-import ./access
+import ./access { User }
 import ./credits { Credit }
 import ./periods { Period }
 
-pub fn add_routes(edit router: http.Router<Text>) {
+pub fn add_routes(edit router: http.Router<access.Bearer>) {
   router.query("GET /periods/:id/report", show_report)
 }
 
@@ -26,7 +26,7 @@ data Report is Json { period: Period, institutes: List<Standing> }
 
 // Credit goes by each booking's institute, and never by where its member is today. An institute
 // that had no authors when the period opened has no quota's row, and owes nothing.
-fn show_report(_: SignedIn<Text>, edit tx: Tx, id: Int) -> Report {
+fn show_report(_: User, edit tx: Tx, id: Int) -> Report {
   periods.require_open(edit tx, id)
   institutes = tx.all<Standing>("""
     select *, quota - earned - booked as outstanding from (

@@ -4,10 +4,10 @@ import format
 import json { Json }
 import sql { Row }
 import server/db { Page, Tx }
-import server/http { Created, SignedIn }
+import server/http { Created }
 import server/row
 import server/verbs { Verbs }
-import ./access { Coordinator }
+import ./access { Coordinator, User }
 import ./api { Paging }
 import ./bookings { Booking }
 import ./credits { ShiftCredit }
@@ -15,7 +15,7 @@ import ./crews { Places }
 import ./periods
 import ./qualifications
 
-pub fn add_routes(edit router: http.Router<Text>) {
+pub fn add_routes(edit router: http.Router<access.Bearer>) {
   router.query("GET /shifts", list_shifts)
   router.query("GET /shifts/:id", show_shift)
   router.change("POST /shifts", create_shift)
@@ -65,18 +65,13 @@ fn require_unheld(edit tx: Tx, id: Int) {
 
 data CrewedShift is Json { shift: format.Flat<Shift>, crew: List<Booking> }
 
-fn show_shift(_: SignedIn<Text>, edit tx: Tx, id: Int) -> CrewedShift {
+fn show_shift(_: User, edit tx: Tx, id: Int) -> CrewedShift {
   CrewedShift { shift: format.Flat(find(edit tx, id)), crew: bookings.on_shifts(edit tx, [id]) }
 }
 
 data Filter is http.Query { period_id: Int? = none, job_id: Int? = none, member_id: Int? = none }
 
-fn list_shifts(
-  _: SignedIn<Text>,
-  edit tx: Tx,
-  filter: Filter,
-  paging: Paging,
-) -> Page<CrewedShift> {
+fn list_shifts(_: User, edit tx: Tx, filter: Filter, paging: Paging) -> Page<CrewedShift> {
   var rows = access.shifts()
   if filter.period_id is some(id) { rows = rows.where("period_id = {id}") }
   if filter.job_id is some(id) { rows = rows.where("job_id = {id}") }

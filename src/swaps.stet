@@ -12,7 +12,7 @@ import ./bookings { Plan }
 import ./members
 import ./shifts
 
-pub fn add_routes(edit router: http.Router<Text>) {
+pub fn add_routes(edit router: http.Router<access.Bearer>) {
   router.query("GET /swaps", list_swaps)
   router.query("GET /swaps/:id", show_swap)
   router.change("POST /swaps", create_swap)
