@@ -51,6 +51,19 @@ test "only the coordinator appoints leaders, and only leaders maintain a roster"
   })
 }
 
+test "a leader can't act as a new leader with the token that they issued them" {
+  with_server(() => {
+    cern = add_institute("CERN")
+    (lee, ann, bo) = (add_leader("lee", cern), add_member("ann", cern), add_member("bo", cern))
+    lee_as_ann = with_token("lee", lee.client.post("/members/{ann.id}/token", "").text_at("token"))
+    expect coordinator().put("/members/{ann.id}/role", `{"role":"leader"}`).status() == 200
+    expect coordinator().delete("/members/{lee.id}").status() == 204
+
+    expect lee_as_ann.delete("/members/{bo.id}").status() == 401
+    expect sign_in_as("ann", ann.id).client.delete("/members/{bo.id}").status() == 204
+  })
+}
+
 test "a member replaces only their own token, which ends the last one" {
   with_server(() => {
     cern = add_institute("CERN")
