@@ -339,5 +339,16 @@ pub Migrations is db.Schema {
           where shift_id = new.wanted_shift_id and member_id in (new.proposer_id, new.recipient_id))
         """,
     ),
+
+    // Whoever issued a token may still know it, so it never gains another institute or a higher
+    // role than it had.
+    db_rules.on_update(
+      "token_gains_no_rights",
+      "member",
+      """
+        new.token_hash is null or new.token_hash is distinct from old.token_hash
+          or (new.institute_id = old.institute_id and new.role in (old.role, 'member'))
+        """,
+    ),
   ]
 }

@@ -204,3 +204,12 @@ test "the database refuses an upcoming shift for someone who has left" {
     )
   })
 }
+
+test "the database refuses to let a token gain a role or another institute" {
+  with_server(() => {
+    _ = add_member("ann", add_institute("CERN"))
+    _ = add_institute("DESY")
+    expect database_refuses("update member set role = 'leader'", "token_gains_no_rights")
+    expect database_refuses("update member set institute_id = 2", "token_gains_no_rights")
+  })
+}
