@@ -13,9 +13,9 @@ SPEC.md doesn't settle these. Each says what the service does until the owner de
   their quota that way, so the coordinator should look at the rosters before opening a period.
 - **What if someone doesn't turn up?** Attendance isn't recorded. Whoever holds a shift when it
   starts has earned its credit when it ends.
-- **May a leader know a member's token?** Yes, if they issued it. They can then act as that member
-  and see their swaps, until the member replaces it. That lasts even if the leader is demoted or
-  removed, or the member becomes a leader, so members should replace the token that they're given.
+- **May a leader know a member's token?** Yes, if they issued it, and they can issue another at any
+  time. They can then act as that member and see their swaps, until the token ends. That lasts even
+  if the leader is demoted, moved or removed, so members should replace the token that they're given.
 - **Is the number of swaps private?** No. Swaps are numbered in order, so a member can tell from
   their own roughly how many others there have been, though not whose or of what.
 
@@ -31,6 +31,7 @@ SPEC.md doesn't settle these. Each says what the service does until the owner de
    institute, and someone who has left holds no such shift.
 8. A swap is shown only to its two members and the coordinator.
 9. A member's token that has ended is refused, even in a request that was still arriving.
+10. A token never gains a higher role or another institute, since its issuer may still know it.
 
 ## Other rules
 - A leader can't edit, remove or issue a token for another leader.

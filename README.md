@@ -56,7 +56,7 @@ coordinator isn't a member. "Leader" means the leader of that member's institute
 | `PATCH /members/:id` | Leader | `name` or `is_author` |
 | `DELETE /members/:id` | Leader | |
 | `POST /members/:id/token` | That member, or leader | It ends the last token, and shows the new one once |
-| `PUT /members/:id/role` | Coordinator | `role`: `member` or `leader` |
+| `PUT /members/:id/role` | Coordinator | `role`: `member` or `leader`. A new leader's token ends, so issue them another |
 | `PUT /members/:id/institute` | Coordinator | `institute_id` |
 | `GET /members/:id/qualifications` | Anyone signed in | |
 | `PUT`, `DELETE /members/:id/qualifications/:job_id` | Coordinator | `level`: `trainee` or `qualified` |
@@ -114,6 +114,7 @@ change. Nor do they say that a fair request succeeds, beyond the crew's rules an
 - A booking is in an open period. Until its shift starts, it names its member's institute, and
   someone who has left has none.
 - A shift that's held isn't changed. Once it has started, neither it nor its bookings are.
+- A member's token ends when they become a leader, move or leave.
 
 "Upcoming" and "started" go by the time at which the transaction began.
 

@@ -134,12 +134,19 @@ test "no sequence of requests breaks a rule of the database, or gets a 500" (see
 // ## A token ends at once
 
 // Ways for Ann's token to end.
-type Ending = replaced_by_her | replaced_by_coordinator | moved | removed | removed_and_brought_back
+type Ending =
+  | replaced_by_her
+  | replaced_by_coordinator
+  | promoted
+  | moved
+  | removed
+  | removed_and_brought_back
 
 fn Ending.happen(self, s: Spring) -> Reply {
   match self {
     :replaced_by_her => s.ann.client.post("/members/{s.ann.id}/token", "")
     :replaced_by_coordinator => coordinator().post("/members/{s.ann.id}/token", "")
+    :promoted => coordinator().put("/members/{s.ann.id}/role", `{"role":"leader"}`)
     :moved => move_member(s.ann, s.desy)
     :removed => coordinator().delete("/members/{s.ann.id}")
     :removed_and_brought_back => {

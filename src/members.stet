@@ -72,9 +72,12 @@ fn edit_member(user: User, edit tx: Tx, id: Int, patch: http.Patch<Details>) -> 
 
 data NewRole is Json { role: Role }
 
+// A new leader's token ends, because another leader may have issued it, and so may still know it.
 fn set_role(coordinator: Coordinator, edit tx: Tx, id: Int, new: NewRole) -> Person {
+  is_promotion = new.role is :leader and find(edit tx, id).role is :member
   error.found(tx.execute_one<Person>("""
-    update {access.members_for(coordinator)} set role = {new.role}
+    update {access.members_for(coordinator)}
+    set role = {new.role}, token_hash = case when {is_promotion} then null else token_hash end
     where id = {id} and institute_id is not null returning *
     """))
 }

@@ -1,3 +1,4 @@
+import json
 import tasks
 import server/scenarios { wait }
 import ./scenes {
@@ -61,6 +62,17 @@ test "a leader can't act as a new leader with the token that they issued them" {
 
     expect lee_as_ann.delete("/members/{bo.id}").status() == 401
     expect sign_in_as("ann", ann.id).client.delete("/members/{bo.id}").status() == 204
+  })
+}
+
+test "a token outlasts any change of role but a promotion" {
+  with_server(() => {
+    lee = add_leader("lee", add_institute("CERN"))
+    for role in ["leader", "member", "member"] {
+      body = json.object().put("role", role).finish()
+      expect coordinator().put("/members/{lee.id}/role", body).status() == 200
+      expect lee.client.get("/me").text_at("role") == role
+    }
   })
 }
 

@@ -331,9 +331,13 @@ fn Run.act(edit self, action: Action) {
     }
     :set_leader(who, is_leader) => {
       if next.has_left(who) { return }
+      is_promotion = is_leader and not next.people[Int(who)].is_leader
       next.people[Int(who)].is_leader = is_leader
       body = if is_leader { `{"role":"leader"}` } else { `{"role":"member"}` }
       @compare(coordinator().put("/members/{@people[Int(who)].id}/role", body), true, next)
+      if is_promotion {
+        @people[Int(who)] = sign_in_as(who.name, @people[Int(who)].id)
+      }
     }
     :move_to_other_institute(who) => {
       institute = if next.people[Int(who)].institute == 1 { 2 } else { 1 }

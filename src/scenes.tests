@@ -64,7 +64,7 @@ pub fn add_member(name: Str, institute_id: Int, is_author: Bool = true) -> Colle
 pub fn add_leader(name: Str, institute_id: Int) -> Colleague {
   leader = add_member(name, institute_id)
   expect coordinator().put("/members/{leader.id}/role", `{"role":"leader"}`).status() == 200
-  leader
+  sign_in_as(name, leader.id)
 }
 
 pub fn add_job(name: Str) -> Int { coordinator().post("/jobs", named(name)).int_at("id") }
