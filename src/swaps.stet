@@ -87,16 +87,26 @@ fn create_swap(me: Member, edit tx: Tx, terms: Terms) -> Created<Swap> {
   Created(added else fail error.conflict("That swap is already pending.", code: "already_proposed"))
 }
 
-fn accept(me: Member, edit tx: Tx, id: Int) -> Swap { settle(me, edit tx, id, :accept) }
+fn accept(me: Member, edit tx: Tx, id: Int) -> Swap {
+  // It accepts the swap that was asked for, once, and moves nothing else.
+  claim before settle(by, _, asked, answer) { by.id == me.id and asked == id and answer is :accept }
+  claim if succeeds { settle returned _ }
+  claim settle.calls.size <= 1
+  claim never uses Plan.save except [settle]
+
+  settle(me, edit tx, id, :accept)
+}
 
 fn decline(me: Member, edit tx: Tx, id: Int) -> Swap {
   claim carry_out never called
+  claim never uses Plan.save except [carry_out]
 
   settle(me, edit tx, id, :decline)
 }
 
 fn withdraw(me: Member, edit tx: Tx, id: Int) -> Swap {
   claim carry_out never called
+  claim never uses Plan.save except [carry_out]
 
   settle(me, edit tx, id, :withdraw)
 }
@@ -155,6 +165,12 @@ fn find_own(me: Member, edit tx: Tx, id: Int) -> Swap {
 }
 
 fn close(me: Member, edit tx: Tx, swap: Swap, status: Status) -> Swap {
+  claim if succeeds {
+    any Tx.save<access.Swaps, sql.Everyone, Swap>(_, _, _, saved) returned _ {
+      saved == Swap { ..swap, status }
+    }
+  }
+
   closed = Swap { ..swap, status }
   tx.save(access.swaps_of(me), swap, closed)
   closed
