@@ -16,6 +16,10 @@ SPEC.md doesn't settle these. Each says what the service does until the owner de
 - **May a leader know a member's token?** Yes, if they issued it, and they can issue another at any
   time. They can then act as that member and see their swaps, until the token ends. That lasts even
   if the leader is demoted, moved or removed, so members should replace the token that they're given.
+- **Is a quota also a limit?** No. An institute may book more than it owes, and one member may claim
+  any number of shifts and propose any number of swaps.
+- **Can a mistake in a shift be put right once it has started?** No. If its end was mistyped as years
+  away, its holders can take no other shift until then, and its credit stays booked.
 - **Is the number of swaps private?** No. Swaps are numbered in order, so a member can tell from
   their own roughly how many others there have been, though not whose or of what.
 
