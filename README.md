@@ -100,14 +100,15 @@ coordinator isn't a member. "Leader" means the leader of that member's institute
   means a smaller quota.
 
 The proofs stop at SQL. They know which reads and writes are called for, and not what those find or
-change. Nor do they say that a fair request succeeds, beyond the crew's rules and the quotas.
+change. So they take it on trust who holds a shift, and who is a trainee, which the database checks.
+Nor do they say that a fair request succeeds, beyond the crew's rules and the quotas.
 
 **Checked by the database at each commit,** whichever route or program writes:
 - No trainee is alone, no shift is overfull, and nobody holds two shifts at once. Until its shift
   starts, a booking has its member's level for that job.
 - A swap begins as pending, and keeps its terms. While it's pending, each giver holds their place.
   The commit that accepts it leaves each taker holding that place, and its giver not. Once it has
-  been answered, it isn't changed.
+  been answered, it isn't changed, though deleting either of its shifts deletes it.
 - A period opens with the credit of its upcoming shifts, and a quota for each institute that has
   authors on its roster. The quotas add up to that credit, and each is less than a hundredth from
   its exact share. None is added, changed or deleted afterward.
@@ -121,7 +122,8 @@ change. Nor do they say that a fair request succeeds, beyond the crew's rules an
 **Only tested:**
 - That fair requests succeed, and that the report's sums are right.
 - Who may do what, that an ended token is refused at once, and that no reply has a token's hash.
-- That a swap is shown only to its two members and the coordinator. Its id is no secret (NOTES.md).
+- That a swap is shown only to its two members and the coordinator. But a leader can see a member's
+  swaps by issuing their token, and a swap's id is no secret (NOTES.md).
 - That the spare hundredths are stored as they were worked out, with a tie going to the institute
   that was added first.
 
