@@ -6,7 +6,8 @@ import server/scenarios { Reply, TestClient, wait }
 import server/test_db
 import ./scenes {
   Spring, add_institute, add_job, add_leader, add_member, add_period, add_shift, answer_swap,
-  claim_shift, coordinator, move_member, offer, open_period, qualify, with_server, with_spring,
+  claim_shift, coordinator, issue_token, move_member, offer, open_period, qualify, set_role,
+  with_server, with_spring,
 }
 
 with scenarios
@@ -141,6 +142,9 @@ type Ending =
   | moved
   | removed
   | removed_and_brought_back
+  | issuer_demoted
+  | issuer_moved
+  | issuer_removed
 
 fn Ending.happen(self, s: Spring) -> Reply {
   match self {
@@ -153,6 +157,9 @@ fn Ending.happen(self, s: Spring) -> Reply {
       _ = Ending.removed.happen(s)
       move_member(s.ann, s.cern)
     }
+    :issuer_demoted => set_role(s.lee, :member)
+    :issuer_moved => move_member(s.lee, s.desy)
+    :issuer_removed => coordinator().delete("/members/{s.lee.id}")
   }
 }
 
@@ -191,7 +198,9 @@ test "however a token ends, no route serves a request that was still arriving wi
     _ = offer(s.ann, s.dan, s.night)
     _ = offer(s.dan, s.ann, s.day)
 
-    slow = s.ann.client.with_slow_body(2s)
+    is_from_lee = ending is :issuer_demoted | :issuer_moved | :issuer_removed
+    ann = if is_from_lee { issue_token(s.lee.client, s.ann) } else { s.ann }
+    slow = ann.client.with_slow_body(2s)
     (replies, ended) = tasks.all(
       () => tasks.map(requests_of_ann, ((method, path, body)) => slow.call(method, path, body)),
       () => {

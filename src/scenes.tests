@@ -6,6 +6,7 @@ import time
 import server/db { Db, Schema }
 import server/scenarios { Reply, TestClient, as_user, checkpoint, move_clock }
 import server/test_db
+import ./access { Role }
 import ./credits { Credit }
 import ./crews { Level }
 import ./database
@@ -56,6 +57,16 @@ pub fn sign_in_as(name: Str, id: Int) -> Colleague {
   Colleague { id, client: with_token(name, token) }
 }
 
+// Returns the member, signed in with a new token that `issuer` asked for.
+pub fn issue_token(issuer: TestClient, member: Colleague) -> Colleague {
+  token = issuer.post("/members/{member.id}/token", "").text_at("token")
+  Colleague { id: member.id, client: with_token("member {member.id}", token) }
+}
+
+pub fn set_role(member: Colleague, role: Role) -> Reply {
+  coordinator().put("/members/{member.id}/role", json.object().put("role", role).finish())
+}
+
 pub fn add_member(name: Str, institute_id: Int, is_author: Bool = true) -> Colleague {
   added = coordinator().post("/members", new_member(name, institute_id, is_author))
   sign_in_as(name, added.int_at("id"))
@@ -63,7 +74,7 @@ pub fn add_member(name: Str, institute_id: Int, is_author: Bool = true) -> Colle
 
 pub fn add_leader(name: Str, institute_id: Int) -> Colleague {
   leader = add_member(name, institute_id)
-  expect coordinator().put("/members/{leader.id}/role", `{"role":"leader"}`).status() == 200
+  expect set_role(leader, :leader).status() == 200
   sign_in_as(name, leader.id)
 }
 
