@@ -1,9 +1,9 @@
 // The tokens that came from a leader end when that leader stops leading.
 import tasks
-import server/scenarios
+import server/scenarios { Reply, TestClient }
 import ./scenes {
-  Colleague, add_leader, add_member, claim_shift, coordinator, crew_of, issue_token, move_member,
-  offer, qualify, refusal, set_role, standings, with_spring, with_token,
+  Colleague, Spring, add_leader, add_member, claim_shift, coordinator, crew_of, issue_token,
+  move_member, offer, qualify, refusal, set_role, standings, with_spring, with_token,
 }
 
 with scenarios
@@ -89,6 +89,124 @@ test "a token that's issued or replaced just as its leader is demoted doesn't ou
     expect try_tokens([s.ann]) == [if issued.status() == 201 { 401 } else { 200 }]
     for reply in [issued, replaced].filter(reply => reply.status() == 201) {
       expect with_token("lee", reply.text_at("token")).get("/me").status() == 401
+    }
+  })
+}
+
+// ## Any history of tokens and leaders
+
+type Who = ann | bo | lee | kim
+
+type Step =
+  | issue_by_coordinator(Who)
+  | issue(by: Who, to: Who)
+  | replace(Who)
+  | set_leader(Who, Bool)
+  | move_to(Who, is_cern: Bool)
+  | remove_by_coordinator(Who)
+  | remove(by: Who, who: Who)
+
+type Steps = List<Step> where it.size <= 12
+
+// A `source` of none is the coordinator.
+data Token { holder: Who, source: Who?, member: Colleague, works: Bool = true }
+
+// A plain model, written from NOTES.md. It keeps every token that there has been, oldest first.
+data History { tokens: List<Token>, institutes: List<Int?>, leaders: Set<Who> }
+
+fn History.latest(self, who: Who) -> Token {
+  @tokens.last_where(token => token.holder == who) else panic("everyone starts with a token")
+}
+
+fn History.end_own(edit self, who: Who) {
+  for edit token in @tokens {
+    if token.holder == who { token.works = false }
+  }
+}
+
+fn History.may_act_for(self, by: Who, who: Who) -> Bool {
+  leads_them =
+    @leaders.has(by) and not @leaders.has(who) and @institutes[Int(by)] == @institutes[Int(who)]
+  @latest(by).works and (by == who or leads_them)
+}
+
+fn History.issue(edit self, client: TestClient, to: Who, source: Who?, is_allowed: Bool) {
+  id = @latest(to).member.id
+  reply = client.post("/members/{id}/token", "")
+  if not is_done(reply, is_allowed) { return }
+  @end_own(to)
+  member = Colleague { id, client: with_token(to.name, reply.text_at("token")) }
+  @tokens.push(Token { holder: to, source, member })
+}
+
+fn History.relocate(edit self, who: Who, institute: Int?) {
+  if @institutes[Int(who)] == institute { return }
+  @institutes[Int(who)] = institute
+  _ = @leaders.swap_remove(who)
+  @end_own(who)
+}
+
+// Expects a request to be carried out just when it's allowed.
+fn is_done(reply: Reply, is_allowed: Bool) -> Bool {
+  expect if is_allowed { reply.status() < 300 } else { reply.status() is 401 | 403 | 404 }
+  is_allowed
+}
+
+fn History.act(edit self, s: Spring, step: Step) {
+  match step {
+    :issue_by_coordinator(to) => @issue(coordinator(), to, none, @institutes[Int(to)] is not none)
+    :issue(by, to) => {
+      own = @latest(by)
+      source = if by == to { own.source } else { some(by) }
+      @issue(own.member.client, to, source, @may_act_for(by, to))
+    }
+    :replace(who) => @act(s, :issue(who, who))
+    :set_leader(who, is_leader) => {
+      reply = set_role(@latest(who).member, if is_leader { :leader } else { :member })
+      if not is_done(reply, @institutes[Int(who)] is not none) { return }
+      if not is_leader {
+        _ = @leaders.swap_remove(who)
+      } else if not @leaders.has(who) {
+        @leaders.add(who)
+        @end_own(who)
+      }
+    }
+    :move_to(who, is_cern) => {
+      institute = if is_cern { s.cern } else { s.desy }
+      expect move_member(@latest(who).member, institute).status() == 200
+      @relocate(who, institute)
+    }
+    :remove_by_coordinator(who) => {
+      reply = coordinator().delete("/members/{@latest(who).member.id}")
+      if is_done(reply, @institutes[Int(who)] is not none) { @relocate(who, none) }
+    }
+    :remove(by, who) => {
+      reply = @latest(by).member.client.delete("/members/{@latest(who).member.id}")
+      if is_done(reply, @leaders.has(by) and @may_act_for(by, who)) { @relocate(who, none) }
+    }
+  }
+
+  // However it came about, no token outlasts the leadership that it came from.
+  for edit token in @tokens {
+    if token.source is some(source) and not @leaders.has(source) { token.works = false }
+  }
+}
+
+test "after any history, just the tokens that should still work do" (steps: Steps) {
+  set_time_limit(5m)
+  with_spring(s => {
+    members = [s.ann, s.bo, s.lee, add_leader("kim", s.cern)]
+    var history = History {
+      tokens: Who.all.map(who => Token { holder: who, source: none, member: members[Int(who)] }),
+      institutes: Who.all.map(_ => some(s.cern)),
+      leaders: Set.of([Who.lee, Who.kim]),
+    }
+
+    opening: List<Step> = [:issue(:lee, :ann), :issue(:kim, :bo)]
+    for step in opening + steps {
+      history.act(s, step)
+      expect try_tokens(history.tokens.map(token => token.member))
+        == history.tokens.map(token => if token.works { 200 } else { 401 })
     }
   })
 }
