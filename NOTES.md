@@ -14,8 +14,7 @@ SPEC.md doesn't settle these. Each says what the service does until the owner de
 - **What if someone doesn't turn up?** Attendance isn't recorded. Whoever holds a shift when it
   starts has earned its credit when it ends.
 - **May a leader know a member's token?** Yes, if they issued it, and they can issue another at any
-  time. They can then act as that member and see their swaps, until the token ends. That lasts even
-  if the leader is demoted, moved or removed, so members should replace the token that they're given.
+  time. They can then act as that member and see their swaps, until the token ends.
 - **Is a quota also a limit?** No. An institute may book more than it owes, and one member may claim
   any number of shifts and propose any number of swaps.
 - **Can a mistake in a shift be put right once it has started?** No. If its end was mistyped as years
@@ -36,9 +35,14 @@ SPEC.md doesn't settle these. Each says what the service does until the owner de
 8. A swap is shown only to its two members and the coordinator.
 9. A member's token that has ended is refused, even in a request that was still arriving.
 10. A token never gains a higher role or another institute, since its issuer may still know it.
+11. Someone who no longer leads an institute can't act as another member by any token that came from
+    them, however often it has been replaced.
 
 ## Other rules
 - A leader can't edit, remove or issue a token for another leader.
+- Ending a token changes no shift, swap or credit. Reappointing a leader brings back no token.
+- A request that's refused, or that leaves a leader's role and institute as they were, ends none of
+  the tokens that came from them.
 - A member whom the caller may not act for gets 404, and a role that may never use a route gets 403.
 - A shift has to start during its period, and may end after it. Periods may overlap.
 - Only a shift's credit can be edited. To change anything else, delete it and add another. Neither

@@ -81,6 +81,21 @@ coordinator isn't a member. "Leader" means the leader of that member's institute
 - Repeating a swap's answer returns the swap, and changes nothing. To retry another write safely,
   send an `Idempotency-Key` header. Issuing a token ignores that.
 
+## When a leader goes
+A token comes from the coordinator, or from the leader who issued it for another member. One that a
+member gets for themselves comes from whoever their last one came from. When a leader is demoted,
+moved or removed, every token that came from them ends at once. Other tokens keep working, and so
+does a demoted leader's own.
+
+Members whose tokens have ended get 401. Have a serving leader or the coordinator issue each of them
+a new one, by `POST /members/:id/token`.
+
+**Tokens that were issued before the service recorded their source count as the coordinator's,** and
+so do those that members replace them with. They don't end when a leader goes, even if that leader
+knows them. So if someone who led an institute before that upgrade goes, or has already gone, issue
+new tokens to all of its members. When you upgrade, stop the older copies of the server first, since
+they don't record a source. They won't start on the upgraded database.
+
 ## How sure we are
 **Proved,** for every input:
 - Given a shift's crew, no claim, cancellation, hand-over or change of level gives one that has a
@@ -116,17 +131,20 @@ Nor do they say that a fair request succeeds, beyond the crew's rules and the qu
   someone who has left has none.
 - A shift that's held isn't changed. Once it has started, neither it nor its bookings are.
 - A member's token ends when they become a leader, move or leave.
+- A token that's recorded as coming from a leader lasts only while they lead its member's institute.
 
 "Upcoming" and "started" go by the time at which the transaction began.
 
 **Only tested:**
 - That fair requests succeed, and that the report's sums are right.
 - Who may do what, that an ended token is refused at once, and that no reply has a token's hash.
+- That the right source is recorded for each token, and that a leader's going ends no other tokens
+  than those above.
 - That a swap is shown only to its two members and the coordinator. But a leader can see a member's
   swaps by issuing their token, and a swap's id is no secret (NOTES.md).
 - That the spare hundredths are stored as they were worked out, with a tie going to the institute
   that was added first.
 
-The tests include races, crashes and lost replies, every route as every role, a comparison with a
-plain model, a search for a request that breaks a rule (16 of its 128 seeds), and test/rush.py,
+The tests include races, crashes and lost replies, every route as every role, comparisons with
+plain models, a search for a request that breaks a rule (16 of its 128 seeds), and test/rush.py,
 which runs two real copies of the server.

@@ -36,7 +36,7 @@ pub type Coordinator = Staff<Bearer>
 
 pub const coordinator_rank = Role.all.size
 
-data Membership is Row { id: Int, institute_id: Int, role: Role }
+data Membership is Row { id: Int, institute_id: Int, role: Role, token_source_id: Int? }
 
 // The coordinator's token is a setting. A member's is stored, as its hash.
 pub fn sign_in(request: http.SignInRequest, coordinator_token: keys.Key) -> auth.SignIn<Bearer> {
@@ -66,7 +66,7 @@ fn find_bearer(hash: [u8; 32]) -> auth.LookupResult<Bearer> {
 // looks for it again, in the request's own transaction.
 fn membership_of(edit tx: Tx, token: MemberToken) -> Membership {
   tx.one<Membership>("""
-    select id, institute_id, role from {Members.rows()}
+    select id, institute_id, role, token_source_id from {Members.rows()}
     where id = {token.member_id} and token_hash = {token.hash} and institute_id is not null
     """)
     else fail error.new(401, "That token has ended.")
@@ -151,6 +151,14 @@ pub fn represented_by(user: User) -> sql.Writable<Members, sql.Everyone> {
   }
 
   roster_of(user)
+}
+
+// Returns the leader whom a token comes from if the user issues it for this member, or none for the
+// coordinator. Whoever knew a member's last token could be the one replacing it, so that keeps its
+// source.
+pub fn token_source(user: User, member_id: Int) -> Int? {
+  :member(me) = user.identity else return none
+  if me.id == member_id { me.token_source_id } else { me.id }
 }
 
 // ## Jobs and qualifications

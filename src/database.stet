@@ -350,5 +350,25 @@ pub Migrations is db.Schema {
           or (new.institute_id = old.institute_id and new.role in (old.role, 'member'))
         """,
     ),
+
+    // A token's source is the leader whom it came from, or null for the coordinator. An older build
+    // would issue tokens without recording that, so it mustn't start.
+    db.step(
+      "add_token_source",
+      """
+        alter table member add token_source_id bigint references member;
+        create index member_by_token_source on member (token_source_id)
+        """,
+    ).block_rollback(),
+    db_rules.always(
+      "token_source_still_leads",
+      "member",
+      """
+        token_hash is null or token_source_id is null or exists (
+          select 1 from member source
+          where source.id = member.token_source_id and source.role = 'leader'
+            and source.institute_id = member.institute_id)
+        """,
+    ),
   ]
 }

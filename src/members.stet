@@ -75,6 +75,10 @@ data NewRole is Json { role: Role }
 // A new leader's token ends, because another leader may have issued it, and so may still know it.
 fn set_role(coordinator: Coordinator, edit tx: Tx, id: Int, new: NewRole) -> Person {
   is_promotion = new.role is :leader and find(edit tx, id).role is :member
+  if new.role is :member {
+    end_tokens_from(edit tx, access.members_for(coordinator), id)
+  }
+
   error.found(tx.execute_one<Person>("""
     update {access.members_for(coordinator)}
     set role = {new.role}, token_hash = case when {is_promotion} then null else token_hash end
@@ -95,6 +99,7 @@ fn transfer(coordinator: Coordinator, edit tx: Tx, id: Int, to: Transfer) -> Per
     update {access.members_for(coordinator)}
     set institute_id = {to.institute_id}, role = {Role.member}, token_hash = null where id = {id}
     """)
+  end_tokens_from(edit tx, access.members_for(coordinator), id)
   bookings.update_upcoming(edit tx, id)
   find(edit tx, id)
 }
@@ -105,14 +110,24 @@ fn remove_member(user: User, edit tx: Tx, id: Int) {
     update {access.roster_of(user)} set institute_id = null, role = {Role.member}, token_hash = null
     where id = {id} and institute_id is not null
     """)
+  end_tokens_from(edit tx, access.roster_of(user), id)
   bookings.cancel_upcoming(edit tx, id)
+}
+
+// For someone who no longer leads, if they ever did. The tokens that came from a leader are all on
+// that leader's own roster, since a token ends when its member moves or is promoted.
+fn end_tokens_from(edit tx: Tx, roster: sql.Writable<Members, sql.Everyone>, source_id: Int) {
+  tx.execute("""
+    update {roster} set token_hash = null, token_source_id = null where token_source_id = {source_id}
+    """)
 }
 
 // The member's last token stops working.
 fn replace_token(user: User, edit tx: Tx, id: Int) -> http.Response {
   token = auth.new_token()
   tx.must_change("""
-    update {access.represented_by(user)} set token_hash = {token.hash}
+    update {access.represented_by(user)}
+    set token_hash = {token.hash}, token_source_id = {access.token_source(user, id)}
     where id = {id} and institute_id is not null
     """)
   http.json_with_token(201, "token", token)

@@ -23,6 +23,21 @@ pub fn with_server(scene: fn()) {
   )
 }
 
+// How many migrations come before "add_token_source".
+const old_migrations = 43
+
+// Starts the server on rows from a build that recorded no token's source, and took a shift of any
+// length.
+pub fn with_upgraded_server(old_rows: [Sql], scene: fn()) {
+  test_db.run(
+    main.main,
+    database.Migrations.steps[..old_migrations],
+    settings: ["COORDINATOR_TOKEN={coordinator_token}"],
+    inserts: old_rows,
+    scene,
+  )
+}
+
 pub fn with_token(name: Str, token: Str) -> TestClient {
   as_user(name).with_header("authorization", "Bearer {token}")
 }

@@ -1,9 +1,11 @@
 // The tokens that came from a leader end when that leader stops leading.
+import sql
 import tasks
 import server/scenarios { Reply, TestClient }
 import ./scenes {
   Colleague, Spring, add_leader, add_member, claim_shift, coordinator, crew_of, issue_token,
   move_member, offer, qualify, refusal, set_role, standings, with_spring, with_token,
+  database_refuses, with_upgraded_server,
 }
 
 with scenarios
@@ -90,6 +92,44 @@ test "a token that's issued or replaced just as its leader is demoted doesn't ou
     for reply in [issued, replaced].filter(reply => reply.status() == 201) {
       expect with_token("lee", reply.text_at("token")).get("/me").status() == 401
     }
+  })
+}
+
+test "a leader who removes themselves ends the tokens that came from them" {
+  with_spring(s => {
+    ann = issue_token(s.lee.client, s.ann)
+    expect s.lee.client.delete("/members/{s.lee.id}").status() == 204
+    expect try_tokens([ann, s.bo]) == [401, 200]
+  })
+}
+
+test "the database refuses to let a token outlast the leader whom it came from" {
+  with_spring(s => {
+    _ = issue_token(s.lee.client, s.ann)
+    statements: List<Sql> = [
+      "update member set role = 'member' where name = 'lee'",
+      "update member set institute_id = 2, token_hash = null where name = 'lee'",
+      "update member set institute_id = null, token_hash = null where name = 'lee'",
+      "update member set token_source_id = 1 where name = 'bo'",
+    ]
+    for statement in statements {
+      expect database_refuses(statement, "token_source_still_leads")
+    }
+  })
+}
+
+test "a token from before sources were recorded counts as the coordinator's" {
+  old_rows: List<Sql> = [
+    "insert into institute (name) values ('CERN')",
+    """
+      insert into member (name, institute_id, role, is_author, token_hash)
+      values ('ann', 1, 'member', true, sha256(repeat('a', 64)::bytea)), ('lee', 1, 'leader', true, null)
+      """,
+  ]
+  with_upgraded_server(old_rows, () => {
+    ann = Colleague { id: 1, client: with_token("ann", "a".repeat(64)) }
+    expect coordinator().delete("/members/2").status() == 204
+    expect try_tokens([ann]) == [200]
   })
 }
 
