@@ -1,7 +1,10 @@
-import server/scenarios
+import json
+import sql
+import server/scenarios { Reply }
 import ./scenes {
   add_institute, add_job, add_leader, add_period, coordinator, go_to_hour, new_shift, refusal,
-  with_server,
+  with_server, add_member, answer_swap, cancel, claim_shift, offer, open_period, qualify, standings,
+  with_upgraded_server,
 }
 
 with scenarios
@@ -61,5 +64,66 @@ test "only the coordinator sets a shift's credit or deletes it, and only until i
     expect refusal(coordinator().delete("/shifts/1")) == "shift_started"
     expect coordinator().delete("/shifts/2").status() == 204
     expect coordinator().get("/shifts/2").status() == 404
+  })
+}
+
+// ## How long a shift may last
+
+fn post_shift_until(ends_at: Str) -> Reply {
+  body = json.object()
+    .put("period_id", 1)
+    .put("job_id", 1)
+    .put("starts_at", "2040-01-01T00:00:00Z")
+    .put("ends_at", ends_at)
+    .put("places", 1)
+    .put("credit", 1)
+  coordinator().post("/shifts", body.finish())
+}
+
+test "a new shift may last 192 hours, and no longer" {
+  with_server(() => {
+    _ = add_job("Trigger")
+    _ = coordinator().post(
+      "/periods",
+      `{"name":"Run 9","starts_at":"2040-01-01T00:00:00Z","ends_at":"2040-02-01T00:00:00Z"}`,
+    )
+    expect post_shift_until("2040-01-09T00:00:00Z").status() == 201
+    for ends_at in [
+      "2040-01-09T00:00:01Z",
+      "2040-01-09T00:00:00.000001Z",
+      "2040-01-09T00:00:00-01:00",
+      "2400-01-01T08:00:00Z",
+      "9999-12-31T23:59:59Z",
+    ] {
+      reply = post_shift_until(ends_at)
+      expect reply.status() == 400 and reply.contains("192 hours")
+    }
+
+    expect coordinator().get("/shifts?period_id=1").int_at("items.size") == 1
+  })
+}
+
+test "a longer shift that was already stored can be repriced, claimed, swapped and deleted" {
+  old_rows: List<Sql> = [
+    "insert into job (name) values ('Trigger')",
+    "insert into period (name, starts_at, ends_at) values ('Run 9', '2040-01-01Z', '2040-02-01Z')",
+    """
+      insert into shift (period_id, job_id, starts_at, ends_at, places, credit)
+      values (1, 1, '2040-01-01Z', '2400-01-01Z', 1, 1)
+      """,
+  ]
+  with_upgraded_server(old_rows, () => {
+    cern = add_institute("CERN")
+    (ann, bo) = (add_member("ann", cern), add_member("bo", cern))
+    for member in [ann, bo] { _ = qualify(member, 1, :qualified) }
+
+    expect coordinator().put("/shifts/1/credit", `{"credit":2}`).status() == 200
+    expect open_period(1).status() == 200
+    expect claim_shift(ann, 1).status() == 201
+    expect answer_swap(bo, offer(ann, bo, 1), "accept").status() == 200
+    expect standings(1) == ["CERN 2.00 0.00 2.00"]
+    expect bo.client.get("/shifts").text_at("items.0.ends_at") == "2400-01-01T00:00:00.000Z"
+    expect cancel(bo, 1).status() == 204
+    expect coordinator().delete("/shifts/1").status() == 204
   })
 }
