@@ -370,5 +370,12 @@ pub Migrations is db.Schema {
             and source.institute_id = member.institute_id)
         """,
     ),
+
+    // This isn't a check constraint, which would stop an older, longer shift from being repriced.
+    db_rules.on_insert(
+      "new_shift_is_short_enough",
+      "shift",
+      "new.ends_at - new.starts_at <= interval '192 hours'",
+    ),
   ]
 }

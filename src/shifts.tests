@@ -4,7 +4,7 @@ import server/scenarios { Reply }
 import ./scenes {
   add_institute, add_job, add_leader, add_period, coordinator, go_to_hour, new_shift, refusal,
   with_server, add_member, answer_swap, cancel, claim_shift, offer, open_period, qualify, standings,
-  with_upgraded_server,
+  with_upgraded_server, add_shift, database_refuses,
 }
 
 with scenarios
@@ -100,6 +100,16 @@ test "a new shift may last 192 hours, and no longer" {
     }
 
     expect coordinator().get("/shifts?period_id=1").int_at("items.size") == 1
+  })
+}
+
+test "the database refuses a new shift of over 192 hours" {
+  with_server(() => {
+    _ = add_shift(add_period("Spring"), add_job("Trigger"), 0)
+    expect database_refuses(
+      "insert into shift values (2, 1, 1, '2027-03-02Z', '2027-03-10 00:00:00.000001Z', 1, 1)",
+      "new_shift_is_short_enough",
+    )
   })
 }
 
