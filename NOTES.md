@@ -17,8 +17,7 @@ SPEC.md doesn't settle these. Each says what the service does until the owner de
   time. They can then act as that member and see their swaps, until the token ends.
 - **Is a quota also a limit?** No. An institute may book more than it owes, and one member may claim
   any number of shifts and propose any number of swaps.
-- **Can a mistake in a shift be put right once it has started?** No. If its end was mistyped as years
-  away, its holders can take no other shift until then, and its credit stays booked.
+- **Can a mistake in a shift be put right once it has started?** No.
 - **Is the number of swaps private?** No. Swaps are numbered in order, so a member can tell from
   their own roughly how many others there have been, though not whose or of what.
 
@@ -37,6 +36,7 @@ SPEC.md doesn't settle these. Each says what the service does until the owner de
 10. A token never gains a higher role or another institute, since its issuer may still know it.
 11. Someone who no longer leads an institute can't act as another member by any token that came from
     them, however often it has been replaced.
+12. No shift longer than 192 hours can be added.
 
 ## Other rules
 - A leader can't edit, remove or issue a token for another leader.

@@ -36,7 +36,8 @@ The report has a line for each institute:
 ## Credit and quotas
 A shift is one job for a span of time. It has 1 to 100 places, and each earns the shift's credit
 (0 to 10,000, in hundredths) for its holder's institute. That's *booked* until the shift ends, and
-then *earned*.
+then *earned*. A new shift may last 192 hours at most, and a longer one gets 400. Longer ones that
+were stored before there was a limit work like any other.
 
 Opening a period divides its credit among the institutes by how many of their members are authors.
 Each share is rounded down to a hundredth, and the spare hundredths go to the largest remainders,
@@ -129,6 +130,7 @@ Nor do they say that a fair request succeeds, beyond the crew's rules and the qu
   its exact share. None is added, changed or deleted afterward.
 - A booking is in an open period. Until its shift starts, it names its member's institute, and
   someone who has left has none.
+- No shift of over 192 hours is added.
 - A shift that's held isn't changed. Once it has started, neither it nor its bookings are.
 - A member's token ends when they become a leader, move or leave.
 - A token that's recorded as coming from a leader lasts only while they lead its member's institute.

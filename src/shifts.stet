@@ -92,6 +92,9 @@ fn list_shifts(_: User, edit tx: Tx, filter: Filter, paging: Paging) -> Page<Cre
   Page { items, next: page.next }
 }
 
+// This allows a week on call, with a hand-over. A `Shift` that was stored earlier may be longer.
+const max_length = 192h
+
 data NewShift is Json {
   period_id: Int,
   job_id: Int,
@@ -99,7 +102,9 @@ data NewShift is Json {
   ends_at: Moment,
   places: Places,
   credit: ShiftCredit,
-} where starts_at < ends_at, "must end after it starts"
+}
+  where starts_at < ends_at, "must end after it starts",
+    ends_at - starts_at <= max_length, "may last 192 hours at most"
 
 fn create_shift(coordinator: Coordinator, edit tx: Tx, new: NewShift) -> Created<Shift> {
   period = periods.find(edit tx, new.period_id)
