@@ -270,6 +270,61 @@ test "the database refuses a swap that stays pending without its places, or chan
   })
 }
 
+// ## A swap outlasts its shifts
+
+test "an accepted swap stays when its shifts are deleted, and accepting it again moves nothing" {
+  with_spring(s => {
+    _ = claim_shift(s.ann, s.night)
+    _ = claim_shift(s.bo, s.day)
+    id = offer(s.ann, s.bo, s.night, s.day)
+    accepted = answer_swap(s.bo, id, "accept").body
+    expect accepted.contains(`"offered_shift_id":1,"wanted_shift_id":2,"status":"accepted"`)
+    _ = cancel(s.bo, s.night)
+    report = standings(s.period)
+
+    expect coordinator().delete("/shifts/{s.night}").status() == 204
+    expect coordinator().get("/shifts/{s.night}").status() == 404
+    for client in [s.ann.client, s.bo.client, coordinator()] {
+      expect client.get("/swaps/{id}").body == accepted
+    }
+
+    expect s.dan.client.get("/swaps/{id}").status() == 404
+    again = answer_swap(s.bo, id, "accept")
+    expect again.status() == 200 and again.body == accepted
+    expect crew_of(s.day) == [s.ann.id] and standings(s.period) == report
+
+    _ = cancel(s.ann, s.day)
+    expect coordinator().delete("/shifts/{s.day}").status() == 204
+    expect s.ann.client.get("/swaps/{id}").body == accepted
+  })
+}
+
+test "declined, withdrawn and lapsed swaps stay when their shift is deleted, and stay closed" {
+  with_spring(s => {
+    _ = claim_shift(s.ann, s.night)
+    declined = offer(s.ann, s.bo, s.night)
+    _ = answer_swap(s.bo, declined, "decline")
+    withdrawn = offer(s.ann, s.bo, s.night)
+    _ = answer_swap(s.ann, withdrawn, "withdraw")
+    lapsed = offer(s.ann, s.dan, s.night)
+    _ = cancel(s.ann, s.night)
+    expect coordinator().delete("/shifts/{s.night}").status() == 204
+
+    expect listed_swaps(s.ann.client, "") == [declined, withdrawn, lapsed]
+    for (id, status, recipient) in [
+      (declined, "declined", s.bo),
+      (withdrawn, "withdrawn", s.bo),
+      (lapsed, "lapsed", s.dan),
+    ] {
+      expect listed_swaps(s.ann.client, "?status={status}") == [id]
+      expect refusal(answer_swap(recipient, id, "accept")) == "swap_closed"
+    }
+
+    expect answer_swap(s.bo, declined, "decline").text_at("status") == "declined"
+    expect answer_swap(s.ann, withdrawn, "withdraw").text_at("status") == "withdrawn"
+  })
+}
+
 // ## Who sees a swap
 
 fn listed_swaps(client: TestClient, query: Str) -> List<Int> {
