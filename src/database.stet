@@ -377,5 +377,6 @@ pub Migrations is db.Schema {
       "shift",
       "new.ends_at - new.starts_at <= interval '192 hours'",
     ),
+    db_rules.on_delete("swap_is_kept", "swap", "false"),
   ]
 }

@@ -51,6 +51,8 @@ type Action =
   | train(Who, Job, Training)
   | set_author(Sender, Who, Bool)
   | set_credit(Slot, Hundredths)
+  | delete_slot(Slot)
+  | clear_and_delete(Slot)
   | open_summer
   | remove(Sender, Who)
   | set_leader(Who, Bool)
@@ -89,9 +91,12 @@ data Model {
   quotas: Map<Period, List<Int>> = Map.of_pairs([(:spring, [450, 150])]),  // For each open period.
   places: List<Place> = [],
   offers: List<Offer> = [],
+  deleted: List<Slot> = [],
 }
 
 fn Model.is_upcoming(self, slot: Slot) -> Bool { @hour < slot.start }
+
+fn Model.exists(self, slot: Slot) -> Bool { not @deleted.has(slot) }
 
 fn Model.has_left(self, who: Who) -> Bool { @people[Int(who)].institute is none }
 
@@ -121,6 +126,10 @@ fn Model.denial(self, sender: Sender, who: Who, is_roster: Bool) -> Int? {
 
 fn Model.holds(self, who: Who, slot: Slot) -> Bool {
   @places.any(place => place.who == who and place.slot == slot)
+}
+
+fn Model.may_change(self, slot: Slot) -> Bool {
+  @is_upcoming(slot) and not @places.any(place => place.slot == slot)
 }
 
 fn Model.keeps_rules(self) -> Bool {
@@ -169,7 +178,7 @@ fn Model.swap(edit self, offer: Offer) -> Bool {
 // With two institutes, the largest remainder is the one over a half, and the first wins a tie. So
 // the first one's share is rounded to the nearest hundredth, and the second owes the rest.
 fn Model.open(edit self, period: Period) -> Bool {
-  slots = Slot.all.filter(slot => slot.period == period and @is_upcoming(slot))
+  slots = Slot.all.filter(slot => slot.period == period and @exists(slot) and @is_upcoming(slot))
   total = slots.sum(slot => slot.places * @credits[Int(slot)])
   authors = @people.filter(person => person.is_author and person.institute is not none)
   if @quotas.has(period) or slots.is_empty() or authors.is_empty() { return false }
@@ -204,6 +213,15 @@ fn Run.compare(edit self, reply: Reply, is_possible: Bool, next: Model) {
     @model = next
   } else {
     expect reply.status() == 409
+  }
+}
+
+// Like `compare`, for a request about a slot that may have been deleted.
+fn Run.compare_on(edit self, slot: Slot, reply: Reply, is_possible: Bool, next: Model) {
+  if @model.exists(slot) {
+    @compare(reply, is_possible, next)
+  } else {
+    expect reply.status() == 404
   }
 }
 
@@ -251,7 +269,7 @@ fn Run.act(edit self, action: Action) {
     :claim_slot(who, slot) => {
       if next.has_left(who) { return }
       is_possible = next.add(who, slot)
-      @compare(claim_shift(@people[Int(who)], id_of(slot)), is_possible, next)
+      @compare_on(slot, claim_shift(@people[Int(who)], id_of(slot)), is_possible, next)
     }
     :cancel_place(sender, n) => {
       place = pick(next.places, n) else return
@@ -308,10 +326,20 @@ fn Run.act(edit self, action: Action) {
     }
     :set_credit(slot, hundredths) => {
       next.credits[Int(slot)] = hundredths
-      is_possible = next.is_upcoming(slot) and not next.places.any(place => place.slot == slot)
       reply =
         coordinator().put("/shifts/{id_of(slot)}/credit", "\{\"credit\":{amount(hundredths)}}")
-      @compare(reply, is_possible, next)
+      @compare_on(slot, reply, next.may_change(slot), next)
+    }
+    :delete_slot(slot) => {
+      next.deleted.push(slot)
+      @compare_on(slot, coordinator().delete("/shifts/{id_of(slot)}"), next.may_change(slot), next)
+    }
+    :clear_and_delete(slot) => {
+      for n, place in reverse next.places {
+        if place.slot == slot { @act(:cancel_place(:coordinator, u8(n))) }
+      }
+
+      @act(:delete_slot(slot))
     }
     :open_summer => {
       is_possible = next.open(:summer)
@@ -356,12 +384,15 @@ fn Run.act(edit self, action: Action) {
   }
 }
 
-fn Offer.summary(self) -> Text { "{@id} {@status}" }
+fn Offer.summary(self) -> Text {
+  "{@id} {@status} {id_of(@offered)} {@wanted.map(slot => "{id_of(slot)}") else "null"}"
+}
 
 fn swaps_seen_by(client: TestClient) -> List<Text> {
   swaps = client.get("/swaps")
   List.filled_by(swaps.int_at("items.size"), i => {
-    "{swaps.int_at("items.{i}.id")} {swaps.text_at("items.{i}.status")}"
+    shifts = ["offered", "wanted"].map(side => swaps.json_at("items.{i}.{side}_shift_id"))
+    "{swaps.int_at("items.{i}.id")} {swaps.text_at("items.{i}.status")} {shifts.join(" ")}"
   })
 }
 
@@ -471,4 +502,22 @@ test "the server agrees with a plain model, from a draft until every shift has e
     opening,
     drafting + summer_opening + running + half_a_day + leaving + half_a_day + half_a_day,
   )
+}
+
+test "the server agrees with a plain model, as shifts are deleted" {
+  set_time_limit(5m)
+  compare_with_model(opening, [
+    :delete_slot(:night),
+    :accept(0),
+    :answer(2, :decline),
+    :clear_and_delete(:day),
+    :clear_and_delete(:evening),
+    :accept(0),
+    :accept(2),
+    :claim_slot(:bo, :day),
+    :set_credit(:day, 1),
+    :delete_slot(:day),
+    :delete_slot(:ramp),
+    :open_summer,
+  ])
 }

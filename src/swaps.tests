@@ -325,6 +325,14 @@ test "declined, withdrawn and lapsed swaps stay when their shift is deleted, and
   })
 }
 
+test "the database refuses to delete a swap" {
+  with_spring(s => {
+    _ = claim_shift(s.ann, s.night)
+    _ = answer_swap(s.bo, offer(s.ann, s.bo, s.night), "accept")
+    expect database_refuses("delete from swap", "swap_is_kept")
+  })
+}
+
 // ## Who sees a swap
 
 fn listed_swaps(client: TestClient, query: Str) -> List<Int> {
