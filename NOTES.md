@@ -37,6 +37,8 @@ SPEC.md doesn't settle these. Each says what the service does until the owner de
 11. Someone who no longer leads an institute can't act as another member by any token that came from
     them, however often it has been replaced.
 12. No shift longer than 192 hours can be added.
+13. A swap that has been answered or has lapsed is never lost or changed, and accepting it again
+    moves nothing.
 
 ## Other rules
 - A leader can't edit, remove or issue a token for another leader.
@@ -59,4 +61,5 @@ SPEC.md doesn't settle these. Each says what the service does until the owner de
   pending, even if its shift has started.
 - A pending swap lapses when either member gives up the shift that it would take from them.
 - A swap may cross jobs and periods. Each shift's credit stays in its own period.
-- Deleting a shift deletes the record of its swaps.
+- Deleting a shift leaves its swaps. They're shown and listed to the same people, with the same status
+  and shift ids, and answering one again gets the same reply as before.

@@ -124,7 +124,7 @@ Nor do they say that a fair request succeeds, beyond the crew's rules and the qu
   starts, a booking has its member's level for that job.
 - A swap begins as pending, and keeps its terms. While it's pending, each giver holds their place.
   The commit that accepts it leaves each taker holding that place, and its giver not. Once it has
-  been answered, it isn't changed, though deleting either of its shifts deletes it.
+  been answered or has lapsed, it isn't changed. It's never deleted, even if its shifts are.
 - A period opens with the credit of its upcoming shifts, and a quota for each institute that has
   authors on its roster. The quotas add up to that credit, and each is less than a hundredth from
   its exact share. None is added, changed or deleted afterward.

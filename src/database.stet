@@ -377,6 +377,16 @@ pub Migrations is db.Schema {
       "shift",
       "new.ends_at - new.starts_at <= interval '192 hours'",
     ),
+
+    // A swap outlasts its shifts, whose ids are never used again. A pending swap's shifts still
+    // have to exist, since its members hold them.
+    db.step(
+      "let_swap_outlast_shifts",
+      """
+        alter table swap
+          drop constraint swap_offered_shift_id_fkey, drop constraint swap_wanted_shift_id_fkey
+        """,
+    ),
     db_rules.on_delete("swap_is_kept", "swap", "false"),
   ]
 }

@@ -406,6 +406,11 @@ fn Run.expect_own_swaps(self) {
 
 fn Run.expect_agreement(self) {
   for slot in Slot.all {
+    if not @model.exists(slot) {
+      expect coordinator().get("/shifts/{id_of(slot)}").status() == 404
+      continue
+    }
+
     holders =
       @model.places.filter(place => place.slot == slot).map(place => @people[Int(place.who)].id)
     expect crew_of(id_of(slot)) == holders.sorted()
