@@ -1,26 +1,5 @@
 # Notes
 
-## Open questions
-SPEC.md doesn't settle these. Each says what the service does until the owner decides.
-
-- **Does a trainee earn credit?** Yes. A shift has a number of places, and each place earns the
-  shift's credit, whoever holds it.
-- **May someone leave, or lose a qualification, if that leaves a trainee alone?** No. It's refused
-  as a cancellation is, until the trainee has other company or is taken off the shift.
-- **Whose is the booked credit of someone who changes institutes?** The new institute's. Credit goes
-  to the institute that the member belongs to when the shift starts.
-- **Who says that a member is an author?** Their leader, or the coordinator. A leader can lower
-  their quota that way, so the coordinator should look at the rosters before opening a period.
-- **What if someone doesn't turn up?** Attendance isn't recorded. Whoever holds a shift when it
-  starts has earned its credit when it ends.
-- **May a leader know a member's token?** Yes, if they issued it, and they can issue another at any
-  time. They can then act as that member and see their swaps, until the token ends.
-- **Is a quota also a limit?** No. An institute may book more than it owes, and one member may claim
-  any number of shifts and propose any number of swaps.
-- **Can a mistake in a shift be put right once it has started?** No.
-- **Is the number of swaps private?** No. Swaps are numbered in order, so a member can tell from
-  their own roughly how many others there have been, though not whose or of what.
-
 ## What must always hold
 1. A trainee never holds a shift without someone who is qualified for its job.
 2. An accepted swap moves the shift and its credit together, exactly once.
@@ -41,22 +20,32 @@ SPEC.md doesn't settle these. Each says what the service does until the owner de
     moves nothing.
 
 ## Other rules
+- Leaders say which of their members are authors, and so can the coordinator.
+- A serving leader may issue their members' tokens, and so can act as them and see their swaps.
 - A leader can't edit, remove or issue a token for another leader.
 - Ending a token changes no shift, swap or credit. Reappointing a leader brings back no token.
 - A request that's refused, or that leaves a leader's role and institute as they were, ends none of
   the tokens that came from them.
 - A member whom the caller may not act for gets 404, and a role that may never use a route gets 403.
+- Names that differ in case are different names.
 - A shift has to start during its period, and may end after it. Periods may overlap.
 - Only a shift's credit can be edited. To change anything else, delete it and add another. Neither
   is allowed while someone holds it.
-- Once a shift has started, nobody can change it or its crew, not even the coordinator.
+- Once a shift has started, nobody can correct it or change its crew, not even the coordinator.
+- Attendance isn't recorded. Whoever holds a shift when it starts has earned its credit when it ends.
+- A trainee earns a shift's full credit.
 - One member's shifts may follow each other with no rest between them.
 - A period's credit is that of every place on its shifts that haven't started when it opens. Shifts
   that are added, deleted or repriced afterward don't change it.
 - A period can't open with no such shift, or with no authors.
+- A quota isn't a limit, and there's none on a member's claims or proposals.
 - Leaving, or losing a qualification, cancels the member's shifts that it affects and that haven't
   started. Someone who has left keeps their qualifications, and the coordinator can bring them back.
+- Removing or disqualifying a trainee's only companion is refused, until the trainee has other company
+  or is taken off the shift.
 - A move to another institute ends the member's token, and their role as leader.
+- Booked credit follows a member who moves. It goes to their institute as of the shift's start.
+- Swaps are numbered in order, so a member can tell roughly how many others there have been.
 - A swap is checked when it's proposed, and again when it's accepted. If it's refused then, it stays
   pending, even if its shift has started.
 - A pending swap lapses when either member gives up the shift that it would take from them.

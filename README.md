@@ -2,7 +2,7 @@
 
 An HTTP service on Postgres where the institutes that share a detector claim and swap its shifts.
 Each institute owes a quota of credit in proportion to its authors, and a trainee is never left
-alone. [NOTES.md](NOTES.md) has the open questions and the finer rules.
+alone. [NOTES.md](NOTES.md) has the finer rules.
 
 ## Running it
 It needs Stet and Postgres 14 or later. This serves http://127.0.0.1:8080, on a development database:

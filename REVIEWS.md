@@ -24,6 +24,9 @@ as README.md now says.
 
 ### For the owner to decide
 SPEC.md doesn't settle these, so they're as they were. I tried each.
+
+*The owner has since decided: 1, 3 and 8 led to rules 11, 12 and 13 in NOTES.md, and the rest stand.*
+
 1. **A former leader still knows the tokens that they issued to ordinary members,** and can act as
    them until those are replaced. Ending an institute's tokens when a leader goes would stop that,
    but would lock all of its members out until they got new ones.
