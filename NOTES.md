@@ -1,11 +1,11 @@
 # Notes
 
 ## What must always hold
-1. A trainee never holds a shift without someone who is qualified for its job.
+1. At no moment is a trainee on a shift without someone who is qualified for its job.
 2. An accepted swap moves the shift and its credit together, exactly once.
 3. A period's quotas add up to its credit, in proportion to authors, and never change once it opens.
 4. Credit that an institute has earned stays with it, whoever joins, leaves or moves.
-5. No shift has more people than places, and nobody holds two shifts at the same time.
+5. At no moment does a shift have more people than places, or anyone have two stints.
 6. Members act only for themselves, leaders only for their own institute, and only the coordinator
    sets credit and opens periods.
 7. A booking is in an open period. Until its shift starts, its credit is booked to its member's
@@ -18,6 +18,12 @@
 12. No shift longer than 192 hours can be added.
 13. A swap that has been answered or has lapsed is never lost or changed, and accepting it again
     moves nothing.
+14. Once a shift has started, who gets its credit changes only by a correction, which only the
+    coordinator makes.
+15. No correction is ever changed or lost. Each one's `before` is the crew that it replaced, and the
+    latest's `after` is what the report counts.
+16. A shift never gives more than its credit times its places, and gives exactly that if every place
+    is filled throughout.
 
 ## Other rules
 - Leaders say which of their members are authors, and so can the coordinator.
@@ -31,9 +37,13 @@
 - A shift has to start during its period, and may end after it. Periods may overlap.
 - Only a shift's credit can be edited. To change anything else, delete it and add another. Neither
   is allowed while someone holds it.
-- Once a shift has started, nobody can correct it or change its crew, not even the coordinator.
-- Attendance isn't recorded. Whoever holds a shift when it starts has earned its credit when it ends.
-- A trainee earns a shift's full credit.
+- Unless a shift is corrected, whoever holds it when it starts has earned its credit when it ends.
+- A trainee earns as much as someone qualified.
+- A move or a change of level at the very instant that a stint starts comes too late for that stint.
+- Neither can be backdated. A stint that starts before its member was added gets `member_left`, and
+  one that starts before their level was entered gets `not_trained`.
+- A correction with several faults gets 400 or 404 before any 409. Two stints of one member at once
+  get `overlap`, even if the shift is also too full or a trainee is alone.
 - One member's shifts may follow each other with no rest between them.
 - A period's credit is that of every place on its shifts that haven't started when it opens. Shifts
   that are added, deleted or repriced afterward don't change it.
@@ -48,7 +58,8 @@
 - Swaps are numbered in order, so a member can tell roughly how many others there have been.
 - A swap is checked when it's proposed, and again when it's accepted. If it's refused then, it stays
   pending, even if its shift has started.
-- A pending swap lapses when either member gives up the shift that it would take from them.
+- A pending swap lapses when either member gives up the shift that it would take from them, or a
+  correction leaves them out of it altogether. Putting them back doesn't revive it.
 - A swap may cross jobs and periods. Each shift's credit stays in its own period.
 - Deleting a shift leaves its swaps. They're shown and listed to the same people, with the same status
   and shift ids, and answering one again gets the same reply as before.
