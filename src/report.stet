@@ -7,6 +7,7 @@ import server/verbs { Verbs }
 import ./access { User }
 import ./credits { Credit }
 import ./periods { Period }
+import ./stints
 
 pub fn add_routes(edit router: http.Router<access.Bearer>) {
   router.query("GET /periods/:id/report", show_report)
@@ -24,10 +25,11 @@ data Standing is Json, Row {
 
 data Report is Json { period: Period, institutes: List<Standing> }
 
-// Credit goes by each booking's institute, and never by where its member is today. An institute
+// Credit goes by each stint's institute, and never by where its member is today. An institute
 // that had no authors when the period opened has no quota's row, and owes nothing.
 fn show_report(_: User, edit tx: Tx, id: Int) -> Report {
   periods.require_open(edit tx, id)
+  shifts = access.shifts().where("period_id = {id}")
   institutes = tx.all<Standing>("""
     select *, quota - earned - booked as outstanding from (
       select institute.id as institute_id, institute.name,
@@ -36,11 +38,11 @@ fn show_report(_: User, edit tx: Tx, id: Int) -> Report {
       from {access.institutes()}
       left join {access.quotas()} on quota.institute_id = institute.id and quota.period_id = {id}
       left join (
-        select booking.institute_id,
-          sum(shift.credit) filter (where shift.ends_at <= now()) as earned,
-          sum(shift.credit) filter (where shift.ends_at > now()) as booked
-        from {access.bookings()} join {access.shifts()} on shift.id = booking.shift_id
-        where shift.period_id = {id} group by booking.institute_id
+        select stint.institute_id,
+          sum(stint.credit) filter (where shift.ends_at <= now()) as earned,
+          sum(stint.credit) filter (where shift.ends_at > now()) as booked
+        from {stints.current(shifts)} stint join {shifts} on shift.id = stint.shift_id
+        group by stint.institute_id
       ) held on held.institute_id = institute.id
     ) standing order by institute_id
     """)

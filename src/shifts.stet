@@ -9,11 +9,12 @@ import server/row
 import server/verbs { Verbs }
 import ./access { Coordinator, User }
 import ./api { Paging }
-import ./bookings { Booking }
+import ./bookings
 import ./credits { ShiftCredit }
 import ./crews { Places }
 import ./periods
 import ./qualifications
+import ./stints { Stint }
 
 pub fn add_routes(edit router: http.Router<access.Bearer>) {
   router.query("GET /shifts", list_shifts)
@@ -63,10 +64,10 @@ fn require_unheld(edit tx: Tx, id: Int) {
   }
 }
 
-data CrewedShift is Json { shift: format.Flat<Shift>, crew: List<Booking> }
+data CrewedShift is Json { shift: format.Flat<Shift>, crew: List<Stint> }
 
 fn show_shift(_: User, edit tx: Tx, id: Int) -> CrewedShift {
-  CrewedShift { shift: format.Flat(find(edit tx, id)), crew: bookings.on_shifts(edit tx, [id]) }
+  CrewedShift { shift: format.Flat(find(edit tx, id)), crew: stints.on_shifts(edit tx, [id]) }
 }
 
 data Filter is http.Query { period_id: Int? = none, job_id: Int? = none, member_id: Int? = none }
@@ -76,14 +77,12 @@ fn list_shifts(_: User, edit tx: Tx, filter: Filter, paging: Paging) -> Page<Cre
   if filter.period_id is some(id) { rows = rows.where("period_id = {id}") }
   if filter.job_id is some(id) { rows = rows.where("job_id = {id}") }
   if filter.member_id is some(id) {
-    rows = rows.where(
-      "id in (select booking.shift_id from {access.bookings()} where booking.member_id = {id})"
-    )
+    rows = rows.where("id in (select stint.shift_id from {stints.of_member(id)} stint)")
   }
 
   page = tx.page<Shift>(rows, "starts_at, id", paging.page())
-  crews_by_shift = bookings.on_shifts(edit tx, page.items.map(shift => shift.id))
-    .group_by(booking => booking.shift_id)
+  crews_by_shift =
+    stints.on_shifts(edit tx, page.items.map(shift => shift.id)).group_by(stint => stint.shift_id)
   items = page.items.map(shift => CrewedShift {
     shift: format.Flat(shift),
     crew: crews_by_shift.get(shift.id) else [],
