@@ -184,6 +184,24 @@ pub fn qualifications_for(_: Coordinator) -> sql.Writable<Qualifications, sql.Ev
   Qualifications.rows()
 }
 
+// ## Members' history
+// Only the database's own triggers write these.
+
+pub type History {}
+History is tables.Shared { name = "history" }
+
+pub fn history() -> sql.Rows<History> { History.rows().read_only() }
+
+pub type InstituteChanges {}
+InstituteChanges is tables.Shared { name = "institute_change" }
+
+pub fn institute_changes() -> sql.Rows<InstituteChanges> { InstituteChanges.rows().read_only() }
+
+pub type LevelChanges {}
+LevelChanges is tables.Shared { name = "level_change" }
+
+pub fn level_changes() -> sql.Rows<LevelChanges> { LevelChanges.rows().read_only() }
+
 // ## Periods, quotas and shifts
 
 pub type Periods {}

@@ -388,5 +388,58 @@ pub Migrations is db.Schema {
         """,
     ),
     db_rules.on_delete("swap_is_kept", "swap", "false"),
+
+    // Triggers keep each member's history, so no route can forget to. It opens with how everyone
+    // stands today, as if they always had. A null is someone who has left, or has lost their level.
+    db.step(
+      "create_history",
+      """
+        create table history (began_at timestamptz primary key);
+        create table institute_change (
+          id bigserial primary key,
+          member_id bigint not null references member,
+          institute_id bigint references institute,
+          made_at timestamptz not null);
+        create index institute_change_by_member on institute_change (member_id, id);
+        create table level_change (
+          id bigserial primary key,
+          member_id bigint not null references member,
+          job_id bigint not null references job,
+          level text check (level in ('trainee', 'qualified')),
+          made_at timestamptz not null);
+        create index level_change_by_member on level_change (member_id, job_id, id);
+
+        create function record_institute() returns trigger language plpgsql as $$
+        begin
+          if tg_op = 'INSERT' or new.institute_id is distinct from old.institute_id then
+            insert into institute_change (member_id, institute_id, made_at)
+            values (new.id, new.institute_id, now());
+          end if;
+          return null;
+        end $$;
+        create trigger record_institute after insert or update of institute_id on member
+          for each row execute function record_institute();
+
+        create function record_level() returns trigger language plpgsql as $$
+        begin
+          if tg_op = 'DELETE' then
+            insert into level_change (member_id, job_id, level, made_at)
+            values (old.member_id, old.job_id, null, now());
+          elsif new.level is distinct from old.level then
+            insert into level_change (member_id, job_id, level, made_at)
+            values (new.member_id, new.job_id, new.level, now());
+          end if;
+          return null;
+        end $$;
+        create trigger record_level after insert or update or delete on qualification
+          for each row execute function record_level();
+
+        insert into history values (now());
+        insert into institute_change (member_id, institute_id, made_at)
+          select id, institute_id, '-infinity' from member;
+        insert into level_change (member_id, job_id, level, made_at)
+          select member_id, job_id, level, '-infinity' from qualification
+        """,
+    ),
   ]
 }

@@ -101,7 +101,7 @@ pub fn qualify(member: Colleague, job_id: Int, level: Level) -> Reply {
 }
 
 // Tests count hours from the first midnight of the scene.
-fn at_hour(hour: Int) -> Moment {
+pub fn at_hour(hour: Int) -> Moment {
   midnight = time.parse("2027-03-02T00:00:00Z") else panic("that's a time")
   midnight + 1h * hour
 }
