@@ -248,6 +248,30 @@ pub fn bookings() -> sql.Rows<Bookings> { Bookings.rows().read_only() }
 // package.stet lets only bookings.stet call this.
 pub fn bookings_to_save() -> sql.Writable<Bookings, sql.Everyone> { Bookings.rows() }
 
+// ## Corrections
+
+pub type Corrections {}
+Corrections is tables.Shared { name = "correction" }
+
+pub Corrections is row_ids.Table {
+  Key = Int
+  fn column() -> row_ids.Column { Corrections.whole().ids_in("id") }
+}
+
+pub fn corrections() -> sql.Rows<Corrections> { Corrections.rows().read_only() }
+
+pub fn corrections_for(_: Coordinator) -> sql.Writable<Corrections, sql.Everyone> {
+  Corrections.rows()
+}
+
+pub type Stints {}
+Stints is tables.Shared { name = "stint" }
+
+// Those of every correction, even one that has been replaced. `stints.current` has today's crews.
+pub fn stints() -> sql.Rows<Stints> { Stints.rows().read_only() }
+
+pub fn stints_for(_: Coordinator) -> sql.Writable<Stints, sql.Everyone> { Stints.rows() }
+
 // ## Swaps
 
 pub type Swaps {}

@@ -7,14 +7,14 @@ import server/test_db
 import ./scenes {
   Spring, add_institute, add_job, add_leader, add_member, add_period, add_shift, answer_swap,
   claim_shift, coordinator, issue_token, move_member, offer, open_period, qualify, set_role,
-  with_server, with_spring,
+  with_server, with_spring, correct_to, go_to_hour, new_shift, next_hour, works,
 }
 
 with scenarios
 
 // An institute whose members hold shifts, and have swaps pending.
 fn set_up_institute(name: Str) -> Customer {
-  (institute, job, period) = (add_institute(name), add_job(name), add_period(name))
+  (institute, job, period) = (add_institute(name), add_job(name), add_period(name, from: -24))
   leader = add_leader("{name} leader", institute)
   (member, trainee) =
     (add_member("{name} member", institute), add_member("{name} trainee", institute))
@@ -37,6 +37,13 @@ fn set_up_institute(name: Str) -> Customer {
   _ = answer_swap(leader, offer(member, leader, shifts[0]), "decline")
   _ = offer(member, leader, shifts[0])
   _ = offer(leader, member, shifts[2], shifts[1])
+
+  hour = next_hour()
+  started = coordinator().post("/shifts", new_shift(period, job, hour, hours: 1)).int_at("id")
+  go_to_hour(hour)
+  for crew in [[works(member), works(trainee)], [works(leader), works(trainee)]] {
+    expect correct_to(started, crew).status() == 201
+  }
 
   _ = coordinator().delete("/members/{leaver.id}")
   _ = qualify(member, add_job("{name} second job"), :trainee)
@@ -62,6 +69,7 @@ fn set_up_institute(name: Str) -> Customer {
       "POST /shifts",
       "DELETE /shifts/:id",
       "PUT /shifts/:id/credit",
+      "POST /shifts/:id/corrections",
       "PUT /members/:id/role",
       "PUT /members/:id/institute",
       "PUT DELETE /members/:member_id/qualifications/:job_id",
@@ -74,6 +82,9 @@ fn set_up_institute(name: Str) -> Customer {
       (people, "select * from period order by id"),
       (people, "select * from quota order by 1, 2"),
       (people, "select * from shift order by id"),
+      (people, "select * from correction order by id"),
+      (people, "select * from stint order by correction_id, member_id, starts_at"),
+      (people, "select * from level_change order by id"),
       (people, "select id from member where role = 'leader' and id <> {leader.id} order by id"),
       (
         [leader.client],

@@ -1,5 +1,5 @@
-// Claims and cancellations. A booking is one member's place on one shift. It's also the only record
-// of credit: the shift's credit belongs to the institute that the booking names.
+// Claims and cancellations. A booking is one member's place on one shift. Until the shift is
+// corrected, that place's credit belongs to the institute that the booking names.
 import error
 import json { Json }
 import sql { Row }
@@ -12,6 +12,7 @@ import ./members
 import ./periods
 import ./qualifications
 import ./shifts { Shift }
+import ./stints
 import ./swaps
 
 pub fn add_routes(edit router: http.Router<access.Bearer>) {
@@ -39,7 +40,7 @@ fn claim_place(me: Member, edit tx: Tx, shift_id: Int) -> Created<Booking> {
   shift = shifts.find_upcoming(edit tx, shift_id)
   periods.require_open(edit tx, shift.period_id)
   holder = as_holder(edit tx, me.id, shift)
-  require_free(edit tx, me.id, shift)
+  stints.require_free(edit tx, me.id, shift.id, shift.starts_at, shift.ends_at)
   plan(edit tx, shift, crew => crew.joined_by(me.id, holder)).save(edit tx)
   Created(Booking.of(shift_id, me.id, holder))
 }
@@ -60,20 +61,6 @@ pub fn as_holder(edit tx: Tx, member_id: Int, shift: Shift) -> Holder {
   )
 
   Holder { institute_id, level }
-}
-
-// Fails if the member holds another shift at that time.
-pub fn require_free(edit tx: Tx, member_id: Int, shift: Shift, apart_from: Int? = none) {
-  clash = tx.one<Int>("""
-    select shift.id from {access.bookings()} join {access.shifts()} on shift.id = booking.shift_id
-    where booking.member_id = {member_id} and shift.id <> {shift.id}
-      and shift.id is distinct from {apart_from}
-      and shift.starts_at < {shift.ends_at} and shift.ends_at > {shift.starts_at}
-    limit 1
-    """)
-  if clash is some(other_id) {
-    fail error.conflict("Member {member_id} holds shift {other_id} at that time.", code: "overlap")
-  }
 }
 
 // ## When a member's circumstances change

@@ -102,7 +102,7 @@ test "the database refuses a bad crew, and any change to credit that's being ear
     expect database_refuses("insert into booking values (1, 2, 1, 'qualified')", "crew_fits")
     expect database_refuses(
       "insert into booking values (3, 1, 1, 'qualified')",
-      "one_shift_at_a_time",
+      "booking_overlaps_no_stint",
     )
     expect database_refuses("update booking set shift_id = 2", "booking_changes_before_start")
     expect database_refuses("update shift set credit = 7", "held_shift_is_fixed")

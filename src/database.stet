@@ -441,5 +441,50 @@ pub Migrations is db.Schema {
           select member_id, job_id, level, '-infinity' from qualification
         """,
     ),
+
+    // A shift's crew is the stints of its latest correction, or its bookings if it has none. An
+    // older build would go by the bookings alone, so it mustn't start.
+    db.step(
+      "create_correction",
+      """
+        create table correction (
+          id bigserial primary key,
+          shift_id bigint not null references shift,
+          reason text not null,
+          made_at timestamptz not null,
+          unique (shift_id, id));
+        create table stint (
+          correction_id bigint not null,
+          shift_id bigint not null,
+          member_id bigint not null references member,
+          institute_id bigint not null references institute,
+          level text not null check (level in ('trainee', 'qualified')),
+          starts_at timestamptz not null,
+          ends_at timestamptz not null check (ends_at > starts_at),
+          credit numeric(18, 2) not null check (credit >= 0),
+          primary key (correction_id, member_id, starts_at),
+          foreign key (shift_id, correction_id) references correction (shift_id, id));
+        create index stint_by_member on stint (member_id, ends_at)
+        """,
+    ).block_rollback(),
+    db_rules.on_insert(
+      "booking_overlaps_no_stint",
+      "booking",
+      """
+        not exists (
+          select 1 from booking held
+          join shift other on other.id = held.shift_id
+          join shift added on added.id = new.shift_id
+          where held.member_id = new.member_id and other.id <> added.id
+            and other.starts_at < added.ends_at and other.ends_at > added.starts_at
+            and not exists (select 1 from correction where shift_id = other.id))
+        and not exists (
+          select 1 from stint join shift added on added.id = new.shift_id
+          where stint.member_id = new.member_id
+            and stint.starts_at < added.ends_at and stint.ends_at > added.starts_at
+            and stint.correction_id = (select max(id) from correction where shift_id = stint.shift_id))
+        """,
+    ),
+    db_rules.drop("one_shift_at_a_time"),
   ]
 }

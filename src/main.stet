@@ -11,6 +11,7 @@ import server/db { Db }
 import server/http
 import ./access
 import ./bookings
+import ./corrections
 import ./database
 import ./institutes
 import ./members
@@ -37,6 +38,7 @@ fn add_routes(edit router: http.Router<access.Bearer>) {
   bookings.add_routes(edit router)
   report.add_routes(edit router)
   swaps.add_routes(edit router)
+  corrections.add_routes(edit router)
   router.health("/healthz", () => true)
 }
 

@@ -1,6 +1,6 @@
 // Helpers for the tests that run the real server beside an empty database, on a simulated network
 // and clock. The clock starts on 2027-03-01, just after 09:00 UTC.
-import json
+import json { Json }
 import sql
 import time
 import server/db { Db, Schema }
@@ -108,10 +108,12 @@ pub fn at_hour(hour: Int) -> Moment {
 
 pub fn go_to_hour(hour: Int) { move_clock(at_hour(hour) - Moment.from_ms(checkpoint().at)) }
 
-// Adds a draft that runs for 30 days from hour 0.
-pub fn add_period(name: Str) -> Int {
+pub fn next_hour() -> Int { (checkpoint().at - at_hour(0).ms()).floor_div(1h.ms()) + 1 }
+
+// Adds a draft that ends 30 days after hour 0.
+pub fn add_period(name: Str, from: Int = 0) -> Int {
   body =
-    json.object().put("name", name).put("starts_at", at_hour(0)).put("ends_at", at_hour(30 * 24))
+    json.object().put("name", name).put("starts_at", at_hour(from)).put("ends_at", at_hour(30 * 24))
   coordinator().post("/periods", body.finish()).int_at("id")
 }
 
@@ -243,4 +245,34 @@ pub fn offer(from: Colleague, to: Colleague, offered: Int, wanted: Int? = none) 
 
 pub fn answer_swap(member: Colleague, swap_id: Int, answer: Str) -> Reply {
   member.client.post("/swaps/{swap_id}/{answer}", "")
+}
+
+pub data Worked { member_id: Int, starts_at: Moment?, ends_at: Moment? }
+pub Worked is Json
+
+// A stint for a correction, with its times counted from hour 0.
+pub fn works(member: Colleague, from: Duration? = none, to: Duration? = none) -> Worked {
+  Worked {
+    member_id: member.id,
+    starts_at: from.map(offset => at_hour(0) + offset),
+    ends_at: to.map(offset => at_hour(0) + offset),
+  }
+}
+
+pub fn new_correction(crew: [Worked], reason: Str = "As in the logbook") -> Text {
+  json.object().put("reason", reason).put("crew", crew).finish()
+}
+
+pub fn correct_to(shift_id: Int, crew: [Worked]) -> Reply {
+  coordinator().post("/shifts/{shift_id}/corrections", new_correction(crew))
+}
+
+// A line for each stint in that list: its member, level, times of day, credit and institute.
+pub fn stints_in(reply: Reply, list: Str) -> List<Text> {
+  List.filled_by(reply.int_at("{list}.size"), i => {
+    at = "{list}.{i}"
+    times = ["starts_at", "ends_at"].map(field => "{reply.text_at("{at}.{field}")[11..16]}")
+    who = "{reply.int_at("{at}.member_id")} {reply.text_at("{at}.level")}"
+    "{who} {times.join("-")} {reply.json_at("{at}.credit")} for {reply.int_at("{at}.institute_id")}"
+  })
 }

@@ -37,16 +37,17 @@ pub data Shift {
 pub Shift is Json
 pub Shift is Row
 
-fn find(edit tx: Tx, id: Int) -> Shift {
+// Fails with 404 if there's no such shift.
+pub fn find(edit tx: Tx, id: Int) -> Shift {
   tx.find<Shift>(access.shifts(), id) else fail error.not_found("No such shift.")
 }
 
 // Goes by the database's clock, which all copies of the server share.
-fn has_come(edit tx: Tx, moment: Moment) -> Bool {
+pub fn has_come(edit tx: Tx, moment: Moment) -> Bool {
   row.required(tx.one<Bool>("select {moment} <= now()"))
 }
 
-// Returns a shift that may still change. Once it has started, nothing about it can.
+// Returns a shift that may still change. Once it has started, it can only be corrected.
 pub fn find_upcoming(edit tx: Tx, id: Int) -> Shift {
   shift = find(edit tx, id)
   if has_come(edit tx, shift.starts_at) {

@@ -1,4 +1,5 @@
 // Who works each shift, and when. Crews, overlaps and the report all go by these stints.
+import error
 import json { Json }
 import sql { Row }
 import server/db { Tx }
@@ -20,12 +21,22 @@ pub data Stint {
 pub Stint is Json
 pub Stint is Row
 
-// The crews of these shifts. A booking is one stint for the whole shift.
+// The crews of these shifts. Each is that of its latest correction. If there's none, each booking
+// is one stint for the whole shift.
 pub fn current(shifts: sql.Rows<Shifts>) -> sql.Rows<Stint> {
   """
     select booking.shift_id, booking.member_id, booking.institute_id, booking.level,
       shift.starts_at, shift.ends_at, shift.credit
     from {shifts} join {access.bookings()} on booking.shift_id = shift.id
+    where not exists (select 1 from {access.corrections()} where correction.shift_id = shift.id)
+    union all
+    select correction.shift_id, stint.member_id, stint.institute_id, stint.level,
+      stint.starts_at, stint.ends_at, stint.credit
+    from {shifts} join {access.corrections()} on correction.shift_id = shift.id
+    join {access.stints()} on stint.correction_id = correction.id
+    where not exists (
+      select 1 from {access.corrections()} later
+      where later.shift_id = correction.shift_id and later.id > correction.id)
     """
 }
 
@@ -36,4 +47,24 @@ pub fn on_shifts(edit tx: Tx, shift_ids: [Int]) -> List<Stint> {
 
 pub fn of_member(member_id: Int) -> sql.Rows<Stint> {
   current(access.shifts()).where("member_id = {member_id}")
+}
+
+// Fails if the member has a stint on another shift between those times.
+pub fn require_free(
+  edit tx: Tx,
+  member_id: Int,
+  shift_id: Int,
+  starts_at: Moment,
+  ends_at: Moment,
+  apart_from: Int? = none,
+) {
+  clash = tx.one<Int>("""
+    select shift_id from {of_member(member_id)}
+    where shift_id <> {shift_id} and shift_id is distinct from {apart_from}
+      and starts_at < {ends_at} and ends_at > {starts_at}
+    limit 1
+    """)
+  if clash is some(other_id) {
+    fail error.conflict("Member {member_id} holds shift {other_id} at that time.", code: "overlap")
+  }
 }

@@ -11,6 +11,7 @@ import ./api { Paging }
 import ./bookings { Plan }
 import ./members
 import ./shifts
+import ./stints
 
 pub fn add_routes(edit router: http.Router<access.Bearer>) {
   router.query("GET /swaps", list_swaps)
@@ -245,7 +246,14 @@ fn plan_swap(edit tx: Tx, proposer_id: Int, terms: Terms) -> List<Plan> {
 fn plan_side(edit tx: Tx, shift_id: Int, giver_id: Int, taker_id: Int, in_return: Int?) -> Plan {
   shift = shifts.find_upcoming(edit tx, shift_id)
   taker = bookings.as_holder(edit tx, taker_id, shift)
-  bookings.require_free(edit tx, taker_id, shift, apart_from: in_return)
+  stints.require_free(
+    edit tx,
+    taker_id,
+    shift.id,
+    shift.starts_at,
+    shift.ends_at,
+    apart_from: in_return,
+  )
   bookings.plan(edit tx, shift, crew => crew.handed_over(giver_id, taker_id, taker))
 }
 

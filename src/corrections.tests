@@ -1,0 +1,184 @@
+import json
+import server/scenarios { Reply }
+import ./scenes {
+  Colleague, add_institute, add_job, add_leader, add_member, add_period, add_shift, at_hour,
+  claim_shift, coordinator, go_to_hour, move_member, new_shift, open_period, qualify, refusal,
+  propose, standings, unqualify, with_server, works, correct_to, new_correction, stints_in,
+}
+
+with scenarios
+
+// Shift 1 runs from hour 0 to 8, and has 2 places and a credit of 1. Ann alone holds it. Ann and
+// Tim, who is a trainee, are at CERN, and Bo and Cy at DESY.
+data Night { ann: Colleague, bo: Colleague, cy: Colleague, tim: Colleague }
+
+const cern = 1
+const desy = 2
+
+fn with_night(scene: fn(Night)) {
+  with_server(() => {
+    expect (add_institute("CERN"), add_institute("DESY")) == (cern, desy)
+    night = Night {
+      ann: add_member("ann", cern),
+      bo: add_member("bo", desy),
+      cy: add_member("cy", desy),
+      tim: add_member("tim", cern),
+    }
+
+    _ = add_shift(add_period("Spring"), add_job("Trigger"), 0)
+    for member in [night.ann, night.bo, night.cy] { _ = qualify(member, 1, :qualified) }
+    _ = qualify(night.tim, 1, :trainee)
+    _ = open_period(1)
+    expect claim_shift(night.ann, 1).status() == 201
+    scene(night)
+  })
+}
+
+fn crew_now(shift_id: Int) -> List<Text> {
+  stints_in(coordinator().get("/shifts/{shift_id}"), "crew")
+}
+
+fn listed(member: Colleague, path: Str) -> List<Int> {
+  page = member.client.get(path)
+  List.filled_by(page.int_at("items.size"), i => page.int_at("items.{i}.id"))
+}
+
+test "a correction gives a no-show's credit to their stand-in, or to nobody" {
+  with_night(n => {
+    go_to_hour(9)
+    made = correct_to(1, [works(n.bo)])
+    expect made.status() == 201 and made.int_at("id") == 1 and made.int_at("shift_id") == 1
+    expect made.text_at("reason") == "As in the logbook"
+    expect made.text_at("made_at").starts_with("2027-03-02T09:00")
+    expect stints_in(made, "before") == ["1 qualified 00:00-08:00 1.00 for 1"]
+    expect stints_in(made, "after") == ["2 qualified 00:00-08:00 1.00 for 2"]
+    expect standings(1) == ["CERN 1.00 0.00 0.00", "DESY 1.00 1.00 0.00"]
+    expect listed(n.cy, "/shifts?member_id={n.bo.id}") == [1]
+    expect listed(n.cy, "/shifts?member_id={n.ann.id}") == []
+    expect refusal(correct_to(1, [works(n.bo)])) == "unchanged"
+
+    expect correct_to(1, []).json_at("before") == made.json_at("after")
+    expect standings(1) == ["CERN 1.00 0.00 0.00", "DESY 1.00 0.00 0.00"]
+    expect crew_now(1) == [] and refusal(correct_to(1, [])) == "unchanged"
+  })
+}
+
+test "a place can be split, and a trainee's companions can take turns" {
+  with_night(n => {
+    go_to_hour(9)
+    others = [works(n.tim), works(n.ann, to: 1h), works(n.ann, from: 2h)]
+    expect correct_to(1, others + [works(n.bo, 1h, 2h)]).status() == 201
+    expect crew_now(1) == [
+      "1 qualified 00:00-01:00 0.12 for 1",
+      "1 qualified 02:00-08:00 0.75 for 1",
+      "2 qualified 01:00-02:00 0.13 for 2",
+      "4 trainee 00:00-08:00 1.00 for 1",
+    ]
+    expect standings(1) == ["CERN 1.00 1.87 0.00", "DESY 1.00 0.13 0.00"]
+    expect refusal(correct_to(1, others + [works(n.bo, 1h + 1s, 2h)])) == "trainee_alone"
+    expect refusal(correct_to(1, others + [works(n.bo, 1h - 1s, 2h)])) == "shift_full"
+    expect refusal(correct_to(1, [works(n.bo, 1h, 2h)] + others.reversed())) == "unchanged"
+  })
+}
+
+test "stints that touch aren't merged" {
+  with_night(n => {
+    go_to_hour(9)
+    expect refusal(correct_to(1, [works(n.ann, 0h, 8h)])) == "unchanged"
+    halves = [works(n.ann, from: 4h + 1us), works(n.ann, to: 4h + 1us)]
+    expect stints_in(correct_to(1, halves), "after")
+      == ["1 qualified 00:00-04:00 0.50 for 1", "1 qualified 04:00-08:00 0.50 for 1"]
+    expect n.ann.client.get("/shifts/1").text_at("crew.0.ends_at") == "2027-03-02T04:00:00.000001Z"
+    expect refusal(correct_to(1, halves)) == "unchanged"
+    expect listed(n.ann, "/shifts?member_id={n.ann.id}") == [1]
+  })
+}
+
+test "a stint goes by how its member stood when it started" {
+  with_night(n => {
+    di = add_member("di", desy)
+    _ = coordinator().delete("/members/{n.cy.id}")
+    go_to_hour(9)
+    _ = move_member(n.cy, desy)
+    for member in [n.tim, di] { _ = qualify(member, 1, :qualified) }
+    _ = move_member(n.bo, cern)
+    _ = unqualify(n.bo, 1)
+    _ = coordinator().delete("/members/{n.bo.id}")
+
+    go_to_hour(10)
+    expect refusal(correct_to(1, [works(n.cy)])) == "member_left"
+    expect refusal(correct_to(1, [works(di)])) == "not_trained"
+    expect refusal(correct_to(1, [works(n.tim)])) == "trainee_alone"
+    expect stints_in(correct_to(1, [works(n.bo), works(n.tim)]), "after")
+      == ["2 qualified 00:00-08:00 1.00 for 2", "4 trainee 00:00-08:00 1.00 for 1"]
+    expect standings(1) == ["CERN 1.00 1.00 0.00", "DESY 1.00 1.00 0.00"]
+  })
+}
+
+test "someone who moves during a week on call earns for each institute in turn" {
+  with_night(n => {
+    week = new_shift(1, 1, 24, hours: 192, places: 1, credit: 10_000)
+    id = coordinator().post("/shifts", week).int_at("id")
+    go_to_hour(34)
+    _ = move_member(n.bo, cern)
+    go_to_hour(216)
+    crew = [works(n.bo, to: 88h), works(n.cy, 88h, 152h), works(n.bo, from: 152h)]
+    expect stints_in(correct_to(id, crew), "after") == [
+      "2 qualified 00:00-16:00 3333.33 for 2",
+      "2 qualified 08:00-00:00 3333.34 for 1",
+      "3 qualified 16:00-08:00 3333.33 for 2",
+    ]
+  })
+}
+
+test "a correction that's refused changes nothing" {
+  with_night(n => {
+    (lee, in_draft) = (add_leader("lee", cern), add_shift(add_period("Draft"), 1, 0))
+    expect refusal(correct_to(1, [works(n.bo)])) == "not_started"
+    expect refusal(correct_to(1, [])) == "not_started"
+
+    go_to_hour(9)
+    expect lee.client.post("/shifts/1/corrections", new_correction([])).status() == 403
+    expect correct_to(99, []).status() == 404
+    expect correct_to(1, [works(Colleague { ..n.bo, id: 99 })]).status() == 404
+    for body in [
+      new_correction([], reason: ""),
+      new_correction([], reason: "e".repeat(501)),
+      json.object().put("reason", "No crew").finish(),
+      new_correction(List.filled_by(201, i => works(n.bo, 1m * i, 1m * (i + 1)))),
+      new_correction([works(n.bo, to: 8h + 1s)]),
+      new_correction([works(n.bo, from: -1s)]),
+      new_correction([works(n.bo, from: 8h)]),
+      new_correction([works(n.bo, 3h, 3h)]),
+    ] {
+      expect coordinator().post("/shifts/1/corrections", body).status() == 400
+    }
+
+    expect refusal(correct_to(1, [works(n.ann, to: 5h), works(n.ann, from: 4h)])) == "overlap"
+    expect refusal(correct_to(in_draft, [works(n.bo)])) == "period_not_open"
+    expect standings(1) == ["CERN 1.00 1.00 0.00", "DESY 1.00 0.00 0.00"]
+  })
+}
+
+// ## Claims and swaps
+
+test "someone who has been relieved is free for the rest of the shift, and their stand-in isn't" {
+  with_night(n => {
+    next = add_shift(1, 1, 6)
+    go_to_hour(4)
+    expect refusal(correct_to(1, [works(n.ann, to: 5h), works(n.bo, from: 5h)])) == "not_started"
+    expect correct_to(1, [works(n.ann, to: 3h), works(n.bo, from: 3h)]).status() == 201
+    expect standings(1) == ["CERN 1.00 0.00 0.37", "DESY 1.00 0.00 0.63"]
+
+    expect claim_shift(n.ann, next).status() == 201
+    expect refusal(claim_shift(n.bo, next)) == "overlap"
+    expect refusal(propose(n.ann, n.bo, next)) == "overlap"
+    expect refusal(correct_to(1, [works(n.ann)])) == "overlap"
+
+    go_to_hour(8)
+    expect standings(1) == ["CERN 1.00 0.37 1.00", "DESY 1.00 0.63 0.00"]
+    expect refusal(correct_to(next, [works(n.bo, from: 8h - 1s)])) == "overlap"
+    expect correct_to(next, [works(n.bo, from: 8h)]).status() == 201
+    expect correct_to(1, [works(n.ann)]).status() == 201
+  })
+}
