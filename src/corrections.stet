@@ -17,6 +17,7 @@ import ./periods
 import ./rotas { Refusal, Rota }
 import ./shifts { Shift }
 import ./stints { Stint }
+import ./swaps
 
 pub fn add_routes(edit router: http.Router<access.Bearer>) {
   router.change("POST /shifts/:id/corrections", correct)
@@ -61,8 +62,14 @@ fn correct(
   }
 
   correction = save(coordinator, edit tx, rota, new.reason)
+  for member_id in members_of(before).difference(members_of(rota.crew)) {
+    swaps.lapse(edit tx, id, member_id)
+  }
+
   Created(CrewedCorrection { correction: format.Flat(correction), before, after: rota.crew })
 }
+
+fn members_of(crew: [Stint]) -> Set<Int> { Set.of(crew.map(stint => stint.member_id)) }
 
 data WantedStint { member_id: Int, starts_at: Moment, ends_at: Moment }
 

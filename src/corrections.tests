@@ -1,9 +1,10 @@
 import json
 import server/scenarios { Reply }
 import ./scenes {
-  Colleague, add_institute, add_job, add_leader, add_member, add_period, add_shift, at_hour,
-  claim_shift, coordinator, go_to_hour, move_member, new_shift, open_period, qualify, refusal,
-  propose, standings, unqualify, with_server, works, correct_to, new_correction, stints_in,
+  Colleague, answer_swap, offer, add_institute, add_job, add_leader, add_member, add_period,
+  add_shift, at_hour, claim_shift, coordinator, go_to_hour, move_member, new_shift, open_period,
+  qualify, refusal, propose, standings, unqualify, with_server, works, correct_to, new_correction,
+  stints_in,
 }
 
 with scenarios
@@ -180,5 +181,34 @@ test "someone who has been relieved is free for the rest of the shift, and their
     expect refusal(correct_to(next, [works(n.bo, from: 8h - 1s)])) == "overlap"
     expect correct_to(next, [works(n.bo, from: 8h)]).status() == 201
     expect correct_to(1, [works(n.ann)]).status() == 201
+  })
+}
+
+fn status_of(swap_id: Int) -> Text { coordinator().get("/swaps/{swap_id}").text_at("status") }
+
+test "a pending swap lapses once its giver is left out altogether, and an accepted one stays" {
+  with_night(n => {
+    first = offer(n.ann, n.bo, 1)
+    _ = answer_swap(n.bo, first, "accept")
+    second = offer(n.bo, n.cy, 1)
+
+    go_to_hour(9)
+    expect correct_to(1, [works(n.bo, to: 4h)]).status() == 201 and status_of(second) == "pending"
+    expect correct_to(1, [works(n.ann)]).status() == 201 and status_of(second) == "lapsed"
+    expect status_of(first) == "accepted" and answer_swap(n.bo, first, "accept").status() == 200
+    expect standings(1) == ["CERN 1.00 1.00 0.00", "DESY 1.00 0.00 0.00"]
+  })
+}
+
+test "a correction lapses a swap that wants its shift, and leaves those of other shifts" {
+  with_night(n => {
+    (of_ann, of_bo) = (add_shift(1, 1, 24), add_shift(1, 1, 48))
+    _ = claim_shift(n.ann, of_ann)
+    _ = claim_shift(n.bo, of_bo)
+    (wanting, other) = (offer(n.bo, n.ann, of_bo, 1), offer(n.ann, n.cy, of_ann))
+
+    go_to_hour(9)
+    expect correct_to(1, []).status() == 201 and correct_to(1, [works(n.ann)]).status() == 201
+    expect status_of(wanting) == "lapsed" and status_of(other) == "pending"
   })
 }
