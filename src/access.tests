@@ -49,6 +49,7 @@ fn set_up_institute(name: Str) -> Customer {
   _ = qualify(member, add_job("{name} second job"), :trainee)
   _ = add_institute("{name} partner")
   for list in [
+    "/corrections",
     "/institutes",
     "/jobs",
     "/members",
@@ -113,10 +114,11 @@ fn set_up_institute(name: Str) -> Customer {
   }
 }
 
-// The whole collaboration sees its rosters, shifts and reports, so only the roles are tested on
-// those. Any other route, including a new one, also has to keep one institute's records from
-// another.
+// The whole collaboration sees its rosters, shifts, corrections and reports, so only the roles are
+// tested on those. Any other route, including a new one, also has to keep one institute's records
+// from another.
 const shared_routes: List<Text> = [
+  "/corrections",
   "/institutes/*",
   "/jobs/*",
   "/members/*",
@@ -176,6 +178,7 @@ fn Ending.happen(self, s: Spring) -> Reply {
 
 // One for each route that a member or a leader may use. Ann is member 1.
 const requests_of_ann: List<(Text, Text, Text)> = [
+  ("GET", "/corrections", `{}`),
   ("GET", "/institutes", `{}`),
   ("GET", "/jobs", `{}`),
   ("GET", "/me", `{}`),

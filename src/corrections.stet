@@ -5,12 +5,13 @@ import error
 import format
 import json { Json }
 import sql { Row }
-import server/db { Tx }
+import server/db { Page, Tx }
 import server/http { Created }
 import server/row
 import server/row_ids { Id }
 import server/verbs { Verbs }
-import ./access { Coordinator, Corrections }
+import ./access { Coordinator, Corrections, User }
+import ./api { Paging }
 import ./history
 import ./members
 import ./periods
@@ -20,6 +21,7 @@ import ./stints { Stint }
 import ./swaps
 
 pub fn add_routes(edit router: http.Router<access.Bearer>) {
+  router.query("GET /corrections", list_corrections)
   router.change("POST /shifts/:id/corrections", correct)
 }
 
@@ -30,6 +32,91 @@ data CrewedCorrection is Json {
   before: List<Stint>,
   after: List<Stint>,
 }
+
+data SavedStint is Row { correction_id: Id<Corrections>, stint: Stint }
+
+// ## Listing them
+
+data Filter is http.Query {
+  shift_id: Int? = none,
+  period_id: Int? = none,
+  institute_id: Int? = none,
+}
+
+fn list_corrections(
+  _: User,
+  edit tx: Tx,
+  filter: Filter,
+  paging: Paging,
+) -> Page<CrewedCorrection> {
+  var rows = access.corrections()
+  if filter.shift_id is some(id) { rows = rows.where("shift_id = {id}") }
+  if filter.period_id is some(id) {
+    rows = rows.where(
+      "shift_id in (select shift.id from {access.shifts()} where shift.period_id = {id})"
+    )
+  }
+
+  if filter.institute_id is some(id) {
+    rows = rows.where("""
+      id in (
+        select stint.correction_id from {crews_before()} stint where stint.institute_id = {id}
+        union all
+        select stint.correction_id from {crews_after()} stint where stint.institute_id = {id})
+      """)
+  }
+
+  page = tx.page<Correction>(rows, "id", paging.page())
+  ids = page.items.map(correction => correction.id)
+  before = by_correction(edit tx, crews_before(), ids)
+  after = by_correction(edit tx, crews_after(), ids)
+  items = page.items.map(correction => CrewedCorrection {
+    correction: format.Flat(correction),
+    before: before.get(correction.id) else [],
+    after: after.get(correction.id) else [],
+  })
+
+  Page { items, next: page.next }
+}
+
+// A shift's first correction replaced its bookings, and each later one replaced the one before.
+fn crews_before() -> sql.Rows<SavedStint> {
+  """
+    select correction.id as correction_id, booked.*
+    from {access.corrections()}
+    join {stints.as_booked(access.shifts())} booked on booked.shift_id = correction.shift_id
+    where not exists (
+      select 1 from {access.corrections()} earlier
+      where earlier.shift_id = correction.shift_id and earlier.id < correction.id)
+    union all
+    select correction.id, stint.shift_id, stint.member_id, stint.institute_id, stint.level,
+      stint.starts_at, stint.ends_at, stint.credit
+    from {access.corrections()}
+    join {access.stints()} on stint.correction_id = (
+      select max(earlier.id) from {access.corrections()} earlier
+      where earlier.shift_id = correction.shift_id and earlier.id < correction.id)
+    """
+}
+
+fn crews_after() -> sql.Rows<SavedStint> { "select * from {access.stints()}" }
+
+fn by_correction(
+  edit tx: Tx,
+  rows: sql.Rows<SavedStint>,
+  ids: [Id<Corrections>],
+) -> Map<Id<Corrections>, List<Stint>> {
+  found = tx.all<SavedStint>(
+    "select * from {rows} where correction_id = any({ids}) order by member_id, starts_at"
+  )
+  var crews = Map<Id<Corrections>, List<Stint>>()
+  for saved in found {
+    crews.get_or_insert(saved.correction_id, []).push(saved.stint)
+  }
+
+  crews
+}
+
+// ## Making one
 
 type Reason = Text where 1 <= it.char_count() <= 500, "must have 1 to 500 characters"
 
@@ -108,8 +195,6 @@ fn explain(refusal: Refusal, shift_id: Int) -> error.Error {
     code: "{refusal}",
   )
 }
-
-data SavedStint is Row { correction_id: Id<Corrections>, stint: Stint }
 
 fn save(coordinator: Coordinator, edit tx: Tx, rota: Rota, reason: Str) -> Correction {
   correction = row.required(tx.execute_one<Correction>("""

@@ -1,5 +1,5 @@
 import json
-import server/scenarios { Reply }
+import server/scenarios { Reply, anonymous }
 import ./scenes {
   Colleague, answer_swap, offer, add_institute, add_job, add_leader, add_member, add_period,
   add_shift, at_hour, claim_shift, coordinator, go_to_hour, move_member, new_shift, open_period,
@@ -61,6 +61,8 @@ test "a correction gives a no-show's credit to their stand-in, or to nobody" {
     expect correct_to(1, []).json_at("before") == made.json_at("after")
     expect standings(1) == ["CERN 1.00 0.00 0.00", "DESY 1.00 0.00 0.00"]
     expect crew_now(1) == [] and refusal(correct_to(1, [])) == "unchanged"
+    expect listed(n.cy, "/corrections?shift_id=1") == [1, 2]
+    expect listed(n.cy, "/corrections?shift_id=1&institute_id={cern}") == [1]
   })
 }
 
@@ -157,7 +159,34 @@ test "a correction that's refused changes nothing" {
 
     expect refusal(correct_to(1, [works(n.ann, to: 5h), works(n.ann, from: 4h)])) == "overlap"
     expect refusal(correct_to(in_draft, [works(n.bo)])) == "period_not_open"
+    expect listed(n.cy, "/corrections") == []
     expect standings(1) == ["CERN 1.00 1.00 0.00", "DESY 1.00 0.00 0.00"]
+  })
+}
+
+test "corrections are listed as they were made, in pages, and by filters that combine" {
+  with_night(n => {
+    summer = add_period("Summer")
+    later = add_shift(summer, 1, 8)
+    _ = open_period(summer)
+    go_to_hour(9)
+    made = [
+      correct_to(later, [works(n.bo)]),
+      correct_to(1, [works(n.cy, from: 4h), works(n.bo), works(n.cy, to: 2h)]),
+      correct_to(later, [works(n.ann)]),
+      correct_to(later, []),
+      correct_to(1, []),
+    ]
+
+    expect n.tim.client.get("/corrections").json_at("items")
+      == "[{made.map(reply => reply.body).join(",")}]"
+    next = n.tim.client.get("/corrections?limit=2").text_at("next")
+    expect n.tim.client.get("/corrections?after={next}").json_at("items.0") == made[2].body
+    expect listed(n.tim, "/corrections?period_id={summer}") == [1, 3, 4]
+    expect listed(n.tim, "/corrections?institute_id={cern}") == [2, 3, 4]
+    expect listed(n.tim, "/corrections?institute_id={desy}&period_id={summer}") == [1, 3]
+    expect listed(n.tim, "/corrections?shift_id=1&period_id={summer}") == []
+    expect anonymous().get("/corrections").status() == 401
   })
 }
 

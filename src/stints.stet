@@ -21,14 +21,20 @@ pub data Stint {
 pub Stint is Json
 pub Stint is Row
 
-// The crews of these shifts. Each is that of its latest correction. If there's none, each booking
-// is one stint for the whole shift.
-pub fn current(shifts: sql.Rows<Shifts>) -> sql.Rows<Stint> {
+// A booking is one stint for the whole shift.
+pub fn as_booked(shifts: sql.Rows<Shifts>) -> sql.Rows<Stint> {
   """
     select booking.shift_id, booking.member_id, booking.institute_id, booking.level,
       shift.starts_at, shift.ends_at, shift.credit
     from {shifts} join {access.bookings()} on booking.shift_id = shift.id
-    where not exists (select 1 from {access.corrections()} where correction.shift_id = shift.id)
+    """
+}
+
+// The crews of these shifts. Each is that of its latest correction, or else as it was booked.
+pub fn current(shifts: sql.Rows<Shifts>) -> sql.Rows<Stint> {
+  """
+    select * from {as_booked(shifts)} booked
+    where not exists (select 1 from {access.corrections()} where correction.shift_id = booked.shift_id)
     union all
     select correction.shift_id, stint.member_id, stint.institute_id, stint.level,
       stint.starts_at, stint.ends_at, stint.credit

@@ -257,8 +257,8 @@ fn plan_side(edit tx: Tx, shift_id: Int, giver_id: Int, taker_id: Int, in_return
   bookings.plan(edit tx, shift, crew => crew.handed_over(giver_id, taker_id, taker))
 }
 
-// Closes the pending swaps of a place that its holder has given up or lost. Otherwise one could be accepted
-// long afterward, if they came to hold that shift again.
+// Closes the pending swaps of a place that its holder has given up or lost. Otherwise one could be
+// accepted long afterward, if they came to hold that shift again.
 pub fn lapse(edit tx: Tx, shift_id: Int, member_id: Int) {
   tx.execute("""
     update {access.swaps_of_place(shift_id, member_id)} set status = {Status.lapsed}
