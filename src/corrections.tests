@@ -1,10 +1,11 @@
 import json
+import sql
 import server/scenarios { Reply, anonymous }
 import ./scenes {
-  Colleague, answer_swap, offer, add_institute, add_job, add_leader, add_member, add_period,
-  add_shift, at_hour, claim_shift, coordinator, go_to_hour, move_member, new_shift, open_period,
-  qualify, refusal, propose, standings, unqualify, with_server, works, correct_to, new_correction,
-  stints_in,
+  Colleague, cancel, database_refuses, answer_swap, offer, add_institute, add_job, add_leader,
+  add_member, add_period, add_shift, at_hour, claim_shift, coordinator, go_to_hour, move_member,
+  new_shift, open_period, qualify, refusal, propose, standings, unqualify, with_server, works,
+  correct_to, new_correction, stints_in,
 }
 
 with scenarios
@@ -239,5 +240,99 @@ test "a correction lapses a swap that wants its shift, and leaves those of other
     go_to_hour(9)
     expect correct_to(1, []).status() == 201 and correct_to(1, [works(n.ann)]).status() == 201
     expect status_of(wanting) == "lapsed" and status_of(other) == "pending"
+  })
+}
+
+// ## What the database refuses
+
+test "the database refuses to change, lose or add to a correction" {
+  with_night(n => {
+    go_to_hour(9)
+    _ = correct_to(1, [works(n.bo)])
+    _ = correct_to(1, [])
+    go_to_hour(10)
+    refused: List<(Sql, Text)> = [
+      ("update correction set reason = 'Other'", "correction_is_fixed"),
+      ("delete from correction where id = 2", "correction_is_kept"),
+      ("update stint set institute_id = 1", "stint_is_fixed"),
+      ("delete from stint", "stint_is_kept"),
+      ("insert into correction values (0, 1, 'First', now())", "correction_comes_last"),
+      (
+        "insert into stint select 2, 1, 3, 2, level, starts_at, ends_at, credit from stint",
+        "stint_comes_with_correction",
+      ),
+    ]
+    for (statement, rule) in refused { expect database_refuses(statement, rule) }
+  })
+}
+
+// Corrects shift 1. Each row is a stint's member, level, first and last hours, and credit.
+fn forged_correction(rows: Sql) -> Sql {
+  """
+    with made as (insert into correction values (9, 1, 'Forged', now()))
+    insert into stint
+    select 9, 1, who, 1, level, starts_at + a * interval '1 hour', starts_at + b * interval '1 hour', amount
+    from shift, (values {rows}) crew (who, level, a, b, amount) where shift.id = 1
+    """
+}
+
+test "the database refuses a correction that breaks a rule" {
+  with_night(n => {
+    (booked, corrected, upcoming) = (add_shift(1, 1, 7), add_shift(1, 1, 7), add_shift(1, 1, 14))
+    _ = claim_shift(n.bo, booked)
+    expect database_refuses(
+      forged_correction("(1, 'qualified', 0, 8, 1)"),
+      "correction_is_of_started_shift",
+    )
+
+    go_to_hour(9)
+    _ = correct_to(corrected, [works(n.cy)])
+    refused: List<(Sql, Text)> = [
+      ("(1, 'qualified', 0, 1, 0.13)", "stint_earns_what_accrued"),
+      ("(1, 'qualified', 0, 16, 2)", "stint_earns_what_accrued"),
+      (
+        "(1, 'qualified', 0, 8, 1), (2, 'qualified', 0, 4, 0.5), (3, 'qualified', 2, 4, 0.25)",
+        "stint_has_a_place",
+      ),
+      ("(4, 'trainee', 0, 8, 1)", "trainees_stint_is_paired"),
+      ("(4, 'trainee', 0, 8, 1), (1, 'qualified', 0, 4, 0.5)", "trainees_stint_is_paired"),
+      ("(1, 'qualified', 0, 8, 1), (1, 'qualified', 4, 8, 0.5)", "one_stint_at_a_time"),
+      ("(2, 'qualified', 0, 8, 1)", "one_stint_at_a_time"),
+      ("(3, 'qualified', 0, 8, 1)", "one_stint_at_a_time"),
+    ]
+    for (rows, rule) in refused { expect database_refuses(forged_correction(rows), rule) }
+    expect database_refuses(
+      "insert into booking values ({upcoming}, 3, 2, 'qualified')",
+      "booking_overlaps_no_stint",
+    )
+  })
+}
+
+// Putting the clock back stands for a transaction that began before the shift did.
+test "a corrected shift stays as it was booked, even for a request that thinks it hasn't started" {
+  with_night(n => {
+    unheld = add_shift(1, 1, 0)
+    go_to_hour(0)
+    expect correct_to(1, [works(n.ann, to: 1h)]).status() == 201
+    expect correct_to(unheld, [works(n.cy)]).status() == 201
+
+    go_to_hour(-1)
+    for reply in [
+      claim_shift(n.bo, 1),
+      cancel(n.ann, 1),
+      propose(n.ann, n.bo, 1),
+      coordinator().put("/shifts/{unheld}/credit", `{"credit":0}`),
+      coordinator().delete("/shifts/{unheld}"),
+    ] {
+      expect refusal(reply) == "shift_started"
+    }
+
+    refused: List<(Sql, Text)> = [
+      ("insert into booking values (1, 2, 2, 'qualified')", "booking_begins_uncorrected"),
+      ("update booking set level = level", "booking_changes_uncorrected"),
+      ("delete from booking", "booking_ends_uncorrected"),
+      ("update shift set credit = 0 where id = 2", "corrected_shift_is_fixed"),
+    ]
+    for (statement, rule) in refused { expect database_refuses(statement, rule) }
   })
 }

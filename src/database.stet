@@ -486,5 +486,103 @@ pub Migrations is db.Schema {
         """,
     ),
     db_rules.drop("one_shift_at_a_time"),
+
+    // A correction is only ever added, after its shift's others, and its stints come with it.
+    db_rules.on_update("correction_is_fixed", "correction", "false"),
+    db_rules.on_delete("correction_is_kept", "correction", "false"),
+    db_rules.on_update("stint_is_fixed", "stint", "false"),
+    db_rules.on_delete("stint_is_kept", "stint", "false"),
+    db_rules.on_insert(
+      "correction_comes_last",
+      "correction",
+      "new.made_at = now() and new.id = (select max(id) from correction where shift_id = new.shift_id)",
+    ),
+    db_rules.on_insert(
+      "stint_comes_with_correction",
+      "stint",
+      "(select made_at from correction where id = new.correction_id) = now()",
+    ),
+
+    // What a correction may say.
+    db_rules.on_insert(
+      "correction_is_of_started_shift",
+      "correction",
+      """
+        exists (
+          select 1 from shift join period on period.id = shift.period_id
+          where shift.id = new.shift_id and shift.starts_at <= now() and period.opened_at is not null)
+        """,
+    ),
+    db_rules.on_insert(
+      "stint_earns_what_accrued",
+      "stint",
+      """
+        exists (
+          select 1 from shift
+          where id = new.shift_id and starts_at <= new.starts_at and ends_at >= new.ends_at
+            and 100 * new.credit
+              = div(100 * credit * extract(epoch from new.ends_at - starts_at),
+                  extract(epoch from ends_at - starts_at))
+              - div(100 * credit * extract(epoch from new.starts_at - starts_at),
+                  extract(epoch from ends_at - starts_at)))
+        """,
+    ),
+    db_rules.on_insert(
+      "stint_has_a_place",
+      "stint",
+      """
+        (select places from shift where id = new.shift_id) >= (
+          select count(*) from stint
+          where correction_id = new.correction_id
+            and starts_at <= new.starts_at and ends_at > new.starts_at)
+        """,
+    ),
+    db_rules.on_insert(
+      "trainees_stint_is_paired",
+      "stint",
+      """
+        new.level = 'qualified' or tstzrange(new.starts_at, new.ends_at) <@ (
+          select range_agg(tstzrange(starts_at, ends_at)) from stint
+          where correction_id = new.correction_id and level = 'qualified')
+        """,
+    ),
+    db_rules.on_insert(
+      "one_stint_at_a_time",
+      "stint",
+      """
+        not exists (
+          select 1 from booking join shift on shift.id = booking.shift_id
+          where booking.member_id = new.member_id
+            and shift.starts_at < new.ends_at and shift.ends_at > new.starts_at
+            and not exists (select 1 from correction where shift_id = shift.id))
+        and 1 = (
+          select count(*) from stint
+          where member_id = new.member_id and starts_at < new.ends_at and ends_at > new.starts_at
+            and correction_id = (select max(id) from correction where shift_id = stint.shift_id))
+        """,
+    ),
+
+    // A transaction that began before a shift's start can outlast its first correction. These keep it
+    // from changing the crew that was replaced: it conflicts, runs again, and finds the shift started.
+    db_rules.on_insert(
+      "booking_begins_uncorrected",
+      "booking",
+      "not exists (select 1 from correction where shift_id = new.shift_id)",
+    ),
+    db_rules.on_update(
+      "booking_changes_uncorrected",
+      "booking",
+      "not exists (select 1 from correction where shift_id = old.shift_id)",
+    ),
+    db_rules.on_delete(
+      "booking_ends_uncorrected",
+      "booking",
+      "not exists (select 1 from correction where shift_id = old.shift_id)",
+    ),
+    db_rules.on_update(
+      "corrected_shift_is_fixed",
+      "shift",
+      "not exists (select 1 from correction where shift_id = old.id)",
+    ),
   ]
 }

@@ -50,7 +50,12 @@ pub fn has_come(edit tx: Tx, moment: Moment) -> Bool {
 // Returns a shift that may still change. Once it has started, it can only be corrected.
 pub fn find_upcoming(edit tx: Tx, id: Int) -> Shift {
   shift = find(edit tx, id)
-  if has_come(edit tx, shift.starts_at) {
+
+  // A correction shows that it has started, even to a transaction that began just before it did.
+  has_started = row.required(tx.one<Bool>("""
+    select {shift.starts_at} <= now() or exists (select 1 from {access.corrections()} where shift_id = {id})
+    """))
+  if has_started {
     fail error.conflict("Shift {id} has started.", code: "shift_started")
   }
 
