@@ -562,8 +562,9 @@ pub Migrations is db.Schema {
         """,
     ),
 
-    // A transaction that began before a shift's start can outlast its first correction. These keep it
-    // from changing the crew that was replaced: it conflicts, runs again, and finds the shift started.
+    // A transaction that began before a shift's start can outlast its first correction. These keep
+    // it from changing the crew that was replaced: it conflicts, runs again, and finds the shift
+    // started.
     db_rules.on_insert(
       "booking_begins_uncorrected",
       "booking",

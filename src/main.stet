@@ -28,6 +28,10 @@ claim never uses swaps.carry_out except [swaps.settle]
 // No route writes a booking except by saving a plan, whose crew has passed the rules.
 claim never uses access.bookings_to_save except [bookings.Plan.save]
 
+// No route writes a correction or its stints except by saving a rota, which has passed the rules.
+claim never uses access.corrections_for except [corrections.save]
+claim never uses access.stints_for except [corrections.save]
+
 fn add_routes(edit router: http.Router<access.Bearer>) {
   institutes.add_routes(edit router)
   members.add_routes(edit router)

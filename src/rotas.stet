@@ -1,7 +1,7 @@
 // Which stints may share a shift, and what each of them earns. These rules use no database and no
 // clock.
 import ./credits { Credit }
-import ./crews { Holder, Level }
+import ./crews { Holder, Level, Places }
 import ./shifts { Shift }
 import ./stints { Stint }
 
@@ -16,6 +16,14 @@ pub fn new_stint(
   ends_at: Moment,
 ) -> Stint {
   require shift.starts_at <= starts_at < ends_at <= shift.ends_at
+  claim is_priced_for(result, shift)
+  claim result.starts_at == starts_at and result.ends_at == ends_at
+
+  // It never costs an institute credit, and a whole place earns what an uncorrected one does.
+  claim result.credit >= 0
+  claim if starts_at == shift.starts_at and ends_at == shift.ends_at {
+    result.credit == shift.credit
+  }
 
   Stint {
     shift_id: shift.id,
@@ -31,9 +39,27 @@ pub fn new_stint(
 // What one place has accrued by this moment, rounded down.
 fn accrued(shift: Shift, moment: Moment) -> Credit {
   require shift.starts_at <= moment <= shift.ends_at, shift.starts_at < shift.ends_at
+  claim result.units == hundredths_by(shift, moment.micros())
 
   (elapsed, length) = (moment - shift.starts_at, shift.ends_at - shift.starts_at)
   Credit.units(Int(i128(shift.credit.units) * elapsed.micros() / length.micros()))
+}
+
+// In the claims, a time is a count of microseconds.
+spec fn hundredths_by(shift: Shift, time: Int) -> Int {
+  (start, end) = (shift.starts_at.micros(), shift.ends_at.micros())
+  if start < end and start <= time {
+    shift.credit.units * (time - start) / (end - start)
+  } else {
+    0
+  }
+}
+
+pub spec fn is_priced_for(stint: Stint, shift: Shift) -> Bool {
+  shift.starts_at <= stint.starts_at < stint.ends_at <= shift.ends_at
+    and stint.credit.units
+      == hundredths_by(shift, stint.ends_at.micros())
+        - hundredths_by(shift, stint.starts_at.micros())
 }
 
 // ## Who may work together
@@ -42,40 +68,160 @@ pub type Refusal = overlap | shift_full | trainee_alone
 
 // A shift's whole crew, by member id and then time.
 pub type Rota { pub readonly shift: Shift, pub readonly crew: List<Stint> }
+  claim every time: Int { is_sound_at(@crew, @shift.places, time) }
+
+  // It gives no more than the shift's places are worth, and all of that if they're always filled.
+  claim @crew.sum(stint => stint.credit.units) <= @shift.credit.units * @shift.places
+  claim if is_filled(@crew, @shift) {
+    @crew.sum(stint => stint.credit.units) == @shift.credit.units * @shift.places
+  }
+
+spec fn is_on_duty(stint: Stint, time: Int) -> Bool {
+  stint.starts_at.micros() <= time < stint.ends_at.micros()
+}
+
+spec fn headcount(crew: [Stint], time: Int) -> Int { crew.count(stint => is_on_duty(stint, time)) }
+
+spec fn is_filled(crew: [Stint], shift: Shift) -> Bool {
+  every time in shift.starts_at.micros()..shift.ends_at.micros() {
+    headcount(crew, time) == shift.places
+  }
+}
+
+// There's a place for everyone, and every trainee has someone qualified beside them.
+spec fn is_staffed_at(crew: [Stint], places: Int, time: Int) -> Bool {
+  headcount(crew, time) <= places and every stint in crew {
+    if stint.level is :trainee and is_on_duty(stint, time) {
+      any other in crew { other.level is :qualified and is_on_duty(other, time) }
+    }
+  }
+}
+
+spec fn has_nobody_twice_at(crew: [Stint], time: Int) -> Bool {
+  every at, a in crew {
+    every b in crew[..at] {
+      not (a.member_id == b.member_id and is_on_duty(a, time) and is_on_duty(b, time))
+    }
+  }
+}
+
+spec fn is_sound_at(crew: [Stint], places: Int, time: Int) -> Bool {
+  is_staffed_at(crew, places, time) and has_nobody_twice_at(crew, time)
+}
 
 // The only way to make a Rota.
-pub fn Rota.of(shift: Shift, crew: [Stint]) -> Rota {
-  if has_overlap(crew) { fail Refusal.overlap }
-
-  // Who is on duty changes only at these moments.
-  turns = crew.map(stint => stint.starts_at) + crew.map(stint => stint.ends_at)
-  if turns.any(turn => crew.count(stint => covers(stint, turn)) > shift.places) {
-    fail Refusal.shift_full
+pub fn Rota.of(shift: Shift, take crew: List<Stint>) -> Rota {
+  require shift.starts_at < shift.ends_at
+  proved require every stint in crew { is_priced_for(stint, shift) }
+  claim if succeeds {
+    result.shift == shift and is_permutation(result.crew, old crew)
   }
 
-  if turns.any(
-    turn => has_on_duty(crew, :trainee, turn) and not has_on_duty(crew, :qualified, turn)
-  ) {
-    fail Refusal.trainee_alone
-  }
-
-  Rota { shift, crew: crew.sorted_by(stint => (stint.member_id, stint.starts_at)) }
+  crew.sort_by(stint => (stint.member_id, stint.starts_at))
+  require_sound(crew, shift.places)
+  proof credit_is_bounded(crew, shift, shift.ends_at.micros())
+  proof sum_same(
+    crew,
+    stint => stint.credit.units,
+    stint => earned_by(stint, shift, shift.ends_at.micros()),
+  )
+  Rota { shift, crew }
 }
 
-fn covers(stint: Stint, moment: Moment) -> Bool { stint.starts_at <= moment < stint.ends_at }
+fn require_sound(crew: [Stint], places: Places) {
+  proved require every stint in crew { stint.starts_at < stint.ends_at }
+  claim succeeds == every time: Int { is_sound_at(crew, places, time) }
 
-fn has_on_duty(crew: [Stint], level: Level, moment: Moment) -> Bool {
-  crew.any(stint => stint.level == level and covers(stint, moment))
-}
-
-fn has_overlap(crew: [Stint]) -> Bool {
   for at, a in crew {
-    if crew[..at].any(
-      b => a.member_id == b.member_id and a.starts_at < b.ends_at and b.starts_at < a.ends_at
-    ) {
-      return true
+    invariant every time: Int { has_nobody_twice_at(crew[..at], time) }
+
+    if crew[..at].first_where(b => clash(a, b)) is some(b) {
+      prove not is_sound_at(crew, places, max(a.starts_at.micros(), b.starts_at.micros()))
+      fail Refusal.overlap
     }
   }
 
-  false
+  // Who is on duty changes only as a stint starts or ends.
+  for stint in crew {
+    require_staffed_at(crew, places, stint.starts_at)
+    require_staffed_at(crew, places, stint.ends_at)
+  }
+
+  prove every time: Int { is_staffed_at(crew, places, time) } by {
+    turns_are_enough(crew, places, time)
+  }
+}
+
+fn clash(a: Stint, b: Stint) -> Bool {
+  a.member_id == b.member_id and a.starts_at < b.ends_at and b.starts_at < a.ends_at
+}
+
+fn require_staffed_at(crew: [Stint], places: Places, moment: Moment) {
+  claim succeeds == is_staffed_at(crew, places, moment.micros())
+  claim if fails { not is_sound_at(crew, places, moment.micros()) }
+
+  on_duty = crew.filter(stint => stint.starts_at <= moment < stint.ends_at)
+  if on_duty.size > places { fail Refusal.shift_full }
+  if not on_duty.is_empty() and on_duty.all(stint => stint.level is :trainee) {
+    fail Refusal.trainee_alone
+  }
+}
+
+// ## Proofs
+// Each goes back a microsecond at a time.
+
+proof fn turns_are_enough(crew: [Stint], places: Int, time: Int) {
+  require places >= 0
+  require every stint in crew {
+    is_staffed_at(crew, places, stint.starts_at.micros())
+      and is_staffed_at(crew, places, stint.ends_at.micros())
+  }
+
+  claim is_staffed_at(crew, places, time)
+  decreases time + (1 << 60)
+
+  is_turn = any stint in crew {
+    stint.starts_at.micros() == time or stint.ends_at.micros() == time
+  }
+
+  if not is_turn and any stint in crew { is_on_duty(stint, time) } {
+    turns_are_enough(crew, places, time - 1)
+    count_same(crew, stint => is_on_duty(stint, time), stint => is_on_duty(stint, time - 1))
+  }
+}
+
+spec fn earned_by(stint: Stint, shift: Shift, time: Int) -> Int {
+  hundredths_by(shift, min(time, stint.ends_at.micros()))
+    - hundredths_by(shift, min(time, stint.starts_at.micros()))
+}
+
+spec fn all_earned_by(crew: [Stint], shift: Shift, time: Int) -> Int {
+  crew.sum(stint => earned_by(stint, shift, time))
+}
+
+// What a place accrues in one microsecond goes to each of those who are then on duty.
+proof fn accrual_is_shared(crew: [Stint], shift: Shift, time: Int) {
+  require every stint in crew { stint.starts_at < stint.ends_at }
+  claim all_earned_by(crew, shift, time + 1) - all_earned_by(crew, shift, time)
+    == headcount(crew, time) * (hundredths_by(shift, time + 1) - hundredths_by(shift, time))
+
+  if not crew.is_empty() { accrual_is_shared(crew[..crew.size - 1], shift, time) }
+}
+
+proof fn credit_is_bounded(crew: [Stint], shift: Shift, time: Int) {
+  require time >= shift.starts_at.micros()
+  require every stint in crew { shift.starts_at <= stint.starts_at < stint.ends_at }
+  require every other: Int { headcount(crew, other) <= shift.places }
+  claim all_earned_by(crew, shift, time) <= shift.places * hundredths_by(shift, time)
+  claim if is_filled(crew, shift) and time <= shift.ends_at.micros() {
+    all_earned_by(crew, shift, time) == shift.places * hundredths_by(shift, time)
+  }
+
+  decreases time - shift.starts_at.micros()
+
+  if time > shift.starts_at.micros() {
+    credit_is_bounded(crew, shift, time - 1)
+    accrual_is_shared(crew, shift, time - 1)
+    prove hundredths_by(shift, time) >= hundredths_by(shift, time - 1)
+  }
 }
