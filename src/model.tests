@@ -5,7 +5,8 @@ import json
 import server/scenarios { Reply, TestClient }
 import ./scenes {
   Colleague, add_job, add_period, add_shift, open_period, answer_swap, claim_shift, coordinator,
-  crew_of, go_to_hour, move_member, propose, qualify, sign_in_as, standings, unqualify, with_spring,
+  go_to_hour, move_member, propose, qualify, sign_in_as, standings, unqualify, with_spring,
+  correct_to, stints_in, works,
 }
 
 with scenarios
@@ -40,6 +41,17 @@ table Answer | status: Status {
   withdraw   | :withdrawn
 }
 
+// Hours from a slot's start. At 3 and 5, most credits need rounding.
+table Span | from: Int | to: Int {
+  whole    | 0         | 8
+  early    | 0         | 3
+  middle   | 3         | 5
+  late     | 3         | 8
+  last     | 5         | 8
+}
+
+type Spans = List<(Who, Span)> where it.size <= 4
+
 type Action =
   | claim_slot(Who, Slot)
   | cancel_place(Sender, u8)  // A u8 picks one of the places or swaps that there are.
@@ -58,6 +70,7 @@ type Action =
   | set_leader(Who, Bool)
   | move_to_other_institute(Who)
   | pass_three_hours
+  | correct(Slot, Spans)
 
 type Actions = List<Action> where it.size <= 20
 
@@ -69,6 +82,12 @@ data Person {
 }
 
 data Place { slot: Slot, who: Who, institute: Int }
+
+data Turn { slot: Slot, who: Who, institute: Int, training: Training, from: Int, to: Int }
+
+fn Turn.covers(self, hour: Int) -> Bool { @from <= hour - @slot.start < @to }
+
+data Amendment { slot: Slot, before: List<Turn>, after: List<Turn> }
 
 data Offer { id: Int, from: Who, to: Who, offered: Slot, wanted: Slot?, status: Status = :pending }
 
@@ -92,6 +111,24 @@ data Model {
   places: List<Place> = [],
   offers: List<Offer> = [],
   deleted: List<Slot> = [],
+  past: Map<Int, List<Person>> = Map(),  // How everyone stood as each hour came.
+  amendments: List<Amendment> = [],
+}
+
+fn Model.person_at(self, who: Who, hour: Int) -> Person { (@past.get(hour) else @people)[Int(who)] }
+
+fn Model.crew(self, slot: Slot) -> List<Turn> {
+  if @amendments.last_where(made => made.slot == slot) is some(latest) { return latest.after }
+  @places.filter(place => place.slot == slot).sorted_by(place => Int(place.who)).map(place => {
+    training = @person_at(place.who, slot.start).training[Int(slot.job)]
+    Turn { slot, who: place.who, institute: place.institute, training, from: 0, to: 8 }
+  })
+}
+
+fn Model.turns(self) -> List<Turn> { Slot.all.flat_map(slot => @crew(slot)) }
+
+fn Model.credit(self, turn: Turn) -> Int {
+  @credits[Int(turn.slot)] * turn.to / 8 - @credits[Int(turn.slot)] * turn.from / 8
 }
 
 fn Model.is_upcoming(self, slot: Slot) -> Bool { @hour < slot.start }
@@ -133,16 +170,18 @@ fn Model.may_change(self, slot: Slot) -> Bool {
 }
 
 fn Model.keeps_rules(self) -> Bool {
-  @places.all(place => {
-    crew = @places.filter(other => other.slot == place.slot)
-    at_once = @places.count(
-      other => other.who == place.who and (other.slot.start - place.slot.start).abs() < 8
-    )
-    job = Int(place.slot.job)
-    is_trained = @people[Int(place.who)].training[job] != :untrained
-      and crew.any(other => @people[Int(other.who)].training[job] == :qualified)
-    crew.size <= place.slot.places and at_once == 1 and (is_trained or not @is_upcoming(place.slot))
-  })
+  turns = @turns()
+  for turn in turns {
+    for hour in turn.slot.start + turn.from..turn.slot.start + turn.to {
+      at_once = turns.filter(other => other.covers(hour))
+      crew = at_once.filter(other => other.slot == turn.slot)
+      is_trained = turn.training != :untrained and crew.any(other => other.training == :qualified)
+      if crew.size > turn.slot.places or not is_trained { return false }
+      if at_once.count(other => other.who == turn.who) > 1 { return false }
+    }
+  }
+
+  true
 }
 
 fn Model.add(edit self, who: Who, slot: Slot) -> Bool {
@@ -154,13 +193,37 @@ fn Model.add(edit self, who: Who, slot: Slot) -> Bool {
 fn Model.remove(edit self, who: Who, slot: Slot) -> Bool {
   if not @holds(who, slot) or not @is_upcoming(slot) { return false }
   @places.retain(place => place.who != who or place.slot != slot)
+  @lapse(who, slot)
+  true
+}
+
+fn Model.lapse(edit self, who: Who, slot: Slot) {
   for edit offer in @offers {
     if offer.status is not :pending { continue }
     if (offer.from == who and offer.offered == slot) or (offer.to == who and offer.wanted == slot) {
       offer.status = :lapsed
     }
   }
+}
 
+fn Model.correct(edit self, slot: Slot, spans: [(Who, Span)]) -> Bool {
+  var after = List<Turn>()
+  for (who, span) in spans {
+    if slot.start + span.from > @hour { return false }
+    person = @person_at(who, slot.start + span.from)
+    institute = person.institute else return false
+    training = person.training[Int(slot.job)]
+    after.push(Turn { slot, who, institute, training, from: span.from, to: span.to })
+  }
+
+  after.sort_by(turn => (Int(turn.who), turn.from))
+  before = @crew(slot)
+  if @is_upcoming(slot) or not @quotas.has(slot.period) or after == before { return false }
+  for who in Who.all {
+    if not after.any(turn => turn.who == who) { @lapse(who, slot) }
+  }
+
+  @amendments.push(Amendment { slot, before, after })
   true
 }
 
@@ -191,11 +254,18 @@ fn Model.open(edit self, period: Period) -> Bool {
 fn amount(hundredths: Int) -> Text { "{hundredths / 100}.{(hundredths % 100).zero_pad(2)}" }
 
 fn Model.standing(self, period: Period, name: Str, institute: Int, quota: Int) -> Text {
-  own = @places.filter(place => place.slot.period == period and place.institute == institute)
-  held = own.sum(place => @credits[Int(place.slot)])
-  earned =
-    own.filter(place => place.slot.start + 8 <= @hour).sum(place => @credits[Int(place.slot)])
+  own = @turns().filter(turn => turn.slot.period == period and turn.institute == institute)
+  held = own.sum(turn => @credit(turn))
+  earned = own.filter(turn => turn.slot.start + 8 <= @hour).sum(turn => @credit(turn))
   "{name} {amount(quota)} {amount(earned)} {amount(held - earned)}"
+}
+
+fn Model.lines(self, crew: [Turn]) -> List<Text> {
+  crew.map(turn => {
+    times = [turn.from, turn.to].map(hour => "{((turn.slot.start + hour) % 24).zero_pad(2)}:00")
+    credit = "{amount(@credit(turn))} for {turn.institute}"
+    "{Int(turn.who) + 1} {turn.training} {times.join("-")} {credit}"
+  })
 }
 
 fn pick<T: Copy>(items: [T], n: u8) -> T? {
@@ -377,7 +447,16 @@ fn Run.act(edit self, action: Action) {
       @compare(move_member(@people[Int(who)], institute), true, next)
       @people[Int(who)] = sign_in_as(who.name, @people[Int(who)].id)
     }
+    :correct(slot, spans) => {
+      crew = spans.map(((who, span)) => {
+        works(@people[Int(who)], 1h * (slot.start + span.from), 1h * (slot.start + span.to))
+      })
+
+      is_possible = next.correct(slot, spans)
+      @compare_on(slot, correct_to(id_of(slot), crew), is_possible, next)
+    }
     :pass_three_hours => {
+      for hour in 1..=3 { @model.past[next.hour + hour] = next.people }
       @model.hour += 3
       go_to_hour(@model.hour)
     }
@@ -411,9 +490,15 @@ fn Run.expect_agreement(self) {
       continue
     }
 
-    holders =
-      @model.places.filter(place => place.slot == slot).map(place => @people[Int(place.who)].id)
-    expect crew_of(id_of(slot)) == holders.sorted()
+    shift = coordinator().get("/shifts/{id_of(slot)}")
+    expect stints_in(shift, "crew") == @model.lines(@model.crew(slot))
+  }
+
+  listed = coordinator().get("/corrections")
+  expect listed.int_at("items.size") == @model.amendments.size
+  for i, made in @model.amendments {
+    expect stints_in(listed, "items.{i}.before") == @model.lines(made.before)
+    expect stints_in(listed, "items.{i}.after") == @model.lines(made.after)
   }
 
   expect swaps_seen_by(coordinator()) == @model.offers.map(offer => offer.summary())
@@ -471,11 +556,16 @@ test "the server agrees with a plain model" (
   actions: Actions,
   is_summer_open: Bool,
   is_late: Bool,
+  is_corrected: Bool,
 ) {
   set_time_limit(5m)
   var start = copy opening
   if is_summer_open { start.extend(summer_opening) }
   if is_late { start.grow_by(4, :pass_three_hours) }
+  if is_corrected {
+    start.push(:correct(:night, [(:ann, :early), (:bo, :late), (:tim, :whole)]))
+  }
+
   compare_with_model(start, actions)
 }
 
@@ -524,5 +614,27 @@ test "the server agrees with a plain model, as shifts are deleted" {
     :delete_slot(:day),
     :delete_slot(:ramp),
     :open_summer,
+  ])
+}
+
+test "the server agrees with a plain model, as shifts are corrected" {
+  set_time_limit(5m)
+  compare_with_model(opening + summer_opening + List.filled(2, Action.pass_three_hours), [
+    :move_to_other_institute(:ann),
+    :train(:tim, :trigger, :qualified),
+    :pass_three_hours,
+    :correct(:night, [(:tim, :whole)]),
+    :correct(:night, [(:ann, :early), (:tim, :late), (:ann, :middle)]),
+    :cancel_place(:coordinator, 4),
+    :claim_slot(:tim, :ramp),
+    :correct(:night, [(:dan, :whole), (:tim, :early)]),
+    :claim_slot(:tim, :ramp),
+    :remove(:coordinator, :dan),
+    :pass_three_hours,
+    :correct(:night, [(:dan, :late)]),
+    :correct(:night, [(:tim, :last)]),
+    :correct(:ramp, []),
+    :correct(:night, [(:tim, :last), (:dan, :whole)]),
+    :pass_three_hours,
   ])
 }
