@@ -1,11 +1,12 @@
 import json
 import sql
+import tasks
 import server/scenarios { Reply, anonymous }
 import ./scenes {
-  Colleague, cancel, database_refuses, answer_swap, offer, add_institute, add_job, add_leader,
-  add_member, add_period, add_shift, at_hour, claim_shift, coordinator, go_to_hour, move_member,
-  new_shift, open_period, qualify, refusal, propose, standings, unqualify, with_server, works,
-  correct_to, new_correction, stints_in,
+  Colleague, crew_of, cancel, database_refuses, answer_swap, offer, add_institute, add_job,
+  add_leader, add_member, add_period, add_shift, at_hour, claim_shift, coordinator, go_to_hour,
+  move_member, new_shift, open_period, qualify, refusal, propose, standings, unqualify, with_server,
+  works, correct_to, new_correction, stints_in,
 }
 
 with scenarios
@@ -240,6 +241,62 @@ test "a correction lapses a swap that wants its shift, and leaves those of other
     go_to_hour(9)
     expect correct_to(1, []).status() == 201 and correct_to(1, [works(n.ann)]).status() == 201
     expect status_of(wanting) == "lapsed" and status_of(other) == "pending"
+  })
+}
+
+// ## Races and failures
+
+test "of corrections that race, each replaces the one before, and a repeat changes nothing" {
+  with_night(n => {
+    go_to_hour(9)
+    rivals = [n.bo, each(n.bo, n.cy)]
+    replies = simulate(only: [], () => tasks.map_index(2, i => correct_to(1, [works(rivals[i])])))
+    made = replies.filter(reply => reply.status() == 201).sorted_by(reply => reply.int_at("id"))
+    expect stints_in(made[0], "before") == ["1 qualified 00:00-08:00 1.00 for 1"]
+    if rivals[1].id == n.bo.id {
+      expect refusal(replies[if replies[0].status() == 201 { 1 } else { 0 }]) == "unchanged"
+    } else {
+      expect made[1].json_at("before") == made[0].json_at("after")
+    }
+
+    expect crew_now(1) == stints_in(made[made.size - 1], "after")
+  })
+}
+
+test "a member is put on a shift just as they claim, or are put on, another at that time" {
+  is_claim = each(true, false)
+  with_night(n => {
+    other = add_shift(1, 1, if is_claim { 6 } else { 2 })
+    go_to_hour(4)
+    (first, second) = simulate(only: [], () => {
+      tasks.all(
+        () => correct_to(1, [works(n.bo)]),
+        () => if is_claim { claim_shift(n.bo, other) } else { correct_to(other, [works(n.bo)]) },
+      )
+    })
+
+    expect refusal(if first.status() == 201 { second } else { first }) == "overlap"
+    expect listed(n.bo, "/shifts?member_id={n.bo.id}")
+      == [if first.status() == 201 { 1 } else { other }]
+  })
+}
+
+test "whatever fails, a correction is whole or absent, and a retry makes it once" {
+  set_time_limit(120s)
+  with_night(n => {
+    swap = offer(n.ann, n.cy, 1)
+    go_to_hour(9)
+    (client, body) =
+      (coordinator().with_header("idempotency-key", "k"), new_correction([works(n.bo)]))
+    reply = simulate(() => client.post("/shifts/1/corrections", body))
+
+    is_made = listed(n.cy, "/corrections").size == 1
+    if reply.end is :status(201) { expect is_made }
+    expect crew_of(1) == [if is_made { n.bo.id } else { n.ann.id }]
+    expect status_of(swap) == if is_made { "lapsed" } else { "pending" }
+
+    expect client.post("/shifts/1/corrections", body).status() == 201
+    expect listed(n.cy, "/corrections").size == 1 and crew_of(1) == [n.bo.id]
   })
 }
 

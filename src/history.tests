@@ -1,7 +1,9 @@
+import sql
 import server/db { Db }
-import server/scenarios
+import server/scenarios { anonymous, becomes_true, start }
 import server/test_db
 import ./scenes {
+  Colleague, sign_in_as, before_corrections, correct_to, refusal, standings, stints_in, works,
   add_job, add_member, at_hour, coordinator, go_to_hour, move_member, qualify, unqualify,
   with_spring,
 }
@@ -44,6 +46,65 @@ test "every change of a member's institute or level is remembered" {
       "member_left",
       "qualified at 1",
       "not_trained",
+    ]
+  })
+}
+
+// ## Before the history began
+
+// Ann, of CERN, holds a shift from hour 0 to 8. Bo is at DESY, and both are qualified.
+const old_rows: List<Sql> = [
+  "insert into institute values (1, 'CERN'), (2, 'DESY')",
+  "insert into member values (default, 'ann', 1, 'member', true), (default, 'bo', 2, 'member', true)",
+  "insert into job values (1, 'Trigger')",
+  "insert into qualification values (1, 1, 'qualified'), (2, 1, 'qualified')",
+  "insert into period values (1, 'Spring', '2027-03-02Z', '2027-04-01Z')",
+  "insert into shift values (1, 1, 1, '2027-03-02Z', '2027-03-02 08:00Z', 2, 1)",
+  """
+    with quotas as (insert into quota values (1, 1, 1, 1), (1, 2, 1, 1))
+    update period set opened_at = now(), total_credit = 2
+    """,
+  "insert into booking values (1, 1, 1, 'qualified')",
+]
+
+// At that hour, the old build makes these changes, and is then upgraded. The scene gets Ann and Bo.
+fn with_upgrade_at(hour: Int, changes: [Sql], scene: fn(Colleague, Colleague)) {
+  before_corrections(old_rows, () => {
+    go_to_hour(hour)
+    with db.Pool = db.new_pool(), Db = test_db.of_scene() {
+      for change in changes { _ = db.execute(db.unchecked(change)) }
+    }
+
+    start([])
+    expect becomes_true(1m, () => anonymous().get("/healthz").end is :status(200))
+    scene(sign_in_as("ann", 1), sign_in_as("bo", 2))
+  })
+}
+
+const move_ann: Sql = "update member set institute_id = 2 where id = 1"
+
+test "a stint from before the upgrade goes by its member's booking, or else by the upgrade" {
+  with_upgrade_at(9, [move_ann], (ann, bo) => {
+    expect standings(1) == ["CERN 1.00 1.00 0.00", "DESY 1.00 0.00 0.00"]
+    expect stints_in(bo.client.get("/shifts/1"), "crew") == ["1 qualified 00:00-08:00 1.00 for 1"]
+
+    _ = move_member(bo, 1)
+    expect correct_to(1, [works(bo)]).status() == 201
+    expect correct_to(1, [works(ann, to: 3h), works(bo, from: 3h)]).status() == 201
+    expect standings(1) == ["CERN 1.00 0.37 0.00", "DESY 1.00 0.63 0.00"]
+    expect refusal(correct_to(1, [works(add_member("cy", 1))])) == "member_left"
+  })
+}
+
+test "on a shift that spans the upgrade, only the stints from before it go by the booking" {
+  demote_ann: Sql = "update qualification set level = 'trainee' where member_id = 1"
+  with_upgrade_at(3, [move_ann, demote_ann], (ann, bo) => {
+    go_to_hour(9)
+    made = correct_to(1, [works(ann, 2h, 4h), works(ann, from: 4h), works(bo, from: 4h)])
+    expect stints_in(made, "after") == [
+      "1 qualified 02:00-04:00 0.25 for 1",
+      "1 trainee 04:00-08:00 0.50 for 2",
+      "2 qualified 04:00-08:00 0.50 for 2",
     ]
   })
 }

@@ -38,6 +38,21 @@ pub fn with_upgraded_server(old_rows: [Sql], scene: fn()) {
   )
 }
 
+// How many migrations come before "create_history".
+const migrations_before_history = 48
+
+// The database is from a build that had no corrections, and the scene upgrades it by calling `start`.
+pub fn before_corrections(old_rows: [Sql], scene: fn()) {
+  test_db.run(
+    main.main,
+    database.Migrations.steps[..migrations_before_history],
+    autostart: false,
+    settings: ["COORDINATOR_TOKEN={coordinator_token}"],
+    inserts: old_rows,
+    scene,
+  )
+}
+
 pub fn with_token(name: Str, token: Str) -> TestClient {
   as_user(name).with_header("authorization", "Bearer {token}")
 }
