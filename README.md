@@ -43,6 +43,42 @@ Opening a period divides its credit among the institutes by how many of their me
 Each share is rounded down to a hundredth, and the spare hundredths go to the largest remainders,
 or in a tie to the institute that was added first.
 
+## Correcting a shift
+Once a shift has started, the coordinator can replace its whole crew with who really worked it:
+
+    api $C /shifts/1/corrections --json '{"reason": "Ann fell ill", "crew": [
+      {"member_id": 1, "ends_at": "2040-01-01T03:00:00Z"},
+      {"member_id": 2, "starts_at": "2040-01-01T03:00:00Z"}]}'
+
+A crew is a list of *stints*. A stint's times default to the shift's, and it has to lie within the
+shift and end after it starts. A member may have several, and those that touch aren't merged. Every
+shift's `crew` lists its stints by member id and then time, each with `shift_id`, `member_id`,
+`institute_id`, `level`, `starts_at`, `ends_at` and `credit`. An uncorrected place is one whole stint.
+
+A place's credit accrues evenly. A stint gets what has accrued at its end less what had at its start,
+each rounded down to a hundredth, so above Ann gets 0.56 and her stand-in 0.94. That's booked until
+the shift ends, and quotas don't change. Claims and swaps overlap by stints, so Ann is free from 03:00.
+
+A correction has an `id`, `shift_id`, `reason` and `made_at`, and the crews `before` and `after`.
+Anyone signed in can list them, oldest first. These get 409:
+
+| Code | When |
+|-|-|
+| `not_started` | The shift or a stint starts in the future. A stint may end there |
+| `period_not_open` | The shift's period was never opened |
+| `member_left`, `not_trained` | When a stint started, its member had no institute, or no level for the job |
+| `shift_full` | At some moment there are more people than places |
+| `trainee_alone` | At some moment a trainee has nobody qualified beside them |
+| `overlap` | A member would have two stints at once, on this shift or any other |
+| `unchanged` | The crew is already just that |
+
+A stint has the institute and level that its member had when it started, whatever has happened since.
+**The service only knows that from the upgrade that added corrections onward.** A stint that starts
+before then goes by its member's original booking on that shift, or else by how they stood at the
+upgrade. So a stand-in who moved between the shift and the upgrade earns for their new institute, and
+one who had left by the upgrade gets `member_left`. When you upgrade, stop the older copies of the
+server first, since they ignore corrections. They won't start on the upgraded database.
+
 ## Routes
 Send a token as `Authorization: Bearer …`. The coordinator's is the setting above, and the
 coordinator isn't a member. "Leader" means the leader of that member's institute, or the coordinator.
@@ -71,6 +107,8 @@ coordinator isn't a member. "Leader" means the leader of that member's institute
 | `DELETE /shifts/:id` | Coordinator | |
 | `POST /shifts/:id/crew` | A member, to claim a place | |
 | `DELETE /shifts/:id/crew/:member_id` | That member, or leader, to cancel it | |
+| `POST /shifts/:id/corrections` | Coordinator | `reason` of 1 to 500 characters, `crew` of 0 to 200 stints |
+| `GET /corrections` | Anyone signed in | `?shift_id=`, `period_id`, and `institute_id` for one in either crew |
 | `POST /swaps` | A member | `recipient_id`, `offered_shift_id`, and for an exchange `wanted_shift_id` |
 | `GET /swaps`, `/swaps/:id` | Its two members, or coordinator | `?status=` `pending`, `accepted`, `declined`, `withdrawn` or `lapsed` |
 | `POST /swaps/:id/accept`, `/decline` | Its recipient | |
@@ -110,6 +148,12 @@ they don't record a source. They won't start on the upgraded database.
   taker, and leaves the rest of the crew alone.
 - No route writes a booking except by saving a change that has passed the crew's rules. Saving one
   sends a write for each place that changes, and for no other.
+- Given a corrected crew's stints and their levels, at no moment does a crew that passes the rules
+  have a trainee alone, more people than places, or one member twice. The check for those three
+  refuses nothing else.
+- Each of its stints gets the credit described above, which is never negative. Together they get no
+  more than the shift's credit times its places, and exactly that if every place is filled throughout.
+- No route writes a correction or a stint except through the function that saves such a crew.
 - Given a total and the counts of authors, the quotas add up to the total, and each is less than a
   hundredth from its exact share. None is negative, and no authors means no quota. The spare
   hundredths go to the largest remainders, or in a tie to the earlier count, and more authors never
@@ -120,9 +164,11 @@ change. So they take it on trust who holds a shift, and who is a trainee, which 
 Nor do they say that a fair request succeeds, beyond the crew's rules and the quotas.
 
 **Checked by the database at each commit,** whichever route or program writes:
-- No trainee is alone, no shift is overfull, and nobody holds two shifts at once. Until its shift
-  starts, a booking has its member's level for that job.
-- A swap begins as pending, and keeps its terms. While it's pending, each giver holds their place.
+- At no moment is a trainee alone, a shift overfull, or anyone on two stints, whether booked or
+  corrected. Until its shift starts, a booking has its member's level for that job.
+- A correction is of a shift that has started, in an open period. Its stints lie within the shift, and
+  have the credit described above. Neither it nor the crew that it replaced is ever changed or deleted.
+- A swap begins as pending, and keeps its terms. While it's pending, each giver has their booking.
   The commit that accepts it leaves each taker holding that place, and its giver not. Once it has
   been answered or has lapsed, it isn't changed. It's never deleted, even if its shifts are.
 - A period opens with the credit of its upcoming shifts, and a quota for each institute that has
@@ -139,6 +185,10 @@ Nor do they say that a fair request succeeds, beyond the crew's rules and the qu
 
 **Only tested:**
 - That fair requests succeed, and that the report's sums are right.
+- That a stint has the institute and level that its member had when it started, and doesn't start in
+  the future.
+- That a correction's `before` is the crew that it replaced, that shifts and the report go by the
+  latest `after`, and that it lapses the right swaps.
 - Who may do what, that an ended token is refused at once, and that no reply has a token's hash.
 - That the right source is recorded for each token, and that a leader's going ends no other tokens
   than those above.
@@ -148,5 +198,5 @@ Nor do they say that a fair request succeeds, beyond the crew's rules and the qu
   that was added first.
 
 The tests include races, crashes and lost replies, every route as every role, comparisons with
-plain models, a search for a request that breaks a rule (16 of its 128 seeds), and test/rush.py,
-which runs two real copies of the server.
+plain models, a search for a request that breaks a rule (16 of its 128 seeds), test/rush.py,
+which runs two real copies of the server, and test/largest_corrections.py.

@@ -1,7 +1,7 @@
 #!/usr/bin/env python3
 """Sends the built server the largest corrections, and reads them back.
 
-With CORRECTIONS=200 they fill a page, which takes over a minute.
+With CORRECTIONS=200 they fill a page, which takes about a minute.
 """
 import json
 import os
