@@ -186,7 +186,6 @@ proof fn turns_are_enough(crew: [Stint], places: Int, time: Int) {
 
   if not is_turn and any stint in crew { is_on_duty(stint, time) } {
     turns_are_enough(crew, places, time - 1)
-    count_same(crew, stint => is_on_duty(stint, time), stint => is_on_duty(stint, time - 1))
   }
 }
 
@@ -222,6 +221,5 @@ proof fn credit_is_bounded(crew: [Stint], shift: Shift, time: Int) {
   if time > shift.starts_at.micros() {
     credit_is_bounded(crew, shift, time - 1)
     accrual_is_shared(crew, shift, time - 1)
-    prove hundredths_by(shift, time) >= hundredths_by(shift, time - 1)
   }
 }
