@@ -41,7 +41,8 @@ pub fn with_upgraded_server(old_rows: [Sql], scene: fn()) {
 // How many migrations come before "create_history".
 const migrations_before_history = 48
 
-// The database is from a build that had no corrections, and the scene upgrades it by calling `start`.
+// The database is from a build that had no corrections, and the scene upgrades it by calling
+// `start`.
 pub fn before_corrections(old_rows: [Sql], scene: fn()) {
   test_db.run(
     main.main,
