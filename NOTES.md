@@ -1,5 +1,10 @@
 # Notes
 
+## Open question
+- May a shift of over 192 hours, stored before there was a limit, be sent its own times again? The
+  ticket gives 200 for a shift's own times, and 400 for times that a new shift couldn't have. For now
+  it gets 200, since nothing changes. Any other times for it have to fit in 192 hours.
+
 ## What must always hold
 1. At no moment is a trainee on a shift without someone who is qualified for its job.
 2. An accepted swap moves the shift and its credit together, exactly once.
@@ -15,7 +20,7 @@
 10. A token never gains a higher role or another institute, since its issuer may still know it.
 11. Someone who no longer leads an institute can't act as another member by any token that came from
     them, however often it has been replaced.
-12. No shift longer than 192 hours can be added.
+12. No shift longer than 192 hours can be added, and no shift's times can be changed to span more.
 13. A swap that has been answered or has lapsed is never lost or changed, and accepting it again
     moves nothing.
 14. Once a shift has started, who gets its credit changes only by a correction, which only the
@@ -24,6 +29,8 @@
     latest's `after` is what the report counts.
 16. A shift never gives more than its credit times its places, and gives exactly that if every place
     is filled throughout.
+17. Changing a shift's times never changes who holds any shift, what it's worth, or any quota.
+18. Once a shift has started, its times never change.
 
 ## Other rules
 - Leaders say which of their members are authors, and so can the coordinator.
@@ -35,8 +42,13 @@
 - A member whom the caller may not act for gets 404, and a role that may never use a route gets 403.
 - Names that differ in case are different names.
 - A shift has to start during its period, and may end after it. Periods may overlap.
-- Only a shift's credit can be edited. To change anything else, delete it and add another. Neither
-  is allowed while someone holds it.
+- Only a shift's credit and times can be edited. To change anything else, delete it and add another.
+  While someone holds it, it can't be repriced or deleted, but its times can change.
+- New times get `overlap` if any of the shift's holders has another stint during them (rule 5).
+- New times with several faults get 400 or 404 before any 409. A shift that has started then gets
+  `shift_started`, even for its own times, and `overlap` comes last.
+- A pending swap never stands in the way of new times. If they make it clash with its taker's other
+  shifts, it stays pending, and accepting it gets `overlap`.
 - Unless a shift is corrected, whoever holds it when it starts has earned its credit when it ends.
 - A trainee earns as much as someone qualified.
 - A move or a change of level at the very instant that a stint starts comes too late for that stint.
@@ -46,7 +58,7 @@
   get `overlap`, even if the shift is also too full or a trainee is alone.
 - One member's shifts may follow each other with no rest between them.
 - A period's credit is that of every place on its shifts that haven't started when it opens. Shifts
-  that are added, deleted or repriced afterward don't change it.
+  that are added, deleted, repriced or given new times afterward don't change it.
 - A period can't open with no such shift, or with no authors.
 - A quota isn't a limit, and there's none on a member's claims or proposals.
 - Leaving, or losing a qualification, cancels the member's shifts that it affects and that haven't
