@@ -105,7 +105,7 @@ test "the database refuses a bad crew, and any change to credit that's being ear
       "booking_overlaps_no_stint",
     )
     expect database_refuses("update booking set shift_id = 2", "booking_changes_before_start")
-    expect database_refuses("update shift set credit = 7", "held_shift_is_fixed")
+    expect database_refuses("update shift set credit = 7", "held_shift_keeps_all_but_times")
 
     go_to_hour(8)
     expect database_refuses(

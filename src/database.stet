@@ -585,5 +585,48 @@ pub Migrations is db.Schema {
       "shift",
       "not exists (select 1 from correction where shift_id = old.id)",
     ),
+
+    // Until it starts, even a held shift's times may change.
+    db_rules.on_update(
+      "held_shift_keeps_all_but_times",
+      "shift",
+      """
+        (new.period_id = old.period_id and new.job_id = old.job_id
+            and new.places = old.places and new.credit = old.credit)
+          or not exists (select 1 from booking where shift_id = old.id)
+        """,
+    ),
+    db_rules.on_update(
+      "new_start_is_in_future",
+      "shift",
+      "new.starts_at = old.starts_at or new.starts_at > now()",
+    ),
+    db_rules.on_update(
+      "new_times_are_short_enough",
+      "shift",
+      """
+        (new.starts_at = old.starts_at and new.ends_at = old.ends_at)
+          or new.ends_at - new.starts_at <= interval '192 hours'
+        """,
+    ),
+    db_rules.on_update(
+      "new_times_overlap_no_stint",
+      "shift",
+      """
+        not exists (
+          select 1 from booking
+          join booking held on held.member_id = booking.member_id
+          join shift other on other.id = held.shift_id
+          where booking.shift_id = new.id and other.id <> new.id
+            and other.starts_at < new.ends_at and other.ends_at > new.starts_at
+            and not exists (select 1 from correction where shift_id = other.id))
+        and not exists (
+          select 1 from booking join stint on stint.member_id = booking.member_id
+          where booking.shift_id = new.id
+            and stint.starts_at < new.ends_at and stint.ends_at > new.starts_at
+            and stint.correction_id = (select max(id) from correction where shift_id = stint.shift_id))
+        """,
+    ),
+    db_rules.drop("held_shift_is_fixed"),
   ]
 }

@@ -2,9 +2,9 @@ import json
 import sql
 import server/scenarios { Reply }
 import ./scenes {
-  add_institute, add_job, add_leader, add_period, coordinator, go_to_hour, new_shift, refusal,
-  with_server, add_member, answer_swap, cancel, claim_shift, offer, open_period, qualify, standings,
-  with_upgraded_server, add_shift, database_refuses,
+  add_institute, add_job, add_leader, add_period, coordinator, correct_to, go_to_hour, new_shift,
+  refusal, with_server, add_member, answer_swap, cancel, claim_shift, offer, open_period, qualify,
+  standings, with_spring, with_upgraded_server, add_shift, database_refuses, works,
 }
 
 with scenarios
@@ -135,5 +135,36 @@ test "a longer shift that was already stored can be repriced, claimed, swapped a
     expect bo.client.get("/shifts").text_at("items.0.ends_at") == "2400-01-01T00:00:00.000Z"
     expect cancel(bo, 1).status() == 204
     expect coordinator().delete("/shifts/1").status() == 204
+  })
+}
+
+// ## What the database refuses of new times
+
+test "the database lets a held shift's times change, within the rules, and nothing else of it" {
+  with_spring(s => {
+    _ = (add_period("Summer"), add_job("Magnet"))
+    _ = qualify(s.ann, 2, :qualified)
+    for shift in [s.day, add_shift(s.period, s.job, 24)] { _ = claim_shift(s.ann, shift) }
+    go_to_hour(1)
+    expect correct_to(s.night, [works(s.ann)]).status() == 201
+
+    refused: List<(Sql, Text)> = [
+      ("period_id = 2", "held_shift_keeps_all_but_times"),
+      ("job_id = 2", "held_shift_keeps_all_but_times"),
+      ("places = 3", "held_shift_keeps_all_but_times"),
+      ("credit = 2, ends_at = '2027-03-03 16:00Z'", "held_shift_keeps_all_but_times"),
+      ("starts_at = '2027-03-01 22:00Z', ends_at = '2027-03-01 23:00Z'", "new_start_is_in_future"),
+      ("ends_at = '2027-03-11 00:00:00.000001Z'", "new_times_are_short_enough"),
+      ("starts_at = '2027-03-02 15:59Z'", "new_times_overlap_no_stint"),
+      (
+        "starts_at = '2027-03-02 07:59Z', ends_at = '2027-03-02 08:00Z'",
+        "new_times_overlap_no_stint",
+      ),
+    ]
+    for (change, rule) in refused {
+      expect database_refuses("update shift set {change} where id = 3", rule)
+    }
+
+    expect not database_refuses("update shift set starts_at = '2027-03-02 16:00Z' where id = 3", "")
   })
 }
