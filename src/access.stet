@@ -227,7 +227,7 @@ pub type Shifts {}
 
 Shifts is tables.Shared {
   name = "shift"
-  fixed = ["period_id", "job_id", "starts_at", "ends_at", "places"]
+  fixed = ["period_id", "job_id", "places"]
 }
 
 pub fn shifts() -> sql.Rows<Shifts> { Shifts.rows().read_only() }

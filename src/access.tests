@@ -6,7 +6,7 @@ import server/scenarios { Reply, TestClient, wait }
 import server/test_db
 import ./scenes {
   Spring, add_institute, add_job, add_leader, add_member, add_period, add_shift, answer_swap,
-  claim_shift, coordinator, issue_token, move_member, offer, open_period, qualify, set_role,
+  claim_shift, coordinator, issue_token, move_member, offer, open_period, qualify, retime, set_role,
   with_server, with_spring, correct_to, go_to_hour, new_shift, next_hour, works,
 }
 
@@ -37,6 +37,7 @@ fn set_up_institute(name: Str) -> Customer {
   _ = answer_swap(leader, offer(member, leader, shifts[0]), "decline")
   _ = offer(member, leader, shifts[0])
   _ = offer(leader, member, shifts[2], shifts[1])
+  expect retime(shifts[0], 1h, 8h).status() == 200
 
   hour = next_hour()
   started = coordinator().post("/shifts", new_shift(period, job, hour, hours: 1)).int_at("id")
@@ -70,6 +71,7 @@ fn set_up_institute(name: Str) -> Customer {
       "POST /shifts",
       "DELETE /shifts/:id",
       "PUT /shifts/:id/credit",
+      "PUT /shifts/:id/times",
       "POST /shifts/:id/corrections",
       "PUT /members/:id/role",
       "PUT /members/:id/institute",

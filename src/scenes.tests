@@ -163,6 +163,15 @@ pub fn add_shift(
     .int_at("id")
 }
 
+// The times are counted from hour 0.
+pub fn new_times(from: Duration, to: Duration) -> Text {
+  json.object().put("starts_at", at_hour(0) + from).put("ends_at", at_hour(0) + to).finish()
+}
+
+pub fn retime(shift_id: Int, from: Duration, to: Duration) -> Reply {
+  coordinator().put("/shifts/{shift_id}/times", new_times(from, to))
+}
+
 pub fn open_period(id: Int) -> Reply { coordinator().post("/periods/{id}/open", "") }
 
 // Sends a statement straight to the database, as a faulty route or another program might, and

@@ -12,7 +12,7 @@ import ./api { Paging }
 import ./bookings
 import ./credits { ShiftCredit }
 import ./crews { Places }
-import ./periods
+import ./periods { Period }
 import ./qualifications
 import ./stints { Stint }
 
@@ -21,6 +21,7 @@ pub fn add_routes(edit router: http.Router<access.Bearer>) {
   router.query("GET /shifts/:id", show_shift)
   router.change("POST /shifts", create_shift)
   router.change("PUT /shifts/:id/credit", set_credit)
+  router.change("PUT /shifts/:id/times", set_times)
   router.change("DELETE /shifts/:id", delete_shift)
 }
 
@@ -114,19 +115,45 @@ data NewShift is Json {
 fn create_shift(coordinator: Coordinator, edit tx: Tx, new: NewShift) -> Created<Shift> {
   period = periods.find(edit tx, new.period_id)
   qualifications.require_job(edit tx, new.job_id)
-  if not (period.starts_at <= new.starts_at < period.ends_at) {
-    fail error.conflict("A shift has to start during its period.", code: "outside_period")
-  }
-
-  if has_come(edit tx, new.starts_at) {
-    fail error.conflict("A new shift has to start in the future.", code: "shift_started")
-  }
-
+  require_valid_start(edit tx, period, new.starts_at)
   Created(row.required(tx.execute_one<Shift>("""
     insert into {access.shifts_for(coordinator)} (period_id, job_id, starts_at, ends_at, places, credit)
     values ({new.period_id}, {new.job_id}, {new.starts_at}, {new.ends_at}, {new.places}, {new.credit})
     returning *
     """)))
+}
+
+fn require_valid_start(edit tx: Tx, period: Period, starts_at: Moment) {
+  if not (period.starts_at <= starts_at < period.ends_at) {
+    fail error.conflict("A shift has to start during its period.", code: "outside_period")
+  }
+
+  if has_come(edit tx, starts_at) {
+    fail error.conflict("A new shift has to start in the future.", code: "shift_started")
+  }
+}
+
+data Times is Json { starts_at: Moment, ends_at: Moment }
+  where starts_at < ends_at, "must end after it starts"
+
+// A booking has no times of its own, so the crew follows the shift.
+fn set_times(coordinator: Coordinator, edit tx: Tx, id: Int, new: Times) -> CrewedShift {
+  shift = find(edit tx, id)
+  retimed = Shift { ..shift, starts_at: new.starts_at, ends_at: new.ends_at }
+
+  // A longer shift that was stored earlier may be sent its own times, like any other.
+  if retimed != shift and new.ends_at - new.starts_at > max_length {
+    fail error.bad_request("may last 192 hours at most")
+  }
+
+  _ = find_upcoming(edit tx, id)
+  require_valid_start(edit tx, periods.find(edit tx, shift.period_id), new.starts_at)
+  for booking in bookings.on_shifts(edit tx, [id]) {
+    stints.require_free(edit tx, booking.member_id, id, new.starts_at, new.ends_at)
+  }
+
+  tx.save(access.shifts_for(coordinator), shift, retimed)
+  CrewedShift { shift: format.Flat(retimed), crew: stints.on_shifts(edit tx, [id]) }
 }
 
 data NewCredit is Json { credit: ShiftCredit }

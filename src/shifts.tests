@@ -1,10 +1,11 @@
 import json
 import sql
-import server/scenarios { Reply }
+import server/scenarios { Reply, move_clock }
 import ./scenes {
-  add_institute, add_job, add_leader, add_period, coordinator, correct_to, go_to_hour, new_shift,
-  refusal, with_server, add_member, answer_swap, cancel, claim_shift, offer, open_period, qualify,
-  standings, with_spring, with_upgraded_server, add_shift, database_refuses, works,
+  Colleague, add_institute, add_job, add_leader, add_period, at_hour, coordinator, correct_to,
+  go_to_hour, new_shift, new_times, refusal, retime, stints_in, with_server, add_member,
+  answer_swap, cancel, claim_shift, offer, open_period, qualify, standings, with_spring,
+  with_upgraded_server, add_shift, database_refuses, works,
 }
 
 with scenarios
@@ -113,16 +114,17 @@ test "the database refuses a new shift of over 192 hours" {
   })
 }
 
+const rows_with_long_shift: List<Sql> = [
+  "insert into job (name) values ('Trigger')",
+  "insert into period (name, starts_at, ends_at) values ('Run 9', '2040-01-01Z', '2040-02-01Z')",
+  """
+    insert into shift (period_id, job_id, starts_at, ends_at, places, credit)
+    values (1, 1, '2040-01-01Z', '2400-01-01Z', 1, 1)
+    """,
+]
+
 test "a longer shift that was already stored can be repriced, claimed, swapped and deleted" {
-  old_rows: List<Sql> = [
-    "insert into job (name) values ('Trigger')",
-    "insert into period (name, starts_at, ends_at) values ('Run 9', '2040-01-01Z', '2040-02-01Z')",
-    """
-      insert into shift (period_id, job_id, starts_at, ends_at, places, credit)
-      values (1, 1, '2040-01-01Z', '2400-01-01Z', 1, 1)
-      """,
-  ]
-  with_upgraded_server(old_rows, () => {
+  with_upgraded_server(rows_with_long_shift, () => {
     cern = add_institute("CERN")
     (ann, bo) = (add_member("ann", cern), add_member("bo", cern))
     for member in [ann, bo] { _ = qualify(member, 1, :qualified) }
@@ -136,6 +138,190 @@ test "a longer shift that was already stored can be repriced, claimed, swapped a
     expect cancel(bo, 1).status() == 204
     expect coordinator().delete("/shifts/1").status() == 204
   })
+}
+
+// ## Changing a shift's times
+
+// It's hour -12, in an open period from hour -24 to 720. Shift 1 runs from hour 0 to 8, and Ann and
+// Tim hold it. Shift 2 runs from 8 to 16. Each has 2 places and a credit of 1. Ann and Tim, who is
+// a trainee, are at CERN, and Bo is at DESY.
+data Beam { ann: Colleague, tim: Colleague, bo: Colleague }
+
+fn with_beam(scene: fn(Beam)) {
+  with_server(() => {
+    (cern, desy) = (add_institute("CERN"), add_institute("DESY"))
+    beam = Beam {
+      ann: add_member("ann", cern),
+      tim: add_member("tim", cern),
+      bo: add_member("bo", desy),
+    }
+
+    (period, job) = (add_period("March", from: -24), add_job("Trigger"))
+    for hour in [0, 8] { _ = add_shift(period, job, hour) }
+    for member in [beam.ann, beam.bo] { _ = qualify(member, job, :qualified) }
+    _ = qualify(beam.tim, job, :trainee)
+    _ = open_period(period)
+    for member in [beam.ann, beam.tim] { expect claim_shift(member, 1).status() == 201 }
+    go_to_hour(-12)
+    scene(beam)
+  })
+}
+
+const booked_for_cern: List<Text> = ["CERN 2.67 0.00 2.00", "DESY 1.33 0.00 0.00"]
+const earned_by_cern: List<Text> = ["CERN 2.67 2.00 0.00", "DESY 1.33 0.00 0.00"]
+
+fn shown(shift_id: Int) -> Reply { coordinator().get("/shifts/{shift_id}") }
+
+test "a shift takes its crew and credit to its new times, and is listed and earned by them" {
+  with_beam(_ => {
+    expect standings(1) == booked_for_cern
+    changed = retime(1, 10h, 20h)
+    expect changed.status() == 200 and changed.body == shown(1).body
+    expect stints_in(changed, "crew")
+      == ["1 qualified 10:00-20:00 1.00 for 1", "2 trainee 10:00-20:00 1.00 for 1"]
+
+    again = retime(1, 10h, 20h)
+    expect again.status() == 200 and again.body == changed.body
+    expect coordinator().get("/shifts").int_at("items.0.id") == 2
+    expect standings(1) == booked_for_cern
+
+    go_to_hour(19)
+    move_clock(59m)
+    expect standings(1) == booked_for_cern
+    go_to_hour(20)
+    expect standings(1) == earned_by_cern
+  })
+}
+
+test "a postponed shift's swap can be accepted after its old start" {
+  with_beam(b => {
+    swap = offer(b.ann, b.bo, 1)
+    expect retime(1, 10h, 18h).status() == 200
+    expect b.bo.client.get("/swaps/{swap}").text_at("status") == "pending"
+
+    go_to_hour(9)
+    expect refusal(correct_to(1, [works(b.bo)])) == "not_started"
+    expect answer_swap(b.bo, swap, "accept").status() == 200
+    expect standings(1) == ["CERN 2.67 0.00 1.00", "DESY 1.33 0.00 1.00"]
+  })
+}
+
+test "a shift that's brought forward starts at its new time, and then keeps its times" {
+  with_beam(b => {
+    expect retime(1, -6h, -2h).status() == 200
+    go_to_hour(-6)
+    for reply in [cancel(b.tim, 1), retime(1, 0h, 8h), retime(1, -6h, -1h), retime(1, -6h, -2h)] {
+      expect refusal(reply) == "shift_started"
+    }
+
+    go_to_hour(-2)
+    expect standings(1) == earned_by_cern
+  })
+}
+
+test "a correction divides the credit by the shift's new length" {
+  with_beam(b => {
+    _ = retime(1, 10h, 20h)
+    go_to_hour(21)
+    expect correct_to(1, [works(b.ann, to: 13h), works(b.bo, from: 13h)]).status() == 201
+    expect standings(1) == ["CERN 2.67 0.30 0.00", "DESY 1.33 0.70 0.00"]
+  })
+}
+
+test "new times have to suit a new shift, and those that are refused change nothing" {
+  with_beam(_ => {
+    before = shown(1).body
+    expect add_leader("lee", 1).client.put("/shifts/1/times", new_times(10h, 18h)).status() == 403
+    expect retime(99, 10h, 18h).status() == 404
+    for field in ["starts_at", "ends_at"] {
+      body = json.object().put(field, at_hour(4)).finish()
+      expect coordinator().put("/shifts/1/times", body).status() == 400
+    }
+
+    for to in [9h, 10h, 202h + 1us] { expect retime(1, 10h, to).status() == 400 }
+    expect refusal(retime(1, -13h, -5h)) == "shift_started"
+    expect refusal(retime(1, 720h, 728h)) == "outside_period"
+
+    for (hour, hours) in [(10, 0), (10, 193), (-12, 8), (-13, 193), (-25, 8), (720, 193)] {
+      changed = retime(1, 1h * hour, 1h * (hour + hours))
+      added = coordinator().post("/shifts", new_shift(1, 1, hour, hours))
+      expect (changed.status(), changed.body) == (added.status(), added.body)
+    }
+
+    expect shown(1).body == before
+    for hours in [8h, 192h] { expect retime(1, 719h, 719h + hours).status() == 200 }
+    expect standings(1) == booked_for_cern
+  })
+}
+
+test "a shift's times can change whether it's held, free or in a draft" {
+  with_beam(_ => {
+    expect retime(1, 1h, 9h).status() == 200
+    expect refusal(coordinator().put("/shifts/1/credit", `{"credit":2}`)) == "shift_held"
+    expect refusal(coordinator().delete("/shifts/1")) == "shift_held"
+    for id in [2, add_shift(add_period("Draft"), 1, 8)] {
+      changed = retime(id, 9h, 17h)
+      expect changed.status() == 200 and changed.json_at("crew") == "[]"
+      expect shown(id).text_at("starts_at") == "2027-03-02T09:00:00.000Z"
+    }
+  })
+}
+
+test "new times may touch each holder's other shifts, in any period, but not overlap them" {
+  with_beam(b => {
+    other = add_shift(add_period("Other"), 1, 16)
+    _ = open_period(2)
+    for member in [b.bo, each(b.ann, b.tim)] { expect claim_shift(member, other).status() == 201 }
+
+    before = shown(1).body
+    for (from, to) in [(0h, 16h + 1us), (24h - 1us, 30h), (18h, 19h), (10h, 30h)] {
+      expect refusal(retime(1, from, to)) == "overlap"
+    }
+
+    expect shown(1).body == before
+    for from in [8h, 24h] { expect retime(1, from, from + 8h).status() == 200 }
+    expect claim_shift(b.ann, add_shift(1, 1, 0)).status() == 201
+    expect refusal(claim_shift(b.ann, add_shift(1, 1, 31))) == "overlap"
+  })
+}
+
+test "new times overlap a corrected shift by its stints, and not by its bookings" {
+  with_beam(b => {
+    of_bo = add_shift(1, 1, 16)
+    _ = (claim_shift(b.ann, 2), claim_shift(b.bo, of_bo))
+    go_to_hour(4)
+    expect correct_to(1, [works(b.ann)]).status() == 201
+    expect correct_to(1, [works(b.ann, to: 3h), works(b.bo, from: 3h)]).status() == 201
+    expect retime(2, 5h, 13h).status() == 200
+    expect refusal(retime(of_bo, 5h, 13h)) == "overlap"
+  })
+}
+
+test "a swap that new times make clash stays pending, and works once they don't" {
+  with_beam(b => {
+    _ = claim_shift(b.bo, 2)
+    swap = offer(b.ann, b.bo, 1)
+    expect retime(1, 1h, 9h).status() == 200
+    expect refusal(answer_swap(b.bo, swap, "accept")) == "overlap"
+    expect retime(2, 9h, 17h).status() == 200
+    expect answer_swap(b.bo, swap, "accept").status() == 200
+  })
+}
+
+test "a longer shift that was already stored keeps its own times, or gets ones within the limit" {
+  with_upgraded_server(rows_with_long_shift, () => {
+    expect put_times("2040-01-01", "2400-01-01").status() == 200
+    expect put_times("2040-01-02", "2400-01-01").status() == 400
+    expect put_times("2040-01-01", "2040-01-10").status() == 400
+    expect put_times("2040-01-01", "2040-01-09").status() == 200
+    expect put_times("2040-01-01", "2400-01-01").status() == 400
+  })
+}
+
+fn put_times(first_day: Str, last_day: Str) -> Reply {
+  body =
+    json.object().put("starts_at", "{first_day}T00:00:00Z").put("ends_at", "{last_day}T00:00:00Z")
+  coordinator().put("/shifts/1/times", body.finish())
 }
 
 // ## What the database refuses of new times
