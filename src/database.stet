@@ -628,5 +628,21 @@ pub Migrations is db.Schema {
         """,
     ),
     db_rules.drop("held_shift_is_fixed"),
+
+    // A booking stops following its member once its shift starts. This keeps a transaction that
+    // began before then from making such a booking upcoming again.
+    db_rules.on_update(
+      "new_times_keep_bookings_true",
+      "shift",
+      """
+        not exists (
+          select 1 from booking join member on member.id = booking.member_id
+          left join qualification
+            on qualification.member_id = booking.member_id and qualification.job_id = new.job_id
+          where booking.shift_id = new.id
+            and (booking.institute_id is distinct from member.institute_id
+              or booking.level is distinct from qualification.level))
+        """,
+    ),
   ]
 }

@@ -56,11 +56,12 @@ pub fn find_upcoming(edit tx: Tx, id: Int) -> Shift {
   has_started = row.required(tx.one<Bool>("""
     select {shift.starts_at} <= now() or exists (select 1 from {access.corrections()} where shift_id = {id})
     """))
-  if has_started {
-    fail error.conflict("Shift {id} has started.", code: "shift_started")
-  }
-
+  if has_started { fail already_started(id) }
   shift
+}
+
+fn already_started(id: Int) -> error.Error {
+  error.conflict("Shift {id} has started.", code: "shift_started")
 }
 
 // A member keeps the terms that they claimed a shift on.
@@ -147,6 +148,7 @@ fn set_times(coordinator: Coordinator, edit tx: Tx, id: Int, new: Times) -> Crew
   }
 
   _ = find_upcoming(edit tx, id)
+  if has_outdated_booking(edit tx, shift) { fail already_started(id) }
   require_valid_start(edit tx, periods.find(edit tx, shift.period_id), new.starts_at)
   for booking in bookings.on_shifts(edit tx, [id]) {
     stints.require_free(edit tx, booking.member_id, id, new.starts_at, new.ends_at)
@@ -154,6 +156,21 @@ fn set_times(coordinator: Coordinator, edit tx: Tx, id: Int, new: Times) -> Crew
 
   tx.save(access.shifts_for(coordinator), shift, retimed)
   CrewedShift { shift: format.Flat(retimed), crew: stints.on_shifts(edit tx, [id]) }
+}
+
+// A booking has its member's institute and level until its shift starts. So one that differs shows
+// that it has started, even to a transaction that began just before it did. Postponing it then
+// could leave an upcoming shift with someone who has left, or with a trainee alone.
+fn has_outdated_booking(edit tx: Tx, shift: Shift) -> Bool {
+  row.required(tx.one<Bool>("""
+    select exists (
+      select 1 from {access.bookings()} join {access.members()} on member.id = booking.member_id
+      left join {access.qualifications()}
+        on qualification.member_id = booking.member_id and qualification.job_id = {shift.job_id}
+      where booking.shift_id = {shift.id}
+        and (booking.institute_id is distinct from member.institute_id
+          or booking.level is distinct from qualification.level))
+    """))
 }
 
 data NewCredit is Json { credit: ShiftCredit }

@@ -3,8 +3,8 @@ import sql
 import server/scenarios { Reply, move_clock }
 import ./scenes {
   Colleague, add_institute, add_job, add_leader, add_period, at_hour, coordinator, correct_to,
-  go_to_hour, new_shift, new_times, refusal, retime, stints_in, with_server, add_member,
-  answer_swap, cancel, claim_shift, offer, open_period, qualify, standings, with_spring,
+  go_to_hour, move_member, new_shift, new_times, refusal, retime, stints_in, unqualify, with_server,
+  add_member, answer_swap, cancel, claim_shift, offer, open_period, qualify, standings, with_spring,
   with_upgraded_server, add_shift, database_refuses, works,
 }
 
@@ -322,6 +322,43 @@ fn put_times(first_day: Str, last_day: Str) -> Reply {
   body =
     json.object().put("starts_at", "{first_day}T00:00:00Z").put("ends_at", "{last_day}T00:00:00Z")
   coordinator().put("/shifts/1/times", body.finish())
+}
+
+// ## New times in races and failures
+
+// Putting the clock back stands for a transaction that began before the shift did.
+test "a shift isn't postponed once a holder has left, moved or changed level after its start" {
+  with_beam(b => {
+    go_to_hour(0)
+    changed = match each(0..4) {
+      0 => coordinator().delete("/members/{b.ann.id}")
+      1 => move_member(b.ann, 2)
+      2 => qualify(b.ann, 1, :trainee)
+      else => unqualify(b.ann, 1)
+    }
+
+    expect changed.status() < 300
+    go_to_hour(-1)
+    expect refusal(retime(1, 10h, 18h)) == "shift_started"
+    expect database_refuses(
+      "update shift set starts_at = '2027-03-02 01:00Z' where id = 1",
+      "new_times_keep_bookings_true",
+    )
+  })
+}
+
+test "a postponed shift follows its holders' moves and levels until its new start" {
+  with_beam(b => {
+    _ = move_member(b.tim, 2)
+    _ = qualify(b.ann, add_job("Magnet"), :trainee)
+    expect retime(1, 10h, 18h).status() == 200
+
+    go_to_hour(9)
+    expect refusal(qualify(b.ann, 1, :trainee)) == "trainee_alone"
+    _ = (qualify(b.tim, 1, :qualified), move_member(b.ann, 2))
+    expect stints_in(retime(1, 11h, 19h), "crew")
+      == ["1 qualified 11:00-19:00 1.00 for 2", "2 qualified 11:00-19:00 1.00 for 2"]
+  })
 }
 
 // ## What the database refuses of new times
