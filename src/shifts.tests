@@ -1,5 +1,6 @@
 import json
 import sql
+import tasks
 import server/scenarios { Reply, move_clock }
 import ./scenes {
   Colleague, add_institute, add_job, add_leader, add_period, at_hour, coordinator, correct_to,
@@ -358,6 +359,63 @@ test "a postponed shift follows its holders' moves and levels until its new star
     _ = (qualify(b.tim, 1, :qualified), move_member(b.ann, 2))
     expect stints_in(retime(1, 11h, 19h), "crew")
       == ["1 qualified 11:00-19:00 1.00 for 2", "2 qualified 11:00-19:00 1.00 for 2"]
+  })
+}
+
+test "a shift is put at a time just as its holder gets another one then" {
+  set_time_limit(120s)
+  rival = each(Rival.all)
+  with_beam(b => {
+    (mine, other) = (add_shift(1, 1, 48), add_shift(1, 1, if rival is :retime { 24 } else { 10 }))
+    _ = claim_shift(b.bo, mine)
+    if rival is :retime { _ = claim_shift(b.bo, other) }
+    if rival is :accept { _ = (claim_shift(b.ann, other), offer(b.ann, b.bo, other)) }
+    if rival is :correct { go_to_hour(10) }
+
+    (first, second) = simulate(only: [], () => {
+      tasks.all(
+        () => retime(mine, 12h, 20h),
+        () => match rival {
+          :claim_place => claim_shift(b.bo, other)
+          :accept => answer_swap(b.bo, 1, "accept")
+          :correct => correct_to(other, [works(b.bo)])
+          :retime => retime(other, 10h, 18h)
+        },
+      )
+    })
+
+    is_changed = first.status() == 200
+    expect refusal(if is_changed { second } else { first }) == "overlap"
+    expect is_changed or second.status() < 300
+    expect shown(mine).contains("T12:00") == is_changed
+  })
+}
+
+type Rival = claim_place | accept | correct | retime
+
+test "a shift is claimed just as it's put at the time of the claimant's other one" {
+  with_beam(b => {
+    (changed, claimed) = simulate(only: [], () => {
+      tasks.all(() => retime(2, 7h, 15h), () => claim_shift(b.ann, 2))
+    })
+
+    is_changed = changed.status() == 200
+    expect refusal(if is_changed { claimed } else { changed }) == "overlap"
+    expect stints_in(shown(2), "crew")
+      == if is_changed { [] } else { ["1 qualified 08:00-16:00 1.00 for 1"] }
+  })
+}
+
+test "whatever fails, a shift has both new times or neither, and a retry gives it them" {
+  set_time_limit(120s)
+  with_beam(_ => {
+    before = shown(1).body
+    reply = simulate(() => retime(1, 10h, 20h))
+    after = shown(1).body
+    retried = retime(1, 10h, 20h)
+
+    expect retried.status() == 200 and standings(1) == booked_for_cern
+    expect after == retried.body or (after == before and reply.end is not :status(200))
   })
 }
 
