@@ -5,7 +5,7 @@ import json
 import server/scenarios { Reply, TestClient }
 import ./scenes {
   Colleague, add_job, add_period, add_shift, open_period, answer_swap, claim_shift, coordinator,
-  go_to_hour, move_member, propose, qualify, sign_in_as, standings, unqualify, with_spring,
+  go_to_hour, move_member, propose, qualify, retime, sign_in_as, standings, unqualify, with_spring,
   correct_to, stints_in, works,
 }
 
@@ -22,16 +22,20 @@ type Training = untrained | trainee | qualified
 type Job = trigger | magnet
 type Period = spring | summer  // Spring is open from the start, and summer is a draft.
 
-// Each lasts eight hours, so several overlap.
-table Slot | period: Period | job: Job | start: Int | places: Int {
-  night    | :spring        | :trigger | 0          | 2
-  day      | :spring        | :trigger | 8          | 2
-  evening  | :spring        | :trigger | 12         | 3
-  ramp     | :summer        | :magnet  | 6          | 1
-  watch    | :summer        | :magnet  | 18         | 3
+// Each lasts eight hours at first, so several overlap.
+table Slot | period: Period | job: Job | first_start: Int | places: Int {
+  night    | :spring        | :trigger | 0                | 2
+  day      | :spring        | :trigger | 8                | 2
+  evening  | :spring        | :trigger | 12               | 3
+  ramp     | :summer        | :magnet  | 6                | 1
+  watch    | :summer        | :magnet  | 18               | 3
 }
 
 type Hundredths = Int where 0 <= it <= 500
+
+// Both periods begin at hour 0. Every span fits in the shortest length.
+type Start = Int where -1 <= it <= 30
+type Length = Int where 6 <= it <= 12
 
 type Status = pending | accepted | declined | withdrawn | lapsed
 
@@ -41,13 +45,13 @@ table Answer | status: Status {
   withdraw   | :withdrawn
 }
 
-// Hours from a slot's start. At 3 and 5, most credits need rounding.
-table Span | from: Int | to: Int {
-  whole    | 0         | 8
+// Hours from a slot's start, or none for its end. At 3 and 5, most credits need rounding.
+table Span | from: Int | to: Int? {
+  whole    | 0         | none
   early    | 0         | 3
   middle   | 3         | 5
-  late     | 3         | 8
-  last     | 5         | 8
+  late     | 3         | none
+  last     | 5         | none
 }
 
 type Spans = List<(Who, Span)> where it.size <= 4
@@ -71,6 +75,7 @@ type Action =
   | move_to_other_institute(Who)
   | pass_three_hours
   | correct(Slot, Spans)
+  | set_times(Slot, Start, Length)
 
 type Actions = List<Action> where it.size <= 20
 
@@ -83,9 +88,10 @@ data Person {
 
 data Place { slot: Slot, who: Who, institute: Int }
 
+// Its hours are counted from hour 0.
 data Turn { slot: Slot, who: Who, institute: Int, training: Training, from: Int, to: Int }
 
-fn Turn.covers(self, hour: Int) -> Bool { @from <= hour - @slot.start < @to }
+fn Turn.covers(self, hour: Int) -> Bool { @from <= hour < @to }
 
 data Amendment { slot: Slot, before: List<Turn>, after: List<Turn> }
 
@@ -107,6 +113,7 @@ data Model {
     Person { institute: 2, training: [:trainee, :qualified], is_author: false },
   ],
   credits: List<Int> = [200, 100, 400, 75, 125],  // For each slot, in hundredths.
+  times: Map<Slot, (Int, Int)> = Map(),  // The start and end of each slot that has had new ones.
   quotas: Map<Period, List<Int>> = Map.of_pairs([(:spring, [450, 150])]),  // For each open period.
   places: List<Place> = [],
   offers: List<Offer> = [],
@@ -115,23 +122,44 @@ data Model {
   amendments: List<Amendment> = [],
 }
 
+fn Model.start(self, slot: Slot) -> Int {
+  @times.get(slot).map(times => times.0) else slot.first_start
+}
+
+fn Model.end(self, slot: Slot) -> Int {
+  @times.get(slot).map(times => times.1) else (slot.first_start + 8)
+}
+
+fn Model.hours_of(self, slot: Slot, span: Span) -> (Int, Int) {
+  (@start(slot) + span.from, span.to.map(to => @start(slot) + to) else @end(slot))
+}
+
 fn Model.person_at(self, who: Who, hour: Int) -> Person { (@past.get(hour) else @people)[Int(who)] }
 
 fn Model.crew(self, slot: Slot) -> List<Turn> {
   if @amendments.last_where(made => made.slot == slot) is some(latest) { return latest.after }
   @places.filter(place => place.slot == slot).sorted_by(place => Int(place.who)).map(place => {
-    training = @person_at(place.who, slot.start).training[Int(slot.job)]
-    Turn { slot, who: place.who, institute: place.institute, training, from: 0, to: 8 }
+    training = @person_at(place.who, @start(slot)).training[Int(slot.job)]
+    Turn {
+      slot,
+      who: place.who,
+      institute: place.institute,
+      training,
+      from: @start(slot),
+      to: @end(slot),
+    }
   })
 }
 
 fn Model.turns(self) -> List<Turn> { Slot.all.flat_map(slot => @crew(slot)) }
 
 fn Model.credit(self, turn: Turn) -> Int {
-  @credits[Int(turn.slot)] * turn.to / 8 - @credits[Int(turn.slot)] * turn.from / 8
+  (credit, start) = (@credits[Int(turn.slot)], @start(turn.slot))
+  length = @end(turn.slot) - start
+  credit * (turn.to - start) / length - credit * (turn.from - start) / length
 }
 
-fn Model.is_upcoming(self, slot: Slot) -> Bool { @hour < slot.start }
+fn Model.is_upcoming(self, slot: Slot) -> Bool { @hour < @start(slot) }
 
 fn Model.exists(self, slot: Slot) -> Bool { not @deleted.has(slot) }
 
@@ -172,7 +200,7 @@ fn Model.may_change(self, slot: Slot) -> Bool {
 fn Model.keeps_rules(self) -> Bool {
   turns = @turns()
   for turn in turns {
-    for hour in turn.slot.start + turn.from..turn.slot.start + turn.to {
+    for hour in turn.from..turn.to {
       at_once = turns.filter(other => other.covers(hour))
       crew = at_once.filter(other => other.slot == turn.slot)
       is_trained = turn.training != :untrained and crew.any(other => other.training == :qualified)
@@ -209,11 +237,12 @@ fn Model.lapse(edit self, who: Who, slot: Slot) {
 fn Model.correct(edit self, slot: Slot, spans: [(Who, Span)]) -> Bool {
   var after = List<Turn>()
   for (who, span) in spans {
-    if slot.start + span.from > @hour { return false }
-    person = @person_at(who, slot.start + span.from)
+    (from, to) = @hours_of(slot, span)
+    if from > @hour { return false }
+    person = @person_at(who, from)
     institute = person.institute else return false
     training = person.training[Int(slot.job)]
-    after.push(Turn { slot, who, institute, training, from: span.from, to: span.to })
+    after.push(Turn { slot, who, institute, training, from, to })
   }
 
   after.sort_by(turn => (Int(turn.who), turn.from))
@@ -256,13 +285,13 @@ fn amount(hundredths: Int) -> Text { "{hundredths / 100}.{(hundredths % 100).zer
 fn Model.standing(self, period: Period, name: Str, institute: Int, quota: Int) -> Text {
   own = @turns().filter(turn => turn.slot.period == period and turn.institute == institute)
   held = own.sum(turn => @credit(turn))
-  earned = own.filter(turn => turn.slot.start + 8 <= @hour).sum(turn => @credit(turn))
+  earned = own.filter(turn => @end(turn.slot) <= @hour).sum(turn => @credit(turn))
   "{name} {amount(quota)} {amount(earned)} {amount(held - earned)}"
 }
 
 fn Model.lines(self, crew: [Turn]) -> List<Text> {
   crew.map(turn => {
-    times = [turn.from, turn.to].map(hour => "{((turn.slot.start + hour) % 24).zero_pad(2)}:00")
+    times = [turn.from, turn.to].map(hour => "{(hour % 24).zero_pad(2)}:00")
     credit = "{amount(@credit(turn))} for {turn.institute}"
     "{Int(turn.who) + 1} {turn.training} {times.join("-")} {credit}"
   })
@@ -449,11 +478,17 @@ fn Run.act(edit self, action: Action) {
     }
     :correct(slot, spans) => {
       crew = spans.map(((who, span)) => {
-        works(@people[Int(who)], 1h * (slot.start + span.from), 1h * (slot.start + span.to))
+        (from, to) = next.hours_of(slot, span)
+        works(@people[Int(who)], 1h * from, 1h * to)
       })
 
       is_possible = next.correct(slot, spans)
       @compare_on(slot, correct_to(id_of(slot), crew), is_possible, next)
+    }
+    :set_times(slot, start, length) => {
+      next.times[slot] = (start, start + length)
+      is_possible = @model.is_upcoming(slot) and next.is_upcoming(slot) and start >= 0
+      @compare_on(slot, retime(id_of(slot), 1h * start, 1h * (start + length)), is_possible, next)
     }
     :pass_three_hours => {
       for hour in 1..=3 { @model.past[next.hour + hour] = next.people }
@@ -534,9 +569,11 @@ const summer_opening: List<Action> = [
 fn compare_with_model(start: [Action], actions: [Action]) {
   with_spring(s => {
     (summer, magnet) = (add_period("Summer"), add_job("Magnet"))
-    expect add_shift(s.period, s.job, Slot.evening.start, places: 3, credit: 4) == id_of(:evening)
-    expect add_shift(summer, magnet, Slot.ramp.start, places: 1, credit: 0.75) == id_of(:ramp)
-    expect add_shift(summer, magnet, Slot.watch.start, places: 3, credit: 1.25) == id_of(:watch)
+    expect add_shift(s.period, s.job, Slot.evening.first_start, places: 3, credit: 4)
+      == id_of(:evening)
+    expect add_shift(summer, magnet, Slot.ramp.first_start, places: 1, credit: 0.75) == id_of(:ramp)
+    expect add_shift(summer, magnet, Slot.watch.first_start, places: 3, credit: 1.25)
+      == id_of(:watch)
     for member in [s.lee, s.dan, s.tim] { _ = qualify(member, magnet, :qualified) }
     _ = qualify(s.ann, magnet, :trainee)
 
@@ -635,6 +672,31 @@ test "the server agrees with a plain model, as shifts are corrected" {
     :correct(:night, [(:tim, :last)]),
     :correct(:ramp, []),
     :correct(:night, [(:tim, :last), (:dan, :whole)]),
+    :pass_three_hours,
+  ])
+}
+
+test "the server agrees with a plain model, as shifts are given new times" {
+  set_time_limit(5m)
+  compare_with_model(opening + summer_opening, [
+    :set_times(:night, 11, 8),
+    :set_times(:night, 4, 11),
+    :set_times(:watch, 14, 6),
+    :set_times(:day, 0, 7),
+    :accept(2),
+    :pass_three_hours,
+    :pass_three_hours,
+    :set_times(:day, 8, 8),
+    :accept(0),
+    :move_to_other_institute(:ann),
+    :set_times(:evening, 26, 6),
+    :accept(2),
+    :pass_three_hours,
+    :correct(:day, [(:dan, :early), (:bo, :late)]),
+    :pass_three_hours,
+    :pass_three_hours,
+    :correct(:night, [(:ann, :early), (:dan, :late), (:tim, :whole)]),
+    :pass_three_hours,
     :pass_three_hours,
   ])
 }
