@@ -3,13 +3,13 @@ import error
 import format
 import json { Json }
 import sql { Row }
-import server/db { Page, Tx }
+import server/db { Db, Page, Tx }
 import server/http { Created }
 import server/row
 import server/verbs { Verbs }
 import ./access { Coordinator, User }
 import ./api { Paging }
-import ./bookings
+import ./bookings { Booking }
 import ./credits { ShiftCredit }
 import ./crews { Places }
 import ./periods { Period }
@@ -139,6 +139,27 @@ data Times is Json { starts_at: Moment, ends_at: Moment }
 
 // A booking has no times of its own, so the crew follows the shift.
 fn set_times(coordinator: Coordinator, edit tx: Tx, id: Int, new: Times) -> CrewedShift {
+  // Its only write gives the shift that was asked for those times, and keeps the rest of it.
+  claim never uses Db.write except [save]
+  claim if succeeds { save returned _ }
+  claim before save(_, _, stored, saved) {
+    saved == Shift { ..stored, starts_at: new.starts_at, ends_at: new.ends_at }
+      and any find(_, asked) returned found { asked == id and found == stored }
+  }
+
+  // It never changes a shift that it has found to have started, or makes one too long.
+  claim before save(_, _, stored, saved) {
+    find_upcoming(id: id) returned _
+      and (saved == stored or saved.ends_at - saved.starts_at <= 192h)
+  }
+
+  // Its holders have been found free at the new times.
+  claim before save(_, _, _, saved) {
+    any bookings.on_shifts(_, ids) returned held {
+      ids.has(id) and require_holders_free(held: held, shift: saved) returned _
+    }
+  }
+
   shift = find(edit tx, id)
   retimed = Shift { ..shift, starts_at: new.starts_at, ends_at: new.ends_at }
 
@@ -150,12 +171,28 @@ fn set_times(coordinator: Coordinator, edit tx: Tx, id: Int, new: Times) -> Crew
   _ = find_upcoming(edit tx, id)
   if has_outdated_booking(edit tx, shift) { fail already_started(id) }
   require_valid_start(edit tx, periods.find(edit tx, shift.period_id), new.starts_at)
-  for booking in bookings.on_shifts(edit tx, [id]) {
-    stints.require_free(edit tx, booking.member_id, id, new.starts_at, new.ends_at)
+  require_holders_free(edit tx, bookings.on_shifts(edit tx, [id]), retimed)
+
+  save(coordinator, edit tx, shift, retimed)
+  CrewedShift { shift: format.Flat(retimed), crew: stints.on_shifts(edit tx, [id]) }
+}
+
+fn save(coordinator: Coordinator, edit tx: Tx, stored: Shift, changed: Shift) {
+  tx.save(access.shifts_for(coordinator), stored, changed)
+}
+
+fn require_holders_free(edit tx: Tx, held: [Booking], shift: Shift) {
+  claim every booking in held {
+    if succeeds {
+      stints.require_free(
+        _, booking.member_id, shift.id, shift.starts_at, shift.ends_at, none,
+      ) returned _
+    }
   }
 
-  tx.save(access.shifts_for(coordinator), shift, retimed)
-  CrewedShift { shift: format.Flat(retimed), crew: stints.on_shifts(edit tx, [id]) }
+  for booking in held {
+    stints.require_free(edit tx, booking.member_id, shift.id, shift.starts_at, shift.ends_at)
+  }
 }
 
 // A booking has its member's institute and level until its shift starts. So one that differs shows
