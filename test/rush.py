@@ -1,8 +1,9 @@
 #!/usr/bin/env python3
 """Runs two copies of the built server on one database, through the rush when a period opens.
 
-A collaboration of 100 institutes claims, cancels and swaps at once. Afterward the rules have to
-hold, and the shifts and the report have to agree with what each client was told.
+A collaboration of 100 institutes claims, cancels and swaps at once, and then the schedule slips.
+Afterward the rules have to hold, and the shifts and the report have to agree with what each client
+was told.
 """
 import http.client
 import json
@@ -95,10 +96,13 @@ def check(period, members, shifts, held):
         page = coordinate("GET", f"/shifts?period_id={period}&after={page['next']}")
         for shift in page["items"]:
             levels = [members[place["member_id"]]["level"] for place in shift["crew"]]
+            assert shift == {**shifts[shift["id"]], "crew": shift["crew"]}, shift
             assert len(levels) <= PLACES and ("trainee" not in levels or "qualified" in levels), shift
             stored |= {(shift["id"], place["member_id"]) for place in shift["crew"]}
     assert stored == held, stored ^ held
-    assert not any((shift + 1, member) in held for shift, member in held)
+    stints = sorted((member, shifts[shift]["starts_at"], shifts[shift]["ends_at"]) for shift, member in held)
+    for (member, _, end), (other, start, _) in zip(stints, stints[1:]):
+        assert member != other or end <= start, (member, start)
 
     booked = Counter()
     for shift, member in held:
@@ -149,6 +153,39 @@ def rush():
     replies = together("cancellations", [(token[m], "DELETE", f"/shifts/{s}/crew/{m}") for s, m in leaving])
     held -= {place for place, (status, _) in zip(leaving, replies) if status == 204}
     check(period, members, shifts, held)
+
+    # Each shift slips onto a later one, just as its holders claim that.
+    requests = []
+    for i, s in enumerate(shifts):
+        times = {"starts_at": at_hour(4 * i + 2), "ends_at": at_hour(4 * i + 12)}
+        requests.append((COORDINATOR, "PUT", f"/shifts/{s}/times", times))
+        requests += [(token[m], "POST", f"/shifts/{s + 2}/crew") for m in members if (s, m) in held and s + 2 in shifts]
+    replies = together("new times and claims", requests)
+    held |= {(place["shift_id"], place["member_id"]) for status, place in replies if status == 201}
+    shifts |= {shift["id"]: shift for status, shift in replies if status == 200}
+    check(period, members, shifts, held)
+    retime_fullest_shift(job, members)
+
+
+def retime_fullest_shift(job, members):
+    """A shift has 100 holders, and the last of them also holds the one before it."""
+    first = 4 * SHIFTS + 24
+
+    def times(start, end):
+        return {"starts_at": at_hour(first + start), "ends_at": at_hour(first + end)}
+
+    period = coordinate("POST", "/periods", {"name": "Run 5", **times(0, 24)})["id"]
+    terms = {"period_id": period, "job_id": job, "places": 100, "credit": 1}
+    earlier, fullest = [coordinate("POST", "/shifts", terms | times(hour, hour + 8))["id"] for hour in [0, 8]]
+    coordinate("POST", f"/periods/{period}/open")
+    crew = [member for member in members.values() if member["level"] == "qualified"][:100]
+    for member, shift in [(member, fullest) for member in crew] + [(crew[-1], earlier)]:
+        assert call(member["token"], "POST", f"/shifts/{shift}/crew")[0] == 201
+
+    requests = [(COORDINATOR, "PUT", f"/shifts/{fullest}/times", times(hour, hour + 192)) for hour in [7, 9]]
+    (_, refused), (_, changed) = together("new times for 100 holders", requests)
+    assert refused["code"] == "overlap" and changed == coordinate("GET", f"/shifts/{fullest}")
+    assert [stint["ends_at"] for stint in changed["crew"]] == 100 * [changed["ends_at"]]
 
 
 def start(port):
