@@ -43,12 +43,29 @@ Opening a period divides its credit among the institutes by how many of their me
 Each share is rounded down to a hundredth, and the spare hundredths go to the largest remainders,
 or in a tie to the institute that was added first.
 
+## Changing a shift's times
+Until a shift starts, the coordinator can give it new times, even if it's held:
+
+    api $C /shifts/1/times -X PUT --json '{"starts_at": "2040-01-01T02:00:00Z", "ends_at": "2040-01-01T10:00:00Z"}'
+
+The reply is the shift and its crew. It keeps its crew, credit and swaps, and no quota changes. From
+then on it's listed, starts and is earned by the new times. Sending its own times again gets 200.
+Other times have to end after they start, by 192 hours at most, or they get 400. These get 409:
+
+| Code | When |
+|-|-|
+| `shift_started` | The shift has started, or its new start isn't in the future |
+| `outside_period` | Its new start isn't in its period |
+| `overlap` | One of its holders has another stint during the new times |
+
+Each request changes one shift. So to postpone several in a row that share a holder, begin with the last.
+
 ## Correcting a shift
 Once a shift has started, the coordinator can replace its whole crew with who really worked it:
 
     api $C /shifts/1/corrections --json '{"reason": "Ann fell ill", "crew": [
-      {"member_id": 1, "ends_at": "2040-01-01T03:00:00Z"},
-      {"member_id": 2, "starts_at": "2040-01-01T03:00:00Z"}]}'
+      {"member_id": 1, "ends_at": "2040-01-01T05:00:00Z"},
+      {"member_id": 2, "starts_at": "2040-01-01T05:00:00Z"}]}'
 
 A crew is a list of *stints*. A stint's times default to the shift's, and it has to lie within the
 shift and end after it starts. A member may have several, and those that touch aren't merged. Every
@@ -57,7 +74,7 @@ shift's `crew` lists its stints by member id and then time, each with `shift_id`
 
 A place's credit accrues evenly. A stint gets what has accrued at its end less what had at its start,
 each rounded down to a hundredth, so above Ann gets 0.56 and her stand-in 0.94. That's booked until
-the shift ends, and quotas don't change. Claims and swaps overlap by stints, so Ann is free from 03:00.
+the shift ends, and quotas don't change. Claims and swaps overlap by stints, so Ann is free from 05:00.
 
 A correction has an `id`, `shift_id`, `reason` and `made_at`, and the crews `before` and `after`.
 Anyone signed in can list them, oldest first. These get 409:
@@ -104,6 +121,7 @@ coordinator isn't a member. "Leader" means the leader of that member's institute
 | `GET /shifts`, `/shifts/:id` | Anyone signed in | `?period_id=`, `job_id`, `member_id` |
 | `POST /shifts` | Coordinator | `period_id`, `job_id`, `starts_at`, `ends_at`, `places`, `credit` |
 | `PUT /shifts/:id/credit` | Coordinator | `credit` |
+| `PUT /shifts/:id/times` | Coordinator | `starts_at`, `ends_at` |
 | `DELETE /shifts/:id` | Coordinator | |
 | `POST /shifts/:id/crew` | A member, to claim a place | |
 | `DELETE /shifts/:id/crew/:member_id` | That member, or leader, to cancel it | |
@@ -154,6 +172,10 @@ they don't record a source. They won't start on the upgraded database.
 - Each of its stints gets the credit described above, which is never negative. Together they get no
   more than the shift's credit times its places, and exactly that if every place is filled throughout.
 - No route writes a correction or a stint except through the function that saves such a crew.
+- Changing a shift's times writes only through the function that saves a shift. That's given the
+  shift as it was read, with the times that were sent and nothing else changed. If they're new, they
+  span 192 hours at most. The checks that the shift hasn't started, and that each holder who was read
+  is free at those times, have passed by then.
 - Given a total and the counts of authors, the quotas add up to the total, and each is less than a
   hundredth from its exact share. None is negative, and no authors means no quota. The spare
   hundredths go to the largest remainders, or in a tie to the earlier count, and more authors never
@@ -176,8 +198,8 @@ Nor do they say that a fair request succeeds, beyond the crew's rules and the qu
   its exact share. None is added, changed or deleted afterward.
 - A booking is in an open period. Until its shift starts, it names its member's institute, and
   someone who has left has none.
-- No shift of over 192 hours is added.
-- A shift that's held isn't changed. Once it has started, neither it nor its bookings are.
+- No shift of over 192 hours is added, and no new times span more. No start is moved into the past.
+- A shift that's held changes only its times. Once it has started, neither it nor its bookings change.
 - A member's token ends when they become a leader, move or leave.
 - A token that's recorded as coming from a leader lasts only while they lead its member's institute.
 
@@ -185,6 +207,7 @@ Nor do they say that a fair request succeeds, beyond the crew's rules and the qu
 
 **Only tested:**
 - That fair requests succeed, and that the report's sums are right.
+- That a shift starts in its period, whether it's new or has new times.
 - That a stint has the institute and level that its member had when it started, and doesn't start in
   the future.
 - That a correction's `before` is the crew that it replaced, that shifts and the report go by the
