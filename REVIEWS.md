@@ -44,3 +44,50 @@ SPEC.md doesn't settle these, so they're as they were. I tried each.
 8. **Deleting a shift erases its accepted swaps.** After an exchange, the other shift stayed moved,
    with no record of why, and repeating the acceptance got 404.
 9. **`CERN` and `cern` are two institutes,** and neither can be renamed or deleted.
+
+## 2027-01-07, independent review, after corrections and new times
+**I found no bug.** I read the spec, the ticket, the code and the claims, and tried these on the
+running server:
+- New times that are earlier, later, at each limit, far off or malformed, with repeats and strangers.
+  New times together with swaps, moves, corrections and the report. Odd reasons, names and credits.
+- 200 institutes, 3,000 members, 13,000 shifts, 30,000 bookings and 6,000 corrections. New times for
+  100 holders took 0.1 s. Elsewhere, a full page of 200-stint corrections took 0.4 s.
+- 7,160 mixed writes from 32 clients. Afterward no trainee was alone, no shift overfull and nobody
+  on two at once, and the report added up. 27 got 503: 22 of the 100 changes of level, and 5 new times.
+- Killing the server amid new times and acceptances, and sending them all again. Each counted once.
+- Upgrading a database from before the 192-hour limit, token sources and corrections. The gaps that
+  README.md and NOTES.md give for old shifts, tokens and stand-ins are just as they say.
+
+### For the owner to decide
+Each follows from a rule or a gap that's written down, but could hurt someone. I saw each.
+1. **A trainee's only companion can be disqualified or removed during a shift.** Ann and the trainee
+   Tim hold one that has started. Revoking Ann's qualification gets 204, and so does removing her. She
+   stays on its crew as `qualified`, for up to 192 hours, and nothing shows that Tim is alone. Levels
+   count as of a stint's start, but NOTES.md says that this is refused, and makes no exception.
+2. **A shift can be postponed just after it has started,** by a request that was already under way.
+   Send new times for a shift with 100 holders 30 ms before its start. 5 ms after the start, a holder's
+   cancellation gets 409 `shift_started`, and then the new times get 200 (10 tries in 10). That bends
+   rule 18 for as long as the request runs, about 0.1 s. Holding back the body doesn't stretch it.
+3. **Paging through shifts can miss one, with no warning,** since they're listed by start. Of four
+   shifts, read the first two. The coordinator makes the fourth the earliest, and the first the latest.
+   The next page, which is the last, has the third and the first again. The fourth is never shown.
+4. **A swap can be accepted for other times than were offered.** Ann offers Bo a shift, which is then
+   stretched to 192 hours for the same credit. Bo's acceptance gets 200, and neither the swap nor the
+   shift shows that it changed. The ticket asks for the swap to stay pending.
+5. **A mistyped start can't be undone once it has passed.** Tomorrow's shift was given a start that
+   was moments away. Putting it back and deleting it then got `shift_started`. Only a correction is left.
+6. **A period's last shift can't slip past the period's end.** It gets `outside_period`, as the ticket
+   asks, and a period's end can't be changed. So it still has to be emptied and added to another period.
+7. **A stand-in who was added to the service after a stint began can't be credited for it.** The
+   correction gets `member_left`, even if they really worked it.
+
+### Claims
+In a copy, I planted eight slips at once, and every claim was still proved:
+- Saving new times also set the credit to 0.
+- The check for a started shift, and the one for overlaps, each let most shifts through.
+- A claim was made for another member, and a corrected stint was given to another.
+- Every stint was stored with the whole shift's credit.
+- A crew was checked against 100 places, and not its shift's.
+- Quotas were stored for the wrong institutes.
+
+These are left to the database and the tests, and README.md now says so.
