@@ -155,35 +155,30 @@ they don't record a source. They won't start on the upgraded database.
 
 ## How sure we are
 **Proved,** for every input:
-- Given a shift's crew, no claim, cancellation, hand-over or change of level gives one that has a
-  trainee with nobody qualified, or more people than places. These rules refuse nothing else, apart
-  from taking a shift that one holds, or giving up one that one doesn't. The other holders stay as
-  they were, and a hand-over changes exactly one place.
-- Answering a swap moves its shifts at most once, and only if it's the recipient's acceptance of a
-  swap that was read as pending. Proposing, declining or withdrawing one moves nothing.
-- Such an acceptance succeeds only after saving the swap as accepted, and then each of its sides. A
-  side passes the giver's place to the taker, credits it to the institute that was read for the
-  taker, and leaves the rest of the crew alone.
-- No route writes a booking except by saving a change that has passed the crew's rules. Saving one
-  sends a write for each place that changes, and for no other.
-- Given a corrected crew's stints and their levels, at no moment does a crew that passes the rules
-  have a trainee alone, more people than places, or one member twice. The check for those three
-  refuses nothing else.
-- Each of its stints gets the credit described above, which is never negative. Together they get no
-  more than the shift's credit times its places, and exactly that if every place is filled throughout.
-- No route writes a correction or a stint except through the function that saves such a crew.
-- Changing a shift's times writes only through the function that saves a shift. That's given the
-  shift as it was read, with the times that were sent and nothing else changed. If they're new, they
-  span 192 hours at most. The checks that the shift hasn't started, and that each holder who was read
-  is free at those times, have passed by then.
-- Given a total and the counts of authors, the quotas add up to the total, and each is less than a
-  hundredth from its exact share. None is negative, and no authors means no quota. The spare
-  hundredths go to the largest remainders, or in a tie to the earlier count, and more authors never
-  means a smaller quota.
+- **Crews.** No claim, cancellation, swap or change of level leaves a trainee with nobody qualified,
+  or a shift with more people than places. The other holders stay as they were. The rules for a crew
+  refuse nothing else, except taking a shift that you already hold, or giving up one that you don't.
+- **Bookings.** No route changes a booking without passing those rules. Each place that changes is
+  saved, and no other.
+- **Swaps.** Proposing, declining or withdrawing a swap moves nothing. Only its recipient's acceptance
+  does, and only while it's pending. That succeeds only if it marks the swap as accepted, and hands
+  over each of its shifts once. The giver's place goes to the taker, and its credit to the taker's
+  institute.
+- **Corrected crews.** No route saves a correction unless its crew has passed a check: at no moment
+  does it have a trainee alone, more people than places, or one member twice. That check refuses
+  nothing else.
+- **Their credit.** Each stint gets the credit described above, which is never negative. Together they
+  get no more than the shift's credit times its places, and exactly that if every place is always filled.
+- **New times.** The shift that's passed on to be saved has the times that were sent, and nothing
+  else changed. New times span 192 hours at most. The checks for a started shift and for each holder's
+  overlaps are never skipped, but it isn't proved that they give the right answer.
+- **Quotas.** They add up to the period's credit, and each is less than a hundredth from its exact
+  share. The spare hundredths go to the largest remainders, with ties settled in order. No quota is
+  negative, no authors means no quota, and more authors never means a smaller one.
 
-The proofs stop at SQL. They know which reads and writes are called for, and not what those find or
-change. So they take it on trust who holds a shift, and who is a trainee, which the database checks.
-Nor do they say that a fair request succeeds, beyond the crew's rules and the quotas.
+**Reading and storing aren't proved.** The proofs take it on trust that each rule is given the right
+members, levels, places and totals, and that its answer is stored unchanged. The database checks much
+of that, and the rest is only tested.
 
 **Checked by the database at each commit,** whichever route or program writes:
 - At no moment is a trainee alone, a shift overfull, or anyone on two stints, whether booked or
@@ -203,11 +198,17 @@ Nor do they say that a fair request succeeds, beyond the crew's rules and the qu
 - A member's token ends when they become a leader, move or leave.
 - A token that's recorded as coming from a leader lasts only while they lead its member's institute.
 
-"Upcoming" and "started" go by the time at which the transaction began.
+All of these rules have two limits:
+- A member's level counts as it was when their stint started. So a trainee's only companion can be
+  disqualified or removed during a shift, and stays on its crew.
+- "Upcoming" and "started" go by when the database began work on the request. So one that's under way
+  as its shift starts can still succeed, even if it postpones that shift.
 
 **Only tested:**
 - That fair requests succeed, and that the report's sums are right.
+- That what's stored is what was asked for: the right member on the right shift, at the right times.
 - That a shift starts in its period, whether it's new or has new times.
+- That a shift which nobody holds keeps its credit when it gets new times.
 - That a stint has the institute and level that its member had when it started, and doesn't start in
   the future.
 - That a correction's `before` is the crew that it replaced, that shifts and the report go by the
