@@ -91,3 +91,42 @@ In a copy, I planted eight slips at once, and every claim was still proved:
 - Quotas were stored for the wrong institutes.
 
 These are left to the database and the tests, and README.md now says so.
+
+## 2027-01-07, another independent review, where the last didn't look
+**I found no bug.** I read the spec, the ticket and the code, and tried these on the running server:
+- About 37,000 random requests on the real clock, against a model of my own. Shifts lasted seconds,
+  so they started and ended amid claims, swaps, corrections, moves and changes of role or token. Each
+  request succeeded just when it should, and crews, swaps, filtered lists, tokens and reports agreed.
+- Three copies starting at once on an empty database, and then losing their connections to it at
+  random, often at a commit. 800 writes were retried until they worked, through 149 replies of "may
+  have been done". Each counted once. A 20 s outage got 503, and then needed no restart.
+- Idempotency keys that were shared, reused, sent 20 times at once, or repeated after a demotion.
+- 240 races across two copies, such as removing a companion as a trainee claims, accepting a swap as
+  its taker leaves, issuing a token as its leader is demoted, and opening a period as it's deleted.
+- Odd patches, methods, queries and years, and paging through 450 shifts with tied starts.
+- Opening a period for 2,000 institutes (0.3 s), removing the holder of 1,100 shifts (1.7 s), and
+  changing rosters while 64 clients claimed and cancelled (no 503).
+- A new coordinator's token, a dump and restore, README.md's first example and `stet release`.
+
+### For the owner to decide
+None breaks a written rule, but each could hurt someone. I saw each.
+1. **A period's quotas can be far from the credit on offer, and the report doesn't say so.** A shift
+   worth 5.00 started before its period opened, so the quotas added up to only the other shift's 1.00.
+   A correction then gave CERN the 5.00, against a quota of 0.50. The other way round, deleting a
+   shift after the opening leaves its credit owed, though nobody can earn it.
+2. **A correction can't record that a trainee really was alone.** If Ann never came, a crew of just
+   Tim gets `trainee_alone`. So either Ann keeps credit that she didn't earn, or Tim loses his too.
+3. **Everyone who is signed in can read a correction's reason, which can never be edited.** A member
+   of another institute read "Ann has migraine". README.md's own example gives an illness.
+4. **Two people who traded simultaneous shifts can't be corrected directly.** Each correction gets
+   `overlap`. It works if one is first taken off their shift, but that crew, which never was, stays on record.
+5. **Someone who has left is in no roster,** even the coordinator's. Bringing them back takes their
+   id, which has to be remembered, found on an old shift or swap, or guessed.
+6. **A leader who tries to claim for a member books themselves.** Lee sent `POST /shifts/4/crew` with
+   `{"member_id": 1}`, and got 201 for his own place. Routes that take a body refuse an unknown field.
+7. **A member who replaces their token and loses the reply is locked out.** The retry gets 401, and a
+   leader or the coordinator has to issue another.
+8. **Deleting a period that hasn't opened deletes all of its shifts,** even those that have started.
+   One request took 20,000. Neither README.md nor NOTES.md says so.
+9. **`/healthz` gets 200 while the database is out of reach,** though other requests get 503. A load
+   balancer would go on using a copy that has lost its connection.
