@@ -1,0 +1,96 @@
+import server/scenarios { Reply, move_clock }
+import ./scenes {
+  Colleague, claim_shift, coordinator, correct_to, crew_of, go_to_hour, move_member, qualify,
+  refusal, remove, stints_in, unqualify, with_control_room, works,
+}
+
+with scenarios
+
+// Ways for a member to stop counting as a companion.
+type Loss = revoked | demoted | removed
+
+fn Loss.befall(self, member: Colleague) -> Reply {
+  match self {
+    :revoked => unqualify(member, 1)
+    :demoted => qualify(member, 1, :trainee)
+    :removed => remove(member)
+  }
+}
+
+// What CERN and DESY have earned.
+fn earned() -> List<Text> {
+  report = coordinator().get("/periods/1/report")
+  List.filled_by(2, i => report.json_at("institutes.{i}.earned"))
+}
+
+test "a trainee's only companion stays a member, and qualified, until their shift ends" {
+  with_control_room(c => {
+    _ = claim_shift(c.ann, 2)
+    go_to_hour(2)
+    for loss in Loss.all { expect refusal(loss.befall(c.ann)) == "trainee_alone" }
+    expect refusal(c.lee.client.delete("/members/{c.ann.id}")) == "trainee_alone"
+    expect c.kim.client.delete("/members/{c.ann.id}").status() == 404
+    expect c.ann.client.get("/members/1/qualifications").text_at("items.0.level") == "qualified"
+    expect crew_of(2) == [c.ann.id]
+
+    expect qualify(c.ann, 1, :qualified).status() == 200
+    expect move_member(c.ann, 2).status() == 200
+    go_to_hour(8)
+    expect remove(c.ann).status() == 204
+    expect earned() == ["2.00", "0.00"]
+  })
+}
+
+test "someone who has lost their standing stays on the crew, but is a companion only for the past" {
+  loss = each(Loss.all)
+  with_control_room(c => {
+    _ = claim_shift(c.bo, 1)
+    go_to_hour(2)
+    before = coordinator().get("/shifts/1").body
+    expect loss.befall(c.ann).status() == if loss is :demoted { 200 } else { 204 }
+    expect coordinator().get("/shifts/1").body == before
+    expect refusal(unqualify(c.bo, 1)) == "trainee_alone"
+    expect refusal(correct_to(1, [works(c.ann), works(c.tim)])) == "trainee_alone"
+
+    go_to_hour(9)
+    expect stints_in(correct_to(1, [works(c.ann), works(c.tim)]), "after")
+      == ["1 qualified 00:00-08:00 1.00 for 1", "2 trainee 00:00-08:00 1.00 for 1"]
+    expect earned() == ["2.00", "0.00"]
+  })
+}
+
+test "a companion can go once a stand-in covers all the rest of the trainee's stint" {
+  with_control_room(c => {
+    go_to_hour(2)
+    expect correct_to(1, [works(c.ann), works(c.tim), works(c.bo, to: 4h)]).status() == 201
+    expect refusal(remove(c.ann)) == "trainee_alone"
+    expect correct_to(1, [works(c.tim), works(c.ann, to: 2h), works(c.cy, from: 2h)]).status()
+      == 201
+    expect remove(c.ann).status() == 204
+    expect refusal(remove(c.cy)) == "trainee_alone"
+
+    go_to_hour(8)
+    expect earned() == ["1.25", "0.75"]
+  })
+}
+
+test "a companion can go once the trainee's stint has ended" {
+  with_control_room(c => {
+    go_to_hour(2)
+    expect correct_to(1, [works(c.ann), works(c.tim, to: 3h)]).status() == 201
+    move_clock(59m)
+    expect refusal(unqualify(c.ann, 1)) == "trainee_alone"
+    go_to_hour(3)
+    expect unqualify(c.ann, 1).status() == 204
+  })
+}
+
+test "a trainee is whoever the crew lists as one, even if they've since qualified or left" {
+  with_control_room(c => {
+    go_to_hour(2)
+    expect qualify(c.tim, 1, :qualified).status() == 200
+    expect refusal(remove(c.ann)) == "trainee_alone"
+    expect remove(c.tim).status() == 204
+    expect refusal(remove(c.ann)) == "trainee_alone"
+  })
+}
