@@ -1,7 +1,9 @@
-import server/scenarios { Reply, move_clock }
+import sql
+import tasks
+import server/scenarios { Reply, move_clock, wait }
 import ./scenes {
-  Colleague, claim_shift, coordinator, correct_to, crew_of, go_to_hour, move_member, qualify,
-  refusal, remove, stints_in, unqualify, with_control_room, works,
+  Colleague, cancel, claim_shift, propose, coordinator, correct_to, crew_of, database_refuses,
+  go_to_hour, move_member, qualify, refusal, remove, stints_in, unqualify, with_control_room, works,
 }
 
 with scenarios
@@ -92,5 +94,89 @@ test "a trainee is whoever the crew lists as one, even if they've since qualifie
     expect refusal(remove(c.ann)) == "trainee_alone"
     expect remove(c.tim).status() == 204
     expect refusal(remove(c.ann)) == "trainee_alone"
+  })
+}
+
+// ## What the database refuses
+
+test "the database refuses to leave a trainee alone for the rest of a shift" {
+  is_corrected = each(false, true)
+  with_control_room(c => {
+    _ = claim_shift(c.bo, 1)
+    go_to_hour(2)
+    if is_corrected {
+      expect correct_to(1, [works(c.ann), works(c.tim, to: 5h), works(c.bo)]).status() == 201
+    }
+
+    expect remove(c.bo).status() == 204
+    refused: List<(Sql, Text)> = [
+      (
+        "update member set institute_id = null, token_hash = null where id = 1",
+        "leaving_keeps_company",
+      ),
+      ("update qualification set level = 'trainee' where member_id = 1", "new_level_keeps_company"),
+      ("delete from qualification where member_id = 1", "new_level_keeps_company"),
+      (
+        """
+          with made as (insert into correction values (9, 1, 'Forged', now()))
+          insert into stint
+          select 9, 1, member_id, institute_id, level, starts_at, ends_at, credit
+          from booking join shift on shift.id = shift_id where member_id <> 1
+          """,
+        "correction_keeps_company",
+      ),
+    ]
+    for (statement, rule) in refused { expect database_refuses(statement, rule) }
+  })
+}
+
+// ## Races
+
+test "of a trainee's two companions who go at once, one is refused" {
+  set_time_limit(120s)
+  loss = each(Loss.all)
+  with_control_room(c => {
+    _ = claim_shift(c.bo, 1)
+    go_to_hour(2)
+    (first, second) =
+      simulate(only: [], () => tasks.all(() => loss.befall(c.ann), () => remove(c.bo)))
+    expect refusal(if first.status() < 300 { second } else { first }) == "trainee_alone"
+    expect first.status() < 300 or second.status() == 204
+  })
+}
+
+// Putting the clock back stands for a transaction that began before the shift did.
+test "a request that thinks the shift hasn't started can't rely on a companion who has since gone" {
+  loss = each(Loss.all)
+  with_control_room(c => {
+    _ = (claim_shift(c.bo, 1), qualify(c.cy, 1, :trainee))
+    go_to_hour(0)
+    expect loss.befall(c.ann).status() < 300
+
+    go_to_hour(-1)
+    for reply in [cancel(c.bo, 1), propose(c.bo, c.cy, 1), loss.befall(c.bo)] {
+      expect refusal(reply) == "trainee_alone"
+    }
+  })
+}
+
+test "a cancellation that's under way as the shift starts can't count on a companion who then goes" {
+  set_time_limit(120s)
+  lead = each(0..8)
+  with_control_room(c => {
+    _ = claim_shift(c.bo, 1)
+    go_to_hour(0)
+    move_clock(-5ms * lead)
+    (canceled, removed) = simulate(only: [], () => {
+      tasks.all(
+        () => cancel(c.bo, 1),
+        () => {
+          wait(5ms * lead)
+          remove(c.ann)
+        },
+      )
+    })
+
+    expect [canceled.status(), removed.status()].sorted() == [204, 409]
   })
 }

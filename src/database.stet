@@ -644,5 +644,75 @@ pub Migrations is db.Schema {
               or booking.level is distinct from qualification.level))
         """,
     ),
+
+    // For the rest of a shift, a trainee's companion has to be a member and qualified today. An
+    // older build may have left a trainee without one, so someone who leaves or loses their level
+    // answers only for the time in which they were a companion.
+    db_rules.on_insert(
+      "correction_keeps_company",
+      "stint",
+      """
+        new.level = 'qualified' or tstzrange(new.starts_at, new.ends_at) * tstzrange(now(), null) <@ (
+          select coalesce(range_agg(tstzrange(stint.starts_at, stint.ends_at)), tstzmultirange())
+          from stint join shift on shift.id = stint.shift_id join member on member.id = stint.member_id
+          join qualification
+            on qualification.member_id = stint.member_id and qualification.job_id = shift.job_id
+          where stint.correction_id = new.correction_id and stint.level = 'qualified'
+            and qualification.level = 'qualified' and member.institute_id is not null)
+        """,
+    ),
+    db_rules.on_insert(
+      "leaving_keeps_company",
+      "institute_change",
+      """
+        new.institute_id is not null
+          or not exists (
+            select 1 from shift cross join lateral (
+              select member_id, level, tstzrange(shift.starts_at, shift.ends_at) as during from booking
+              where shift_id = shift.id and not exists (select 1 from correction where shift_id = shift.id)
+              union all
+              select member_id, level, tstzrange(starts_at, ends_at) from stint
+              where correction_id = (select max(id) from correction where shift_id = shift.id)) crew
+            join member on member.id = crew.member_id
+            left join qualification
+              on qualification.member_id = crew.member_id and qualification.job_id = shift.job_id
+            where shift.starts_at <= now() and shift.ends_at > now() and shift.job_id in (
+              select job_id from qualification where member_id = new.member_id and level = 'qualified')
+            group by shift.id
+            having not range_agg(crew.during * tstzrange(now(), null)) filter (where crew.level = 'trainee')
+                * range_agg(crew.during) filter (where crew.level = 'qualified' and member.id = new.member_id)
+              <@ coalesce(range_agg(crew.during) filter (
+                where crew.level = 'qualified' and qualification.level = 'qualified'
+                  and member.institute_id is not null), tstzmultirange()))
+        """,
+    ),
+    db_rules.on_insert(
+      "new_level_keeps_company",
+      "level_change",
+      """
+        (select institute_id from member where id = new.member_id) is null
+          or 'qualified' is distinct from (
+            select level from level_change
+            where member_id = new.member_id and job_id = new.job_id and id < new.id
+            order by id desc limit 1)
+          or not exists (
+            select 1 from shift cross join lateral (
+              select member_id, level, tstzrange(shift.starts_at, shift.ends_at) as during from booking
+              where shift_id = shift.id and not exists (select 1 from correction where shift_id = shift.id)
+              union all
+              select member_id, level, tstzrange(starts_at, ends_at) from stint
+              where correction_id = (select max(id) from correction where shift_id = shift.id)) crew
+            join member on member.id = crew.member_id
+            left join qualification
+              on qualification.member_id = crew.member_id and qualification.job_id = shift.job_id
+            where shift.starts_at <= now() and shift.ends_at > now() and shift.job_id = new.job_id
+            group by shift.id
+            having not range_agg(crew.during * tstzrange(now(), null)) filter (where crew.level = 'trainee')
+                * range_agg(crew.during) filter (where crew.level = 'qualified' and member.id = new.member_id)
+              <@ coalesce(range_agg(crew.during) filter (
+                where crew.level = 'qualified' and qualification.level = 'qualified'
+                  and member.institute_id is not null), tstzmultirange()))
+        """,
+    ),
   ]
 }

@@ -197,6 +197,13 @@ fn Model.may_change(self, slot: Slot) -> Bool {
   @is_upcoming(slot) and not @places.any(place => place.slot == slot)
 }
 
+// For the hours that are still to come.
+fn Model.is_companion(self, turn: Turn) -> Bool {
+  turn.training == :qualified
+    and not @has_left(turn.who)
+    and @people[Int(turn.who)].training[Int(turn.slot.job)] == :qualified
+}
+
 fn Model.keeps_rules(self) -> Bool {
   turns = @turns()
   for turn in turns {
@@ -205,6 +212,8 @@ fn Model.keeps_rules(self) -> Bool {
       crew = at_once.filter(other => other.slot == turn.slot)
       is_trained = turn.training != :untrained and crew.any(other => other.training == :qualified)
       if crew.size > turn.slot.places or not is_trained { return false }
+      needs_company = turn.training == :trainee and hour >= @hour
+      if needs_company and not crew.any(other => @is_companion(other)) { return false }
       if at_once.count(other => other.who == turn.who) > 1 { return false }
     }
   }
@@ -699,4 +708,24 @@ test "the server agrees with a plain model, as shifts are given new times" {
     :pass_three_hours,
     :pass_three_hours,
   ])
+}
+
+// These all happen on the night shift, where Tim is a trainee.
+type NightAction = train(Who, Training) | remove(Who) | move(Who) | correct(Spans) | pass_three_hours
+type NightActions = List<NightAction> where it.size <= 8
+
+test "the server agrees with a plain model, as companions come and go during a shift" (
+  actions: NightActions,
+  relief: Span?,
+) {
+  set_time_limit(5m)
+  var start = opening + List.filled(3, Action.pass_three_hours)
+  if relief is some(span) { start.push(:correct(:night, [(:ann, :early), (:bo, span), (:tim, span)])) }
+  compare_with_model(start, actions.map(action => match action {
+    :train(who, training) => Action.train(who, :trigger, training)
+    :remove(who) => :remove(:coordinator, who)
+    :move(who) => :move_to_other_institute(who)
+    :correct(spans) => :correct(:night, spans)
+    :pass_three_hours => :pass_three_hours
+  }))
 }
