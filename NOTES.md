@@ -31,6 +31,8 @@
     is filled throughout.
 17. Changing a shift's times never changes who holds any shift, what it's worth, or any quota.
 18. Once a shift has started, its times never change.
+19. Nothing leaves a trainee, for any time still to come, without a companion who is still a member
+    and still qualified.
 
 ## Other rules
 - Leaders say which of their members are authors, and so can the coordinator.
@@ -63,8 +65,11 @@
 - A quota isn't a limit, and there's none on a member's claims or proposals.
 - Leaving, or losing a qualification, cancels the member's shifts that it affects and that haven't
   started. Someone who has left keeps their qualifications, and the coordinator can bring them back.
-- Removing or disqualifying a trainee's only companion is refused, until the trainee has other company
-  or is taken off the shift.
+- Removing or disqualifying a trainee's only companion is refused, until the trainee has other company,
+  is taken off the shift, or has finished their stint.
+- Someone who is brought back or qualified again during their stint counts as a companion again.
+- If an older build left a trainee alone on a shift that's under way, a change that takes no companion
+  from them still works. Any correction of that shift has to give them company, or end their stint.
 - A move to another institute ends the member's token, and their role as leader.
 - Booked credit follows a member who moves. It goes to their institute as of the shift's start.
 - Swaps are numbered in order, so a member can tell roughly how many others there have been.

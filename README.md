@@ -85,7 +85,7 @@ Anyone signed in can list them, oldest first. These get 409:
 | `period_not_open` | The shift's period was never opened |
 | `member_left`, `not_trained` | When a stint started, its member had no institute, or no level for the job |
 | `shift_full` | At some moment there are more people than places |
-| `trainee_alone` | At some moment a trainee has nobody qualified beside them |
+| `trainee_alone` | At some moment a trainee has nobody qualified beside them, or from now on no companion (below) |
 | `overlap` | A member would have two stints at once, on this shift or any other |
 | `unchanged` | The crew is already just that |
 
@@ -95,6 +95,16 @@ before then goes by its member's original booking on that shift, or else by how 
 upgrade. So a stand-in who moved between the shift and the upgrade earns for their new institute, and
 one who had left by the upgrade gets `member_left`. When you upgrade, stop the older copies of the
 server first, since they ignore corrections. They won't start on the upgraded database.
+
+## A trainee's companion during a shift
+For the part of a shift that's still to come, someone is a companion only if their stint is
+`qualified`, they're still a member, and they're still qualified for the job. A trainee is whoever the
+crew lists as one. A removal or a change of level that takes away a trainee's last companion for any
+of that part gets 409 `trainee_alone`, and so does a correction that leaves a trainee without one
+there. So first correct the shift, to bring in a stand-in or end the trainee's stint.
+
+Time that has passed goes by each stint's start. Once a shift has started, its crew and credit change
+only by a correction, so someone who goes during it stays on its crew.
 
 ## Routes
 Send a token as `Authorization: Bearer …`. The coordinator's is the setting above, and the
@@ -167,7 +177,10 @@ they don't record a source. They won't start on the upgraded database.
 - **Corrected crews.** No route saves a correction unless its crew has passed a check: at no moment
   does it have a trainee alone, more people than places, or one member twice. That check refuses
   nothing else.
-- **Their credit.** Each stint gets the credit described above, which is never negative. Together they
+- **Companions.** Given who is still a member and qualified, the check on the rest of a shift finds
+  every moment at which a trainee has none of them in a qualified stint, and objects to nothing else.
+  It isn't proved that each route makes that check.
+- **Corrected credit.** Each stint gets the credit described above, which is never negative. Together they
   get no more than the shift's credit times its places, and exactly that if every place is always filled.
 - **New times.** The shift that's passed on to be saved has the times that were sent, and nothing
   else changed. New times span 192 hours at most. The checks for a started shift and for each holder's
@@ -183,6 +196,9 @@ of that, and the rest is only tested.
 **Checked by the database at each commit,** whichever route or program writes:
 - At no moment is a trainee alone, a shift overfull, or anyone on two stints, whether booked or
   corrected. Until its shift starts, a booking has its member's level for that job.
+- No correction, removal or change of level leaves a trainee without a companion for the rest of a
+  shift that's under way. One transaction that both removes and disqualifies someone would get past
+  this, but no route does both.
 - A correction is of a shift that has started, in an open period. Its stints lie within the shift, and
   have the credit described above. Neither it nor the crew that it replaced is ever changed or deleted.
 - A swap begins as pending, and keeps its terms. While it's pending, each giver has their booking.
@@ -198,15 +214,14 @@ of that, and the rest is only tested.
 - A member's token ends when they become a leader, move or leave.
 - A token that's recorded as coming from a leader lasts only while they lead its member's institute.
 
-All of these rules have two limits:
-- A member's level counts as it was when their stint started. So a trainee's only companion can be
-  disqualified or removed during a shift, and stays on its crew.
-- "Upcoming" and "started" go by when the database began work on the request. So one that's under way
-  as its shift starts can still succeed, even if it postpones that shift.
+"Upcoming" and "started" go by when the database began work on the request. So one that's under way
+as its shift starts can still succeed, even if it postpones that shift.
 
 **Only tested:**
 - That fair requests succeed, and that the report's sums are right.
 - That what's stored is what was asked for: the right member on the right shift, at the right times.
+- That a claim, cancellation or swap that's under way as its shift starts doesn't count on a companion
+  who has just gone.
 - That a shift starts in its period, whether it's new or has new times.
 - That a shift which nobody holds keeps its credit when it gets new times.
 - That a stint has the institute and level that its member had when it started, and doesn't start in

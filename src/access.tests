@@ -46,6 +46,7 @@ fn set_up_institute(name: Str) -> Customer {
     expect correct_to(started, crew).status() == 201
   }
 
+  go_to_hour(hour + 1)  // Until then, the leader is the trainee's only companion.
   _ = coordinator().delete("/members/{leaver.id}")
   _ = qualify(member, add_job("{name} second job"), :trainee)
   _ = add_institute("{name} partner")

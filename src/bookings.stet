@@ -7,6 +7,7 @@ import server/db { Tx }
 import server/http { Created }
 import server/verbs { Verbs }
 import ./access { Member, User }
+import ./companions
 import ./crews { Crew, Holder, Level, Refusal }
 import ./members
 import ./periods
@@ -100,7 +101,17 @@ pub fn plan(edit tx: Tx, shift: Shift, change: pure fn(Crew) -> Crew fails Refus
   holders = Map.of(on_shifts(edit tx, [shift.id]), booking => (booking.member_id, booking.holder()))
   before = Crew.of(shift.places, holders) catch _ { panic("the database only keeps valid crews") }
   after = change(before) catch refusal { fail explain(refusal, shift.id) }
+  if has_lost_its_companions(edit tx, shift, after) { fail explain(:trainee_alone, shift.id) }
   Plan { shift_id: shift.id, before, after }
+}
+
+// A booking stops following its member once its shift starts. A transaction that began just before
+// then could otherwise count on someone who has since gone.
+fn has_lost_its_companions(edit tx: Tx, shift: Shift, crew: Crew) -> Bool {
+  qualified =
+    crew.holders.filter_map((id, holder) => if holder.level is :qualified { id } else { none })
+  qualified.size < crew.holders.size
+    and companions.among(edit tx, qualified, shift.job_id).is_empty()
 }
 
 fn explain(refusal: Refusal, shift_id: Int) -> error.Error {

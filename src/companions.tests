@@ -1,9 +1,12 @@
 import sql
 import tasks
-import server/scenarios { Reply, move_clock, wait }
+import server/db { Db }
+import server/scenarios { anonymous, becomes_true, start, Reply, move_clock, wait }
+import server/test_db
 import ./scenes {
-  Colleague, cancel, claim_shift, propose, coordinator, correct_to, crew_of, database_refuses,
-  go_to_hour, move_member, qualify, refusal, remove, stints_in, unqualify, with_control_room, works,
+  Colleague, before_upgrade, migrations_before_company, cancel, claim_shift, propose, coordinator,
+  correct_to, crew_of, database_refuses, go_to_hour, move_member, qualify, refusal, remove,
+  stints_in, unqualify, with_control_room, works,
 }
 
 with scenarios
@@ -162,21 +165,62 @@ test "a request that thinks the shift hasn't started can't rely on a companion w
 
 test "a cancellation that's under way as the shift starts can't count on a companion who then goes" {
   set_time_limit(120s)
-  lead = each(0..8)
+  lead = each(10ms, 20ms, 30ms, 40ms)
   with_control_room(c => {
     _ = claim_shift(c.bo, 1)
     go_to_hour(0)
-    move_clock(-5ms * lead)
+    move_clock(-lead)
     (canceled, removed) = simulate(only: [], () => {
       tasks.all(
         () => cancel(c.bo, 1),
         () => {
-          wait(5ms * lead)
+          wait(lead)
           remove(c.ann)
         },
       )
     })
 
     expect [canceled.status(), removed.status()].sorted() == [204, 409]
+  })
+}
+
+// ## A trainee whom an older build left alone
+
+// Ann, Tim and Bo hold a shift from hour 0 to 8. Tim is a trainee, and the rest are qualified.
+const old_rows: List<Sql> = [
+  "insert into institute values (1, 'CERN')",
+  "insert into member select id, 'someone', 1, 'member', true from generate_series(1, 4) id",
+  "insert into job values (1, 'Trigger')",
+  "insert into qualification select id, 1, case id when 2 then 'trainee' else 'qualified' end from member",
+  "insert into period values (1, 'Spring', '2027-03-02Z', '2027-04-01Z')",
+  "insert into shift values (1, 1, 1, '2027-03-02Z', '2027-03-02 08:00Z', 4, 1)",
+  """
+    with quotas as (insert into quota values (1, 1, 4, 4))
+    update period set opened_at = now(), total_credit = 4
+    """,
+  "insert into booking select 1, member_id, 1, level from qualification where member_id <= 3",
+]
+
+fn old_member(id: Int) -> Colleague { Colleague { id, client: anonymous() } }
+
+test "a trainee who is already alone is no reason to refuse a change that takes no companion" {
+  before_upgrade(migrations_before_company, old_rows, () => {
+    go_to_hour(1)
+    with db.Pool = db.new_pool(), Db = test_db.of_scene() {
+      _ = db.execute(db.unchecked("update qualification set level = 'trainee' where member_id = 1"))
+      _ = db.execute(db.unchecked("update member set institute_id = null where id = 3"))
+    }
+
+    start([])
+    expect becomes_true(1m, () => anonymous().get("/healthz").end is :status(200))
+    (ann, tim, bo, cy) = (old_member(1), old_member(2), old_member(3), old_member(4))
+    expect qualify(ann, 1, :trainee).status() == 200
+    for reply in [remove(ann), unqualify(ann, 1), unqualify(bo, 1), remove(tim)] {
+      expect reply.status() == 204
+    }
+
+    expect refusal(correct_to(1, [works(tim), works(ann), works(cy, to: 4h)])) == "trainee_alone"
+    expect correct_to(1, [works(tim), works(cy)]).status() == 201
+    expect refusal(remove(cy)) == "trainee_alone"
   })
 }

@@ -12,6 +12,7 @@ import server/row_ids { Id }
 import server/verbs { Verbs }
 import ./access { Coordinator, Corrections, User }
 import ./api { Paging }
+import ./companions
 import ./history
 import ./members
 import ./periods
@@ -182,6 +183,7 @@ fn plan(edit tx: Tx, shift: Shift, wanted: [WantedStint]) -> Rota {
     stints.require_free(edit tx, stint.member_id, shift.id, stint.starts_at, stint.ends_at)
   }
 
+  companions.require_until(edit tx, shift, rota.crew, shift.ends_at)
   rota
 }
 

@@ -3,9 +3,9 @@ import server/db { Db }
 import server/scenarios { anonymous, becomes_true, start }
 import server/test_db
 import ./scenes {
-  Colleague, sign_in_as, before_corrections, correct_to, refusal, standings, stints_in, works,
-  add_job, add_member, at_hour, coordinator, go_to_hour, move_member, qualify, unqualify,
-  with_spring,
+  Colleague, sign_in_as, before_upgrade, migrations_before_history, correct_to, refusal, standings,
+  stints_in, works, add_job, add_member, at_hour, coordinator, go_to_hour, move_member, qualify,
+  unqualify, with_spring,
 }
 
 with scenarios
@@ -69,7 +69,7 @@ const old_rows: List<Sql> = [
 
 // At that hour, the old build makes these changes, and is then upgraded. The scene gets Ann and Bo.
 fn with_upgrade_at(hour: Int, changes: [Sql], scene: fn(Colleague, Colleague)) {
-  before_corrections(old_rows, () => {
+  before_upgrade(migrations_before_history, old_rows, () => {
     go_to_hour(hour)
     with db.Pool = db.new_pool(), Db = test_db.of_scene() {
       for change in changes { _ = db.execute(db.unchecked(change)) }

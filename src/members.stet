@@ -11,6 +11,7 @@ import server/verbs { Verbs }
 import ./access { Coordinator, Member, Members, Role, User }
 import ./api { Name, Paging }
 import ./bookings
+import ./companions
 import ./institutes
 
 pub fn add_routes(edit router: http.Router<access.Bearer>) {
@@ -106,11 +107,13 @@ fn transfer(coordinator: Coordinator, edit tx: Tx, id: Int, to: Transfer) -> Per
 
 // The row stays, since past shifts name it.
 fn remove_member(user: User, edit tx: Tx, id: Int) {
+  duties = companions.duties_of(edit tx, id)
   tx.must_change("""
     update {access.roster_of(user)} set institute_id = null, role = {Role.member}, token_hash = null
     where id = {id} and institute_id is not null
     """)
   end_tokens_from(edit tx, access.roster_of(user), id)
+  companions.require_covered(edit tx, duties)
   bookings.cancel_upcoming(edit tx, id)
 }
 

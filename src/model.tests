@@ -711,7 +711,13 @@ test "the server agrees with a plain model, as shifts are given new times" {
 }
 
 // These all happen on the night shift, where Tim is a trainee.
-type NightAction = train(Who, Training) | remove(Who) | move(Who) | correct(Spans) | pass_three_hours
+type NightAction =
+  | train(Who, Training)
+  | remove(Who)
+  | move(Who)
+  | correct(Spans)
+  | pass_three_hours
+
 type NightActions = List<NightAction> where it.size <= 8
 
 test "the server agrees with a plain model, as companions come and go during a shift" (
@@ -720,7 +726,10 @@ test "the server agrees with a plain model, as companions come and go during a s
 ) {
   set_time_limit(5m)
   var start = opening + List.filled(3, Action.pass_three_hours)
-  if relief is some(span) { start.push(:correct(:night, [(:ann, :early), (:bo, span), (:tim, span)])) }
+  if relief is some(span) {
+    start.push(:correct(:night, [(:ann, :early), (:bo, span), (:tim, span)]))
+  }
+
   compare_with_model(start, actions.map(action => match action {
     :train(who, training) => Action.train(who, :trigger, training)
     :remove(who) => :remove(:coordinator, who)

@@ -167,6 +167,50 @@ fn require_staffed_at(crew: [Stint], places: Places, moment: Moment) {
   }
 }
 
+// ## The rest of a shift
+
+// Every trainee has one of the `companions` beside them, in a stint that's qualified.
+spec fn has_company_at(crew: [Stint], companions: Set<Int>, time: Int) -> Bool {
+  every stint in crew {
+    if stint.level is :trainee and is_on_duty(stint, time) {
+      any other in crew {
+        other.level is :qualified and companions.has(other.member_id) and is_on_duty(other, time)
+      }
+    }
+  }
+}
+
+pub fn has_company(crew: [Stint], companions: Set<Int>, from: Moment, until: Moment) -> Bool {
+  claim result
+    == every time in from.micros()..until.micros() { has_company_at(crew, companions, time) }
+
+  if from >= until { return true }
+  if is_trainee_alone(crew, companions, from) { return false }
+  for stint in crew {
+    if from < stint.starts_at < until and is_trainee_alone(crew, companions, stint.starts_at) {
+      return false
+    }
+
+    if from < stint.ends_at < until and is_trainee_alone(crew, companions, stint.ends_at) {
+      return false
+    }
+  }
+
+  prove every time in from.micros()..until.micros() { has_company_at(crew, companions, time) } by {
+    company_lasts(crew, companions, from.micros(), time)
+  }
+
+  true
+}
+
+fn is_trainee_alone(crew: [Stint], companions: Set<Int>, moment: Moment) -> Bool {
+  claim result != has_company_at(crew, companions, moment.micros())
+
+  on_duty = crew.filter(stint => stint.starts_at <= moment < stint.ends_at)
+  on_duty.any(stint => stint.level is :trainee)
+    and not on_duty.any(stint => stint.level is :qualified and companions.has(stint.member_id))
+}
+
 // ## Proofs
 // Each goes back a microsecond at a time.
 
@@ -187,6 +231,23 @@ proof fn turns_are_enough(crew: [Stint], places: Int, time: Int) {
   if not is_turn and any stint in crew { is_on_duty(stint, time) } {
     turns_are_enough(crew, places, time - 1)
   }
+}
+
+proof fn company_lasts(crew: [Stint], companions: Set<Int>, from: Int, time: Int) {
+  require from <= time, has_company_at(crew, companions, from)
+  require every stint in crew {
+    (if from < stint.starts_at.micros() <= time {
+      has_company_at(crew, companions, stint.starts_at.micros())
+    })
+      and (if from < stint.ends_at.micros() <= time {
+        has_company_at(crew, companions, stint.ends_at.micros())
+      })
+  }
+
+  claim has_company_at(crew, companions, time)
+  decreases time - from
+
+  if time > from { company_lasts(crew, companions, from, time - 1) }
 }
 
 spec fn earned_by(stint: Stint, shift: Shift, time: Int) -> Int {

@@ -39,14 +39,17 @@ pub fn with_upgraded_server(old_rows: [Sql], scene: fn()) {
 }
 
 // How many migrations come before "create_history".
-const migrations_before_history = 48
+pub const migrations_before_history = 48
 
-// The database is from a build that had no corrections, and the scene upgrades it by calling
+// How many migrations come before "correction_keeps_company".
+pub const migrations_before_company = 73
+
+// The database is from a build that had only that many, and the scene upgrades it by calling
 // `start`.
-pub fn before_corrections(old_rows: [Sql], scene: fn()) {
+pub fn before_upgrade(migrations: Int, old_rows: [Sql], scene: fn()) {
   test_db.run(
     main.main,
-    database.Migrations.steps[..migrations_before_history],
+    database.Migrations.steps[..migrations],
     autostart: false,
     settings: ["COORDINATOR_TOKEN={coordinator_token}"],
     inserts: old_rows,

@@ -330,6 +330,7 @@ fn put_times(first_day: Str, last_day: Str) -> Reply {
 // Putting the clock back stands for a transaction that began before the shift did.
 test "a shift isn't postponed once a holder has left, moved or changed level after its start" {
   with_beam(b => {
+    _ = qualify(b.tim, 1, :qualified)
     go_to_hour(0)
     changed = match each(0..4) {
       0 => coordinator().delete("/members/{b.ann.id}")
