@@ -1,0 +1,39 @@
+import server/scenarios
+import ./scenes {
+  add_period, add_shift, claim_shift, coordinator, crew_of, offer, with_control_room,
+}
+
+with scenarios
+
+test "a claim that has a body is refused, and books nobody" {
+  with_control_room(c => {
+    for body in [`{"member_id":1}`, `{`, `[]`] {
+      expect c.lee.client.post("/shifts/2/crew", body).status() == 400
+    }
+
+    expect crew_of(2) == []
+    expect c.lee.client.post("/shifts/2/crew", "").status() == 201
+    expect c.bo.client.post("/shifts/2/crew", `{}`).status() == 201
+    expect crew_of(2) == [c.lee.id, c.bo.id]
+  })
+}
+
+test "an acceptance, a cancellation, a new token or an opening that has a body changes nothing" {
+  with_control_room(c => {
+    for member in [c.lee, c.bo] { _ = claim_shift(member, 2) }
+    swap = offer(c.lee, c.cy, 2)
+    expect c.cy.client.post("/swaps/{swap}/accept", `{"accept":false}`).status() == 400
+    expect c.cy.client.get("/swaps/{swap}").text_at("status") == "pending"
+
+    expect c.bo.client.call("DELETE", "/shifts/2/crew/{c.bo.id}", `{"x":1}`).status() == 400
+    expect crew_of(2) == [c.lee.id, c.bo.id]
+
+    expect c.ann.client.post("/members/{c.ann.id}/token", `{"expires":1}`).status() == 400
+    expect c.ann.client.get("/me").status() == 200
+
+    summer = add_period("Summer")
+    _ = add_shift(summer, 1, 48)
+    expect coordinator().post("/periods/{summer}/open", `{"dry_run":true}`).status() == 400
+    expect coordinator().get("/periods/{summer}").json_at("opened_at") == "null"
+  })
+}
