@@ -1,4 +1,5 @@
-import server/scenarios
+import server/scenarios { served_routes }
+import server/test_db
 import ./scenes {
   add_period, add_shift, claim_shift, coordinator, crew_of, offer, with_control_room,
 }
@@ -35,5 +36,28 @@ test "an acceptance, a cancellation, a new token or an opening that has a body c
     _ = add_shift(summer, 1, 48)
     expect coordinator().post("/periods/{summer}/open", `{"dry_run":true}`).status() == 400
     expect coordinator().get("/periods/{summer}").json_at("opened_at") == "null"
+  })
+}
+
+// This finds each route by itself, including any that are added later.
+test "no write does anything with a body that it doesn't understand" {
+  with_control_room(c => {
+    writes = served_routes().filter(((method, _)) => method != "GET" and method != "HEAD")
+    expect writes.has(("POST", "/shifts/:shift_id/crew"))
+
+    before = test_db.read_rows()
+    var careless = List<Text>()
+    for (method, pattern) in writes {
+      path =
+        pattern.split('/').map(part => if part.starts_with(":") { "1" } else { "{part}" }).join("/")
+      for body in [`{"dry_run":true}`, `{`, `{}{}`, `[]`, `null`, `false`, `"{}"`, ` `] {
+        var reply = coordinator().call(method, path, body)
+        if reply.status() == 403 { reply = c.lee.client.call(method, path, body) }
+        if reply.status() != 400 { careless.push_unique("{method} {pattern}") }
+      }
+    }
+
+    expect careless == []
+    expect test_db.read_rows() == before
   })
 }
