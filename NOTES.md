@@ -42,6 +42,7 @@
 - A request that's refused, or that leaves a leader's role and institute as they were, ends none of
   the tokens that came from them.
 - A member whom the caller may not act for gets 404, and a role that may never use a route gets 403.
+- A write that takes no body takes `{}` with any spacing and content type, but not white space alone.
 - Names that differ in case are different names.
 - A shift has to start during its period, and may end after it. Periods may overlap.
 - Only a shift's credit and times can be edited. To change anything else, delete it and add another.

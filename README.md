@@ -144,6 +144,7 @@ coordinator isn't a member. "Leader" means the leader of that member's institute
 | `GET /healthz` | Anyone | |
 
 - A list is `{"items": […], "next": …}`, with up to 200 items. Pass `next` as `?after=` for more.
+- A write that takes no body gets 400, and changes nothing, if it's sent anything but an empty one or `{}`.
 - A refusal by a rule is a 409, with a `code` such as `trainee_alone`, `shift_full` or `overlap`.
 - Repeating a swap's answer returns the swap, and changes nothing. To retry another write safely,
   send an `Idempotency-Key` header. Issuing a token ignores that.
@@ -228,6 +229,7 @@ as its shift starts can still succeed, even if it postpones that shift.
   the future.
 - That a correction's `before` is the crew that it replaced, that shifts and the report go by the
   latest `after`, and that it lapses the right swaps.
+- That every write refuses a body that it doesn't understand.
 - Who may do what, that an ended token is refused at once, and that no reply has a token's hash.
 - That the right source is recorded for each token, and that a leader's going ends no other tokens
   than those above.

@@ -14,7 +14,7 @@ test "a claim that has a body is refused, and books nobody" {
 
     expect crew_of(2) == []
     expect c.lee.client.post("/shifts/2/crew", "").status() == 201
-    expect c.bo.client.post("/shifts/2/crew", `{}`).status() == 201
+    expect c.bo.client.post("/shifts/2/crew", `{}`, each(:json, :form, :text)).status() == 201
     expect crew_of(2) == [c.lee.id, c.bo.id]
   })
 }

@@ -7,6 +7,7 @@ import server/db { Tx }
 import server/http { Created }
 import server/verbs { Verbs }
 import ./access { Member, User }
+import ./api { NoBody }
 import ./companions
 import ./crews { Crew, Holder, Level, Refusal }
 import ./members
@@ -37,7 +38,7 @@ pub fn on_shifts(edit tx: Tx, shift_ids: [Int]) -> List<Booking> {
   )
 }
 
-fn claim_place(me: Member, edit tx: Tx, shift_id: Int) -> Created<Booking> {
+fn claim_place(me: Member, edit tx: Tx, shift_id: Int, _body: NoBody) -> Created<Booking> {
   shift = shifts.find_upcoming(edit tx, shift_id)
   periods.require_open(edit tx, shift.period_id)
   holder = as_holder(edit tx, me.id, shift)
@@ -46,7 +47,7 @@ fn claim_place(me: Member, edit tx: Tx, shift_id: Int) -> Created<Booking> {
   Created(Booking.of(shift_id, me.id, holder))
 }
 
-fn cancel_place(user: User, edit tx: Tx, shift_id: Int, member_id: Int) {
+fn cancel_place(user: User, edit tx: Tx, shift_id: Int, member_id: Int, _body: NoBody) {
   _ = error.found(tx.find<members.Person>(access.represented_by(user), member_id))
   shift = shifts.find_upcoming(edit tx, shift_id)
   plan(edit tx, shift, crew => crew.left_by(member_id)).save(edit tx)

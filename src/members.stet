@@ -9,7 +9,7 @@ import server/row
 import server/row_ids { Id }
 import server/verbs { Verbs }
 import ./access { Coordinator, Member, Members, Role, User }
-import ./api { Name, Paging }
+import ./api { Name, NoBody, Paging }
 import ./bookings
 import ./companions
 import ./institutes
@@ -106,7 +106,7 @@ fn transfer(coordinator: Coordinator, edit tx: Tx, id: Int, to: Transfer) -> Per
 }
 
 // The row stays, since past shifts name it.
-fn remove_member(user: User, edit tx: Tx, id: Int) {
+fn remove_member(user: User, edit tx: Tx, id: Int, _body: NoBody) {
   duties = companions.duties_of(edit tx, id)
   tx.must_change("""
     update {access.roster_of(user)} set institute_id = null, role = {Role.member}, token_hash = null
@@ -126,7 +126,7 @@ fn end_tokens_from(edit tx: Tx, roster: sql.Writable<Members, sql.Everyone>, sou
 }
 
 // The member's last token stops working.
-fn replace_token(user: User, edit tx: Tx, id: Int) -> http.Response {
+fn replace_token(user: User, edit tx: Tx, id: Int, _body: NoBody) -> http.Response {
   token = auth.new_token()
   tx.must_change("""
     update {access.represented_by(user)}

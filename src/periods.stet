@@ -7,7 +7,7 @@ import server/http { Created }
 import server/row_ids { Id }
 import server/verbs { Verbs }
 import ./access { Coordinator, Periods, User }
-import ./api { Name, Paging }
+import ./api { Name, NoBody, Paging }
 import ./credits { Credit }
 
 pub fn add_routes(edit router: http.Router<access.Bearer>) {
@@ -66,7 +66,7 @@ fn create_period(coordinator: Coordinator, edit tx: Tx, new: NewPeriod) -> Creat
 }
 
 // Its shifts go with it.
-fn delete_draft(coordinator: Coordinator, edit tx: Tx, id: Int) {
+fn delete_draft(coordinator: Coordinator, edit tx: Tx, id: Int, _body: NoBody) {
   require_draft(edit tx, id)
   tx.must_change("delete from {access.periods_for(coordinator)} where id = {id}")
 }

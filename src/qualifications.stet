@@ -7,7 +7,7 @@ import server/http { Created }
 import server/row_ids { Id }
 import server/verbs { Verbs }
 import ./access { Coordinator, Jobs, User }
-import ./api { Name, Paging }
+import ./api { Name, NoBody, Paging }
 import ./bookings
 import ./companions
 import ./crews { Level }
@@ -83,7 +83,7 @@ fn grant(
   Qualification { job_id, level: new.level }
 }
 
-fn revoke(coordinator: Coordinator, edit tx: Tx, member_id: Int, job_id: Int) {
+fn revoke(coordinator: Coordinator, edit tx: Tx, member_id: Int, job_id: Int, _body: NoBody) {
   duties = companions.duties_of(edit tx, member_id)
   tx.must_change("""
     delete from {access.qualifications_for(coordinator)}

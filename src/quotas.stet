@@ -6,6 +6,7 @@ import server/http
 import server/row
 import server/verbs { Verbs }
 import ./access { Coordinator }
+import ./api { NoBody }
 import ./credits { Credit }
 import ./periods { Period }
 
@@ -16,7 +17,7 @@ pub fn add_routes(edit router: http.Router<access.Bearer>) {
 data Authorship is Row { institute_id: Int, authors: Int }
 data Quota is Row { period_id: Int, institute_id: Int, authors: Int, credit: Credit }
 
-fn open(coordinator: Coordinator, edit tx: Tx, id: Int) -> Period {
+fn open(coordinator: Coordinator, edit tx: Tx, id: Int, _body: NoBody) -> Period {
   periods.require_draft(edit tx, id)
 
   // Nobody could claim a shift that has already started, so nobody owes its credit.

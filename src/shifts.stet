@@ -8,7 +8,7 @@ import server/http { Created }
 import server/row
 import server/verbs { Verbs }
 import ./access { Coordinator, User }
-import ./api { Paging }
+import ./api { NoBody, Paging }
 import ./bookings { Booking }
 import ./credits { ShiftCredit }
 import ./crews { Places }
@@ -221,7 +221,7 @@ fn set_credit(coordinator: Coordinator, edit tx: Tx, id: Int, new: NewCredit) ->
   )
 }
 
-fn delete_shift(coordinator: Coordinator, edit tx: Tx, id: Int) {
+fn delete_shift(coordinator: Coordinator, edit tx: Tx, id: Int, _body: NoBody) {
   require_unheld(edit tx, id)
   tx.must_change("delete from {access.shifts_for(coordinator)} where id = {id}")
 }

@@ -7,7 +7,7 @@ import server/db { Page, Tx }
 import server/http { Created }
 import server/verbs { Verbs }
 import ./access { Member, User }
-import ./api { Paging }
+import ./api { NoBody, Paging }
 import ./bookings { Plan }
 import ./members
 import ./shifts
@@ -88,7 +88,7 @@ fn create_swap(me: Member, edit tx: Tx, terms: Terms) -> Created<Swap> {
   Created(added else fail error.conflict("That swap is already pending.", code: "already_proposed"))
 }
 
-fn accept(me: Member, edit tx: Tx, id: Int) -> Swap {
+fn accept(me: Member, edit tx: Tx, id: Int, _body: NoBody) -> Swap {
   // It accepts the swap that was asked for, once, and moves nothing else.
   claim before settle(by, _, asked, answer) { by.id == me.id and asked == id and answer is :accept }
   claim if succeeds { settle returned _ }
@@ -98,14 +98,14 @@ fn accept(me: Member, edit tx: Tx, id: Int) -> Swap {
   settle(me, edit tx, id, :accept)
 }
 
-fn decline(me: Member, edit tx: Tx, id: Int) -> Swap {
+fn decline(me: Member, edit tx: Tx, id: Int, _body: NoBody) -> Swap {
   claim carry_out never called
   claim never uses Plan.save except [carry_out]
 
   settle(me, edit tx, id, :decline)
 }
 
-fn withdraw(me: Member, edit tx: Tx, id: Int) -> Swap {
+fn withdraw(me: Member, edit tx: Tx, id: Int, _body: NoBody) -> Swap {
   claim carry_out never called
   claim never uses Plan.save except [carry_out]
 
