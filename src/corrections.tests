@@ -1,12 +1,12 @@
 import json
 import sql
 import tasks
-import server/scenarios { Reply, anonymous }
+import server/scenarios { Reply, TestClient, anonymous }
 import ./scenes {
   Colleague, crew_of, cancel, database_refuses, answer_swap, offer, add_institute, add_job,
   add_leader, add_member, add_period, add_shift, at_hour, claim_shift, coordinator, go_to_hour,
   move_member, new_shift, open_period, qualify, refusal, propose, standings, unqualify, with_server,
-  works, correct_to, new_correction, stints_in,
+  sign_in_as, set_role, with_control_room, works, correct_to, new_correction, stints_in,
 }
 
 with scenarios
@@ -189,6 +189,59 @@ test "corrections are listed as they were made, in pages, and by filters that co
     expect listed(n.tim, "/corrections?institute_id={desy}&period_id={summer}") == [1, 3]
     expect listed(n.tim, "/corrections?shift_id=1&period_id={summer}") == []
     expect anonymous().get("/corrections").status() == 401
+  })
+}
+
+// ## Who reads a reason
+
+fn reasons_shown_to(client: TestClient) -> List<Text> {
+  page = client.get("/corrections")
+  List.filled_by(page.int_at("items.size"), i => page.json_at("items.{i}.reason"))
+}
+
+test "a reason is for the coordinator, the members of both crews, and their institutes' leaders" {
+  with_control_room(c => {
+    (illness, logbook) = (`"Ann has migraine"`, `"As in the logbook"`)
+    go_to_hour(9)
+    body = new_correction([works(c.bo), works(c.tim)], reason: "Ann has migraine")
+    made = coordinator().post("/shifts/1/corrections", body)
+    expect made.json_at("reason") == illness
+    for client in [
+      coordinator(),
+      c.ann.client,
+      c.bo.client,
+      c.tim.client,
+      c.lee.client,
+      c.kim.client,
+    ] {
+      expect client.get("/corrections").json_at("items.0") == made.body
+    }
+
+    for outsider in [c.cy, c.di] {
+      for filter in ["", "shift_id=1", "period_id=1", "institute_id=1", "institute_id=2"] {
+        expect outsider.client.get("/corrections?{filter}").json_at("items.0")
+          == made.body.replace(illness, "null")
+      }
+    }
+
+    expect correct_to(1, [works(c.bo)]).status() == 201
+    expect reasons_shown_to(c.ann.client) == [illness, "null"]
+    expect reasons_shown_to(c.lee.client) == [illness, logbook]
+    expect set_role(c.lee, :member).status() == 200
+    expect reasons_shown_to(c.lee.client) == ["null", "null"]
+  })
+}
+
+test "a member who moves still reads their reasons, and their new leader doesn't" {
+  with_control_room(c => {
+    go_to_hour(9)
+    _ = correct_to(1, [])
+    expect move_member(c.ann, 3).status() == 200
+    for reader in [sign_in_as("ann", c.ann.id), c.lee] {
+      expect reasons_shown_to(reader.client) == [`"As in the logbook"`]
+    }
+
+    expect reasons_shown_to(c.di.client) == ["null"]
   })
 }
 
