@@ -7,7 +7,7 @@ import server/test_db
 import ./scenes {
   Spring, add_institute, add_job, add_leader, add_member, add_period, add_shift, answer_swap,
   claim_shift, coordinator, issue_token, move_member, offer, open_period, qualify, retime, set_role,
-  with_server, with_spring, correct_to, go_to_hour, new_shift, next_hour, works,
+  with_server, with_spring, correct_to, new_correction, go_to_hour, new_shift, next_hour, works,
 }
 
 with scenarios
@@ -46,7 +46,10 @@ fn set_up_institute(name: Str) -> Customer {
     expect correct_to(started, crew).status() == 201
   }
 
-  go_to_hour(hour + 1)  // Until then, the leader is the trainee's only companion.
+  // This also ends the leader's time as the trainee's only companion.
+  illness = new_correction([works(leader)], reason: "The {name} trainee fell ill")
+  expect coordinator().post("/shifts/{started}/corrections", illness).status() == 201
+
   _ = coordinator().delete("/members/{leaver.id}")
   _ = qualify(member, add_job("{name} second job"), :trainee)
   _ = add_institute("{name} partner")
@@ -104,6 +107,11 @@ fn set_up_institute(name: Str) -> Customer {
       ),
     ],
     never_sees: [
+      ([member.client], "select reason from correction where reason like '%fell ill'"),
+      (
+        people,
+        "select reason from correction where reason like '%fell ill' and shift_id <> {started}",
+      ),
       (
         people + [coordinator()],
         "select encode(token_hash, 'hex') from member where token_hash is not null",

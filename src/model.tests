@@ -527,6 +527,24 @@ fn Run.expect_own_swaps(self) {
   }
 }
 
+fn Model.reads_reason(self, who: Who, made: Amendment) -> Bool {
+  reader = @people[Int(who)]
+  (made.before + made.after).any(turn => {
+    turn.who == who or (reader.is_leader and reader.institute == turn.institute)
+  })
+}
+
+fn Run.expect_own_reasons(self) {
+  for who in Who.all {
+    if @model.has_left(who) or @model.amendments.is_empty() { continue }
+    listed = @people[Int(who)].client.get("/corrections")
+    for i, made in @model.amendments {
+      expect listed.json_at("items.{i}.reason")
+        == if @model.reads_reason(who, made) { `"As in the logbook"` } else { "null" }
+    }
+  }
+}
+
 fn Run.expect_agreement(self) {
   for slot in Slot.all {
     if not @model.exists(slot) {
@@ -595,6 +613,7 @@ fn compare_with_model(start: [Action], actions: [Action]) {
     }
 
     run.expect_own_swaps()
+    run.expect_own_reasons()
   })
 }
 
