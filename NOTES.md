@@ -33,10 +33,15 @@
 18. Once a shift has started, its times never change.
 19. Nothing leaves a trainee, for any time still to come, without a companion who is still a member
     and still qualified.
+20. A correction's reason is shown only to the coordinator, the members in its crews, and the serving
+    leaders of those crews' institutes.
 
 ## Other rules
 - Leaders say which of their members are authors, and so can the coordinator.
-- A serving leader may issue their members' tokens, and so can act as them and see their swaps.
+- A serving leader may issue their members' tokens, and so can act as them, and see their swaps and
+  the reasons that they can read.
+- A member who moves can still read the reasons of their corrections. Their new leader isn't shown
+  them, and whoever leads the institute that the stint names is.
 - A leader can't edit, remove or issue a token for another leader.
 - Ending a token changes no shift, swap or credit. Reappointing a leader brings back no token.
 - A request that's refused, or that leaves a leader's role and institute as they were, ends none of

@@ -77,7 +77,12 @@ each rounded down to a hundredth, so above Ann gets 0.56 and her stand-in 0.94. 
 the shift ends, and quotas don't change. Claims and swaps overlap by stints, so Ann is free from 05:00.
 
 A correction has an `id`, `shift_id`, `reason` and `made_at`, and the crews `before` and `after`.
-Anyone signed in can list them, oldest first. These get 409:
+Anyone signed in can list them, oldest first. **The `reason` is shown only to the coordinator, the
+members in either crew, and the serving leaders of an institute that either crew names.** Everyone else
+gets `null` for it, however long ago the correction was made. When you upgrade from a build that
+showed it to everyone, stop its copies first. They won't start on the upgraded database.
+
+These get 409:
 
 | Code | When |
 |-|-|
@@ -235,6 +240,8 @@ as its shift starts can still succeed, even if it postpones that shift.
   than those above.
 - That a swap is shown only to its two members and the coordinator. But a leader can see a member's
   swaps by issuing their token, and a swap's id is no secret (NOTES.md).
+- That a correction's reason is shown only to those listed above. But a leader can read what one of
+  their members can, by issuing that member's token.
 - That the spare hundredths are stored as they were worked out, with a tie going to the institute
   that was added first.
 

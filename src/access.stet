@@ -11,6 +11,7 @@ import server/http { SignedIn, Staff }
 import server/row_ids
 import server/tables
 import server/verbs
+import ./stints { Stint }
 
 // ## Callers
 
@@ -84,6 +85,8 @@ pub User is verbs.Caller<Bearer> {
     User { identity: :member(membership_of(edit tx, token)) }
   }
 }
+
+pub fn as_user(_: Coordinator) -> User { User { identity: :coordinator } }
 
 // A member, acting for themselves.
 pub check Member { pub readonly id: Int }
@@ -262,6 +265,14 @@ pub fn corrections() -> sql.Rows<Corrections> { Corrections.rows().read_only() }
 
 pub fn corrections_for(_: Coordinator) -> sql.Writable<Corrections, sql.Everyone> {
   Corrections.rows()
+}
+
+// A correction's reason is only for those who are concerned with its crew, before or after it.
+pub fn is_concerned_with(user: User, crew: [Stint]) -> Bool {
+  :member(me) = user.identity else return true
+  crew.any(stint => {
+    stint.member_id == me.id or (me.role is :leader and stint.institute_id == me.institute_id)
+  })
 }
 
 pub type Stints {}

@@ -109,10 +109,6 @@ fn set_up_institute(name: Str) -> Customer {
     never_sees: [
       ([member.client], "select reason from correction where reason like '%fell ill'"),
       (
-        people,
-        "select reason from correction where reason like '%fell ill' and shift_id <> {started}",
-      ),
-      (
         people + [coordinator()],
         "select encode(token_hash, 'hex') from member where token_hash is not null",
       ),

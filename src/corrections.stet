@@ -2,7 +2,6 @@
 // it. The bookings and the earlier corrections stay as they were, as the record of what it
 // replaced.
 import error
-import format
 import json { Json }
 import sql { Row }
 import server/db { Page, Tx }
@@ -26,12 +25,29 @@ pub fn add_routes(edit router: http.Router<access.Bearer>) {
   router.change("POST /shifts/:id/corrections", correct)
 }
 
-data Correction is Json, Row { id: Id<Corrections>, shift_id: Int, reason: Text, made_at: Moment }
+// This isn't Json, since its reason is private.
+data Correction is Row { id: Id<Corrections>, shift_id: Int, reason: Text, made_at: Moment }
 
-data CrewedCorrection is Json {
-  correction: format.Flat<Correction>,
+data CrewedCorrection {
+  id: Id<Corrections>,
+  shift_id: Int,
+  reason: Text?,  // This is none if the caller may not read it.
+  made_at: Moment,
   before: List<Stint>,
   after: List<Stint>,
+}
+
+CrewedCorrection is Json { writes_null = true }
+
+fn Correction.shown_to(
+  self,
+  user: User,
+  take before: List<Stint>,
+  take after: List<Stint>,
+) -> CrewedCorrection {
+  is_concerned = access.is_concerned_with(user, before) or access.is_concerned_with(user, after)
+  reason: Text? = if is_concerned { @reason } else { none }
+  CrewedCorrection { id: @id, shift_id: @shift_id, reason, made_at: @made_at, before, after }
 }
 
 data SavedStint is Row { correction_id: Id<Corrections>, stint: Stint }
@@ -45,7 +61,7 @@ data Filter is http.Query {
 }
 
 fn list_corrections(
-  _: User,
+  user: User,
   edit tx: Tx,
   filter: Filter,
   paging: Paging,
@@ -71,10 +87,8 @@ fn list_corrections(
   ids = page.items.map(correction => correction.id)
   before = by_correction(edit tx, crews_before(), ids)
   after = by_correction(edit tx, crews_after(), ids)
-  items = page.items.map(correction => CrewedCorrection {
-    correction: format.Flat(correction),
-    before: before.get(correction.id) else [],
-    after: after.get(correction.id) else [],
+  items = page.items.map(correction => {
+    correction.shown_to(user, before.get(correction.id) else [], after.get(correction.id) else [])
   })
 
   Page { items, next: page.next }
@@ -154,7 +168,7 @@ fn correct(
     swaps.lapse(edit tx, id, member_id)
   }
 
-  Created(CrewedCorrection { correction: format.Flat(correction), before, after: rota.crew })
+  Created(correction.shown_to(access.as_user(coordinator), before, rota.crew))
 }
 
 fn members_of(crew: [Stint]) -> Set<Int> { Set.of(crew.map(stint => stint.member_id)) }

@@ -180,10 +180,12 @@ test "corrections are listed as they were made, in pages, and by filters that co
       correct_to(1, []),
     ]
 
+    items = "[{made.map(reply => reply.body).join(",")}]"
+    expect coordinator().get("/corrections").json_at("items") == items
     expect n.tim.client.get("/corrections").json_at("items")
-      == "[{made.map(reply => reply.body).join(",")}]"
-    next = n.tim.client.get("/corrections?limit=2").text_at("next")
-    expect n.tim.client.get("/corrections?after={next}").json_at("items.0") == made[2].body
+      == items.replace(`"As in the logbook"`, "null")
+    next = coordinator().get("/corrections?limit=2").text_at("next")
+    expect coordinator().get("/corrections?after={next}").json_at("items.0") == made[2].body
     expect listed(n.tim, "/corrections?period_id={summer}") == [1, 3, 4]
     expect listed(n.tim, "/corrections?institute_id={cern}") == [2, 3, 4]
     expect listed(n.tim, "/corrections?institute_id={desy}&period_id={summer}") == [1, 3]

@@ -714,5 +714,8 @@ pub Migrations is db.Schema {
                   and member.institute_id is not null), tstzmultirange()))
         """,
     ),
+
+    // An older build would show every correction's reason to everyone, so it mustn't start.
+    db.step("make_reasons_private", "select 1 as make_reasons_private").block_rollback(),
   ]
 }
