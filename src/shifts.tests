@@ -1,7 +1,8 @@
 import json
 import sql
 import tasks
-import server/scenarios { Reply, move_clock }
+import time
+import server/scenarios { Reply, move_clock, set_peer, wait }
 import ./scenes {
   Colleague, add_institute, add_job, add_leader, add_period, at_hour, coordinator, correct_to,
   go_to_hour, move_member, new_shift, new_times, refusal, retime, stints_in, unqualify, with_server,
@@ -347,6 +348,43 @@ test "a shift isn't postponed once a holder has left, moved or changed level aft
       "new_times_keep_bookings_true",
     )
   })
+}
+
+// Sends new times for shift 1 `lead` before its start, and Tim's cancellation `lag` after it. The
+// database is slow, so each takes a while. Returns whether the shift was postponed.
+fn postpone_at_the_start(lead: Duration, lag: Duration) -> Bool {
+  var is_postponed = false
+  with_beam(b => {
+    set_peer("sql", :slow(10ms))
+    go_to_hour(0)
+    move_clock(-lead)
+    (changed, canceled) = tasks.all(
+      () => retime(1, 24h, 32h),
+      () => {
+        wait(lead + lag)
+        cancel(b.tim, 1)
+      },
+    )
+
+    is_postponed = changed.status() == 200
+    if is_postponed {
+      expect canceled.status() == 204
+    } else {
+      expect refusal(changed) == "shift_started"
+    }
+
+    expect shown(1).text_at("starts_at") == time.format(at_hour(if is_postponed { 24 } else { 0 }))
+  })
+
+  is_postponed
+}
+
+test "new times that are under way as the shift starts agree with a cancellation just afterward" {
+  _ = postpone_at_the_start(30ms, 5ms)
+}
+
+test "new times that are sent five seconds before the start work" {
+  expect postpone_at_the_start(5s, 5ms)
 }
 
 test "a postponed shift follows its holders' moves and levels until its new start" {
