@@ -2,12 +2,14 @@ import json
 import sql
 import tasks
 import time
+import server/db { Db }
 import server/scenarios { Reply, move_clock, set_peer, wait }
+import server/test_db
 import ./scenes {
   Colleague, add_institute, add_job, add_leader, add_period, at_hour, coordinator, correct_to,
   go_to_hour, move_member, new_shift, new_times, refusal, retime, stints_in, unqualify, with_server,
-  add_member, answer_swap, cancel, claim_shift, offer, open_period, qualify, standings, with_spring,
-  with_upgraded_server, add_shift, database_refuses, works,
+  add_member, answer_swap, cancel, claim_shift, offer, propose, open_period, qualify, standings,
+  with_spring, with_upgraded_server, add_shift, database_refuses, works,
 }
 
 with scenarios
@@ -381,6 +383,67 @@ fn postpone_at_the_start(lead: Duration, lag: Duration) -> Bool {
 
 test "new times that are under way as the shift starts agree with a cancellation just afterward" {
   _ = postpone_at_the_start(30ms, 5ms)
+}
+
+test "new times and a cancellation agree, wherever in their work the start falls" {
+  set_time_limit(120s)
+  _ = postpone_at_the_start(20ms * each(1..12), each(-20ms, 5ms))
+}
+
+// Each request whose answer depends on whether a shift has started.
+type Latecomer =
+  | claim_place
+  | cancel
+  | propose
+  | accept
+  | reprice
+  | delete
+  | retime
+  | correct
+  | open
+
+test "no request takes a shift to have started while its new times are being committed" {
+  set_time_limit(120s)
+  latecomer = each(Latecomer.all)
+  with_beam(b => {
+    (unheld, draft) = (add_shift(1, 1, 0), add_period("Draft"))
+    _ = add_shift(draft, 1, 0)
+    swap = offer(b.ann, b.bo, 1)
+    go_to_hour(0)
+    move_clock(-500ms)
+    (_, reply) = tasks.all(
+      () => with db.Pool = db.new_pool(), Db = test_db.of_scene() {
+        db.transaction_no_retry(tx => {
+          _ = tx.execute_and_count(
+            db.unchecked(
+              "update shift set starts_at = starts_at + interval '1 day', ends_at = ends_at + interval '1 day'"
+            )
+          )
+          wait(1s)
+        })
+      },
+      () => {
+        wait(600ms)
+        match latecomer {
+          :claim_place => claim_shift(b.bo, unheld)
+          :cancel => cancel(b.tim, 1)
+          :propose => propose(b.tim, b.bo, 1)
+          :accept => answer_swap(b.bo, swap, "accept")
+          :reprice => coordinator().put("/shifts/{unheld}/credit", `{"credit":2}`)
+          :delete => coordinator().delete("/shifts/{unheld}")
+          :retime => retime(1, 48h, 56h)
+          :correct => correct_to(1, [works(b.ann), works(b.tim)])
+          :open => open_period(draft)
+        }
+      },
+    )
+
+    if latecomer is :correct {
+      expect refusal(reply) == "not_started"
+    } else {
+      expect reply.status() < 300
+    }
+  })
 }
 
 test "new times that are sent five seconds before the start work" {
