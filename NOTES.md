@@ -30,7 +30,7 @@
 16. A shift never gives more than its credit times its places, and gives exactly that if every place
     is filled throughout.
 17. Changing a shift's times never changes who holds any shift, what it's worth, or any quota.
-18. Once a shift has started, its times never change.
+18. Once anyone has been told that a shift has started, its times never change.
 19. Nothing leaves a trainee, for any time still to come, without a companion who is still a member
     and still qualified.
 20. A correction's reason is shown only to the coordinator, the members in its crews, and the serving
@@ -55,6 +55,8 @@
 - New times get `overlap` if any of the shift's holders has another stint during them (rule 5).
 - New times with several faults get 400 or 404 before any 409. A shift that has started then gets
   `shift_started`, even for its own times, and `overlap` comes last.
+- New times that pass their last check before the old start take effect, even if their commit ends
+  just after it. A request that would be refused for that start waits for them, and goes by them.
 - A pending swap never stands in the way of new times. If they make it clash with its taker's other
   shifts, it stays pending, and accepting it gets `overlap`.
 - Unless a shift is corrected, whoever holds it when it starts has earned its credit when it ends.

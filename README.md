@@ -58,6 +58,9 @@ Other times have to end after they start, by 192 hours at most, or they get 400.
 | `outside_period` | Its new start isn't in its period |
 | `overlap` | One of its holders has another stint during the new times |
 
+New times that are under way as the shift starts either get `shift_started`, or take effect before any
+other request is refused for that start. Once a request has been refused for it, the times are final.
+
 Each request changes one shift. So to postpone several in a row that share a holder, begin with the last.
 
 ## Correcting a shift
@@ -189,8 +192,9 @@ they don't record a source. They won't start on the upgraded database.
 - **Corrected credit.** Each stint gets the credit described above, which is never negative. Together they
   get no more than the shift's credit times its places, and exactly that if every place is always filled.
 - **New times.** The shift that's passed on to be saved has the times that were sent, and nothing
-  else changed. New times span 192 hours at most. The checks for a started shift and for each holder's
-  overlaps are never skipped, but it isn't proved that they give the right answer.
+  else changed. New times span 192 hours at most. The checks for a started shift, before and after
+  it's written, and for each holder's overlaps are never skipped, but it isn't proved that they give
+  the right answer.
 - **Quotas.** They add up to the period's credit, and each is less than a hundredth from its exact
   share. The spare hundredths go to the largest remainders, with ties settled in order. No quota is
   negative, no authors means no quota, and more authors never means a smaller one.
@@ -221,13 +225,15 @@ of that, and the rest is only tested.
 - A token that's recorded as coming from a leader lasts only while they lead its member's institute.
 
 "Upcoming" and "started" go by when the database began work on the request. So one that's under way
-as its shift starts can still succeed, even if it postpones that shift.
+as its shift starts can still succeed. New times are checked again just before they're committed.
 
 **Only tested:**
 - That fair requests succeed, and that the report's sums are right.
 - That what's stored is what was asked for: the right member on the right shift, at the right times.
 - That a claim, cancellation or swap that's under way as its shift starts doesn't count on a companion
   who has just gone.
+- That new times agree with any request that's refused because the shift has started. A read doesn't
+  wait for them, so for as long as their commit takes, it can show the old times.
 - That a shift starts in its period, whether it's new or has new times.
 - That a shift which nobody holds keeps its credit when it gets new times.
 - That a stint has the institute and level that its member had when it started, and doesn't start in

@@ -156,6 +156,7 @@ fn correct(
     fail error.conflict("The shift and each of its stints must have started.", code: "not_started")
   }
 
+  access.hold_times(edit tx, "id = {id}")
   periods.require_open(edit tx, shift.period_id)
   rota = plan(edit tx, shift, wanted)
   before = stints.on_shifts(edit tx, [id])

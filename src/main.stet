@@ -62,8 +62,8 @@ fn main() {
   // Check the settings first, since a migration can't be undone.
   http_config.validate(host)
 
-  // Transactions behave as if they ran one at a time, across all copies of the server. No handler
-  // takes a lock, so each relies on this to keep what it has checked true until it commits.
+  // Transactions behave as if they ran one at a time, across all copies of the server. Each
+  // handler relies on this to keep what it has checked true until it commits.
   var opened = db.open_from_settings(db.all_serializable())
   opened.migrate<database.Migrations>()
 

@@ -21,6 +21,7 @@ fn open(coordinator: Coordinator, edit tx: Tx, id: Int, _body: NoBody) -> Period
   periods.require_draft(edit tx, id)
 
   // Nobody could claim a shift that has already started, so nobody owes its credit.
+  access.hold_times(edit tx, "period_id = {id} and starts_at <= now()")
   total = row.required(tx.one<Credit?>("""
     select sum(credit * places) from {access.shifts()} where period_id = {id} and starts_at > now()
     """))

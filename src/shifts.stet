@@ -48,6 +48,11 @@ pub fn has_come(edit tx: Tx, moment: Moment) -> Bool {
   row.required(tx.one<Bool>("select {moment} <= now()"))
 }
 
+// Unlike `has_come`, this counts the time since the transaction began.
+fn has_come_by_now(edit tx: Tx, moment: Moment) -> Bool {
+  row.required(tx.one<Bool>("select {moment} <= clock_timestamp()"))
+}
+
 // Returns a shift that may still change. Once it has started, it can only be corrected.
 pub fn find_upcoming(edit tx: Tx, id: Int) -> Shift {
   shift = find(edit tx, id)
@@ -56,11 +61,12 @@ pub fn find_upcoming(edit tx: Tx, id: Int) -> Shift {
   has_started = row.required(tx.one<Bool>("""
     select {shift.starts_at} <= now() or exists (select 1 from {access.corrections()} where shift_id = {id})
     """))
-  if has_started { fail already_started(id) }
+  if has_started { fail already_started(edit tx, id) }
   shift
 }
 
-fn already_started(id: Int) -> error.Error {
+fn already_started(edit tx: Tx, id: Int) -> error.Error {
+  access.hold_times(edit tx, "id = {id}")
   error.conflict("Shift {id} has started.", code: "shift_started")
 }
 
@@ -153,6 +159,11 @@ fn set_times(coordinator: Coordinator, edit tx: Tx, id: Int, new: Times) -> Crew
       and (saved == stored or saved.ends_at - saved.starts_at <= 192h)
   }
 
+  // The old start was still to come once the shift had been written, and so locked.
+  claim if succeeds {
+    after save(_, _, stored, _) returned _ { has_come_by_now(_, stored.starts_at) returned false }
+  }
+
   // Its holders have been found free at the new times.
   claim before save(_, _, _, saved) {
     any bookings.on_shifts(_, ids) returned held {
@@ -169,12 +180,17 @@ fn set_times(coordinator: Coordinator, edit tx: Tx, id: Int, new: Times) -> Crew
   }
 
   _ = find_upcoming(edit tx, id)
-  if has_outdated_booking(edit tx, shift) { fail already_started(id) }
+  if has_outdated_booking(edit tx, shift) { fail already_started(edit tx, id) }
   require_valid_start(edit tx, periods.find(edit tx, shift.period_id), new.starts_at)
   require_holders_free(edit tx, bookings.on_shifts(edit tx, [id]), retimed)
 
   save(coordinator, edit tx, shift, retimed)
-  CrewedShift { shift: format.Flat(retimed), crew: stints.on_shifts(edit tx, [id]) }
+  crew = stints.on_shifts(edit tx, [id])
+
+  // Someone may have been told that it has started since this request began. From here on, the
+  // shift's lock makes them wait in `access.hold_times`.
+  if has_come_by_now(edit tx, shift.starts_at) { fail already_started(edit tx, id) }
+  CrewedShift { shift: format.Flat(retimed), crew }
 }
 
 fn save(coordinator: Coordinator, edit tx: Tx, stored: Shift, changed: Shift) {

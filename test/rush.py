@@ -165,6 +165,8 @@ def rush():
     shifts |= {shift["id"]: shift for status, shift in replies if status == 200}
     check(period, members, shifts, held)
     retime_fullest_shift(job, members)
+    for attempt, lead in enumerate([0.03, 0.1]):
+        postpone_at_the_start(job, members, attempt, lead)
 
 
 def retime_fullest_shift(job, members):
@@ -186,6 +188,41 @@ def retime_fullest_shift(job, members):
     (_, refused), (_, changed) = together("new times for 100 holders", requests)
     assert refused["code"] == "overlap" and changed == coordinate("GET", f"/shifts/{fullest}")
     assert [stint["ends_at"] for stint in changed["crew"]] == 100 * [changed["ends_at"]]
+
+
+def postpone_at_the_start(job, members, attempt, lead):
+    """One copy gets new times for 100 holders `lead` seconds before the start, and the other a
+    cancellation just after it."""
+
+    def times(start):
+        return {"starts_at": start.isoformat(), "ends_at": (start + timedelta(seconds=1)).isoformat()}
+
+    def send_at(offset, *request, copy):
+        time.sleep(max(0, start.timestamp() + offset - time.time()))
+        return call(*request, copy=copy)
+
+    now = datetime.now(timezone.utc)
+    span = {"starts_at": now.isoformat(), "ends_at": at_hour(0)}
+    period = coordinate("POST", "/periods", {"name": f"Today {attempt}", **span})["id"]
+    later = times(now + timedelta(hours=1 + attempt))
+    shift = coordinate("POST", "/shifts", {"period_id": period, "job_id": job, "places": 100, "credit": 1, **later})
+    path = f"/shifts/{shift['id']}"
+    coordinate("POST", f"/periods/{period}/open")
+    crew = [member for member in members.values() if member["level"] == "qualified"][:100]
+    for member in crew:
+        assert call(member["token"], "POST", f"{path}/crew")[0] == 201
+
+    start = datetime.now(timezone.utc) + timedelta(seconds=4)
+    before = coordinate("PUT", f"{path}/times", times(start))
+    with ThreadPoolExecutor(2) as pool:
+        changing = pool.submit(send_at, -lead, COORDINATOR, "PUT", f"{path}/times", later, copy=0)
+        canceling = pool.submit(send_at, 0.005, crew[0]["token"], "DELETE", f"{path}/crew/{crew[0]['id']}", copy=1)
+    (changed, reply), (canceled, refusal) = changing.result(), canceling.result()
+    print(f"new times {lead} s before the start: {changed}, and the cancellation: {canceled}")
+    if changed == 200:
+        assert canceled == 204, refusal
+    else:
+        assert reply["code"] == refusal["code"] == "shift_started" and coordinate("GET", path) == before
 
 
 def start(port):
