@@ -149,7 +149,7 @@ coordinator isn't a member. "Leader" means the leader of that member's institute
 | `GET /swaps`, `/swaps/:id` | Its two members, or coordinator | `?status=` `pending`, `accepted`, `declined`, `withdrawn` or `lapsed` |
 | `POST /swaps/:id/accept`, `/decline` | Its recipient | |
 | `POST /swaps/:id/withdraw` | Its proposer | |
-| `GET /healthz` | Anyone | |
+| `GET /healthz` | Anyone, with no token | It gets 503 unless this copy's database answers within 2 s |
 
 - A list is `{"items": […], "next": …}`, with up to 200 items. Pass `next` as `?after=` for more.
 - A write that takes no body gets 400, and changes nothing, if it's sent anything but an empty one or `{}`.
@@ -240,6 +240,7 @@ as its shift starts can still succeed. New times are checked again just before t
   the future.
 - That a correction's `before` is the crew that it replaced, that shifts and the report go by the
   latest `after`, and that it lapses the right swaps.
+- That `/healthz` follows the database's loss and return within 10 seconds.
 - That every write refuses a body that it doesn't understand.
 - Who may do what, that an ended token is refused at once, and that no reply has a token's hash.
 - That the right source is recorded for each token, and that a leader's going ends no other tokens

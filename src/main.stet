@@ -6,6 +6,7 @@ import cores
 import keys
 import settings
 import system
+import tasks
 import server/config
 import server/db { Db }
 import server/http
@@ -43,7 +44,13 @@ fn add_routes(edit router: http.Router<access.Bearer>) {
   report.add_routes(edit router)
   swaps.add_routes(edit router)
   corrections.add_routes(edit router)
-  router.health("/healthz", () => true)
+  router.health("/healthz", reaches_database)
+}
+
+// A database that has gone silent gives no error, so this has a time limit of its own.
+fn reaches_database() -> Bool {
+  _ = tasks.limit_waits(2s, () => db.one<Int>("select 1")) catch _ { return false }
+  true
 }
 
 // HOSTS lists the names that the server answers to, and DATABASE_URL names the database.
