@@ -1,10 +1,5 @@
 # Notes
 
-## Open question
-- May a shift of over 192 hours, stored before there was a limit, be sent its own times again? The
-  ticket gives 200 for a shift's own times, and 400 for times that a new shift couldn't have. For now
-  it gets 200, since nothing changes. Any other times for it have to fit in 192 hours.
-
 ## What must always hold
 1. At no moment is a trainee on a shift without someone who is qualified for its job.
 2. An accepted swap moves the shift and its credit together, exactly once.
@@ -52,6 +47,8 @@
 - A shift has to start during its period, and may end after it. Periods may overlap.
 - Only a shift's credit and times can be edited. To change anything else, delete it and add another.
   While someone holds it, it can't be repriced or deleted, but its times can change.
+- A shift of over 192 hours, stored before there was a limit, gets 200 for its own times. Any other
+  times for it have to fit in 192 hours.
 - New times get `overlap` if any of the shift's holders has another stint during them (rule 5).
 - New times with several faults get 400 or 404 before any 409. A shift that has started then gets
   `shift_started`, even for its own times, and `overlap` comes last.

@@ -134,7 +134,7 @@ coordinator isn't a member. "Leader" means the leader of that member's institute
 | `PUT`, `DELETE /members/:id/qualifications/:job_id` | Coordinator | `level`: `trainee` or `qualified` |
 | `POST /periods` | Coordinator | `name`, `starts_at`, `ends_at` |
 | `POST /periods/:id/open` | Coordinator | |
-| `DELETE /periods/:id` | Coordinator, until it opens | |
+| `DELETE /periods/:id` | Coordinator, until it opens | It deletes all of the period's shifts too, even those that have started |
 | `GET /periods/:id/report` | Anyone signed in | |
 | `GET /shifts`, `/shifts/:id` | Anyone signed in | `?period_id=`, `job_id`, `member_id` |
 | `POST /shifts` | Coordinator | `period_id`, `job_id`, `starts_at`, `ends_at`, `places`, `credit` |
@@ -152,6 +152,8 @@ coordinator isn't a member. "Leader" means the leader of that member's institute
 | `GET /healthz` | Anyone, with no token | It gets 503 unless this copy's database answers within 2 s |
 
 - A list is `{"items": […], "next": …}`, with up to 200 items. Pass `next` as `?after=` for more.
+  Shifts are listed by their start, so paging through them can miss or repeat one whose times change
+  meanwhile.
 - A write that takes no body gets 400, and changes nothing, if it's sent anything but an empty one or `{}`.
 - A refusal by a rule is a 409, with a `code` such as `trainee_alone`, `shift_full` or `overlap`.
 - Repeating a swap's answer returns the swap, and changes nothing. To retry another write safely,

@@ -60,6 +60,10 @@ running server:
 
 ### For the owner to decide
 Each follows from a rule or a gap that's written down, but could hurt someone. I saw each.
+
+*The owner has since decided: 1 and 2 led to rules 19 and 18 in NOTES.md, README.md gives 3, and the
+rest stand.*
+
 1. **A trainee's only companion can be disqualified or removed during a shift.** Ann and the trainee
    Tim hold one that has started. Revoking Ann's qualification gets 204, and so does removing her. She
    stays on its crew as `qualified`, for up to 192 hours, and nothing shows that Tim is alone. Levels
@@ -110,6 +114,10 @@ These are left to the database and the tests, and README.md now says so.
 
 ### For the owner to decide
 None breaks a written rule, but each could hurt someone. I saw each.
+
+*The owner has since decided: 3 led to rule 20 in NOTES.md, 6 and 9 are fixed, README.md gives 8, and
+the rest stand.*
+
 1. **A period's quotas can be far from the credit on offer, and the report doesn't say so.** A shift
    worth 5.00 started before its period opened, so the quotas added up to only the other shift's 1.00.
    A correction then gave CERN the 5.00, against a quota of 0.50. The other way round, deleting a
