@@ -232,8 +232,8 @@ as its shift starts can still succeed. New times are checked again just before t
 **Only tested:**
 - That fair requests succeed, and that the report's sums are right.
 - That what's stored is what was asked for: the right member on the right shift, at the right times.
-- That a claim, cancellation or swap that's under way as its shift starts doesn't count on a companion
-  who has just gone.
+- That a request which is under way as a shift starts doesn't count on a companion who has just gone,
+  or take away a stand-in who has just come.
 - That new times agree with any request that's refused because the shift has started. A read doesn't
   wait for them, so for as long as their commit takes, it can show the old times.
 - That a shift starts in its period, whether it's new or has new times.

@@ -163,6 +163,15 @@ test "a request that thinks the shift hasn't started can't rely on a companion w
   })
 }
 
+test "a request that thinks the shift hasn't started can't take away its stand-in" {
+  with_control_room(c => {
+    go_to_hour(0)
+    expect correct_to(1, [works(c.cy), works(c.tim)]).status() == 201
+    go_to_hour(-1)
+    for loss in Loss.all { expect refusal(loss.befall(c.cy)) == "trainee_alone" }
+  })
+}
+
 test "a cancellation that's under way as the shift starts can't count on a companion who then goes" {
   set_time_limit(120s)
   lead = each(10ms, 20ms, 30ms, 40ms)
