@@ -4,9 +4,9 @@ import server/db { Db }
 import server/scenarios { anonymous, becomes_true, start, Reply, move_clock, wait }
 import server/test_db
 import ./scenes {
-  Colleague, before_upgrade, migrations_before_company, cancel, claim_shift, propose, coordinator,
-  correct_to, crew_of, database_refuses, go_to_hour, move_member, qualify, refusal, remove,
-  stints_in, unqualify, with_control_room, works,
+  Colleague, add_job, before_upgrade, in_full, migrations_before_company, cancel, claim_shift,
+  propose, coordinator, correct_to, crew_of, database_refuses, go_to_hour, move_member, qualify,
+  refusal, remove, stints_in, unqualify, with_control_room, works,
 }
 
 with scenarios
@@ -97,6 +97,49 @@ test "a trainee is whoever the crew lists as one, even if they've since qualifie
     expect refusal(remove(c.ann)) == "trainee_alone"
     expect remove(c.tim).status() == 204
     expect refusal(remove(c.ann)) == "trainee_alone"
+  })
+}
+
+fn alone_on(shift_id: Int) -> Text {
+  "409 trainee_alone: That would leave a trainee on shift {shift_id} with nobody qualified."
+}
+
+test "whatever would leave a trainee alone gets the same refusal, which names a shift under way first" {
+  with_control_room(c => {
+    expect in_full(claim_shift(c.tim, 2)) == alone_on(2)
+    for member in [c.ann, c.tim] { expect claim_shift(member, 2).status() == 201 }
+
+    go_to_hour(2)
+    for loss in Loss.all { expect in_full(loss.befall(c.ann)) == alone_on(1) }
+    expect in_full(correct_to(1, [works(c.tim)])) == alone_on(1)
+    expect correct_to(1, [works(c.bo), works(c.tim)]).status() == 201
+    expect in_full(remove(c.ann)) == alone_on(2)
+  })
+}
+
+test "a trainee's only companion can gain and lose a level for another job" {
+  with_control_room(c => {
+    magnet = add_job("Magnet")
+    go_to_hour(2)
+    expect qualify(c.ann, magnet, :qualified).status() == 200
+    expect qualify(c.ann, magnet, :trainee).status() == 200
+    expect unqualify(c.ann, magnet).status() == 204
+    expect unqualify(c.ann, magnet).status() == 404
+    expect refusal(remove(c.ann)) == "trainee_alone"
+  })
+}
+
+test "someone who is brought back during their stint is a companion again" {
+  with_control_room(c => {
+    _ = claim_shift(c.bo, 1)
+    go_to_hour(2)
+    expect remove(c.ann).status() == 204
+    expect refusal(remove(c.bo)) == "trainee_alone"
+    expect move_member(c.ann, 2).status() == 200
+    expect remove(c.bo).status() == 204
+
+    go_to_hour(8)
+    expect earned() == ["2.00", "1.00"]
   })
 }
 

@@ -3,7 +3,7 @@ import sql
 import tasks
 import server/scenarios { Reply, TestClient, anonymous }
 import ./scenes {
-  Colleague, crew_of, cancel, database_refuses, answer_swap, offer, add_institute, add_job,
+  Colleague, crew_of, cancel, database_refuses, answer_swap, in_full, offer, add_institute, add_job,
   add_leader, add_member, add_period, add_shift, at_hour, claim_shift, coordinator, go_to_hour,
   move_member, new_shift, open_period, qualify, refusal, propose, standings, unqualify, with_server,
   sign_in_as, set_role, with_control_room, works, correct_to, new_correction, stints_in,
@@ -166,6 +166,33 @@ test "a correction that's refused changes nothing" {
   })
 }
 
+test "a claim and a correction each say in their own words that there's no room" {
+  with_control_room(c => {
+    _ = claim_shift(c.bo, 1)
+    expect in_full(claim_shift(c.cy, 1)) == "409 shift_full: Shift 1 has no free place."
+
+    go_to_hour(2)
+    crew = [works(c.ann), works(c.tim), works(c.bo)]
+    expect in_full(correct_to(1, crew + [works(c.cy)]))
+      == "409 shift_full: Shift 1 would have more people than places."
+    expect in_full(correct_to(1, crew + [works(c.bo)]))
+      == "409 overlap: A member would have two stints at once on shift 1."
+  })
+}
+
+test "a correction is refused for a stint's times, its member, the start, and then the period" {
+  with_control_room(c => {
+    stranger = Colleague { ..c.bo, id: 99 }
+    expect correct_to(2, [works(stranger)]).status() == 404
+    expect correct_to(2, [works(stranger, to: 33h)]).status() == 400
+
+    in_draft = add_shift(add_period("Draft"), 1, 0)
+    expect refusal(correct_to(in_draft, [works(c.tim)])) == "not_started"
+    go_to_hour(2)
+    expect refusal(correct_to(in_draft, [works(c.tim)])) == "period_not_open"
+  })
+}
+
 test "corrections are listed as they were made, in pages, and by filters that combine" {
   with_night(n => {
     summer = add_period("Summer")
@@ -244,6 +271,20 @@ test "a member who moves still reads their reasons, and their new leader doesn't
     }
 
     expect reasons_shown_to(c.di.client) == ["null"]
+  })
+}
+
+test "a member reads their institute's reasons only while they lead it" {
+  with_control_room(c => {
+    go_to_hour(2)
+    expect correct_to(1, [works(c.bo), works(c.tim)]).status() == 201
+    expect reasons_shown_to(c.cy.client) == ["null"]
+
+    expect set_role(c.cy, :leader).status() == 200
+    expect reasons_shown_to(sign_in_as("cy", c.cy.id).client) == [`"As in the logbook"`]
+
+    expect move_member(c.cy, 1).status() == 200
+    expect reasons_shown_to(sign_in_as("cy", c.cy.id).client) == ["null"]
   })
 }
 

@@ -69,6 +69,12 @@ pub fn refusal(reply: Reply) -> Text {
   reply.text_at("code")
 }
 
+// A refusal's status and message, and its code if it's a 409.
+pub fn in_full(reply: Reply) -> Text {
+  code = if reply.status() == 409 { " {reply.text_at("code")}" } else { "" }
+  "{reply.status()}{code}: {reply.text_at("error")}"
+}
+
 pub fn named(name: Str) -> Text { json.object().put("name", name).finish() }
 
 pub fn add_institute(name: Str) -> Int {
@@ -333,7 +339,7 @@ pub fn set_up_control_room() -> ControlRoom {
     di: add_leader("di", ihep),
   }
 
-  (period, job) = (add_period("Spring"), add_job("Trigger"))
+  (period, job) = (add_period("Spring", from: -24), add_job("Trigger"))
   for hour in [0, 24] { _ = add_shift(period, job, hour, places: 3) }
   for member in [c.ann, c.lee, c.bo, c.cy, c.kim, c.di] { _ = qualify(member, job, :qualified) }
   _ = qualify(c.tim, job, :trainee)

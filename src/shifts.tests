@@ -7,9 +7,10 @@ import server/scenarios { Reply, move_clock, set_peer, wait }
 import server/test_db
 import ./scenes {
   Colleague, add_institute, add_job, add_leader, add_period, at_hour, coordinator, correct_to,
-  go_to_hour, move_member, new_shift, new_times, refusal, retime, stints_in, unqualify, with_server,
-  add_member, answer_swap, cancel, claim_shift, offer, propose, open_period, qualify, standings,
-  with_spring, with_upgraded_server, add_shift, database_refuses, works,
+  go_to_hour, in_full, move_member, new_shift, new_times, refusal, retime, stints_in, unqualify,
+  with_control_room, with_server, add_member, answer_swap, cancel, claim_shift, offer, propose,
+  open_period, qualify, standings, with_spring, with_upgraded_server, add_shift, database_refuses,
+  works,
 }
 
 with scenarios
@@ -326,6 +327,36 @@ fn put_times(first_day: Str, last_day: Str) -> Reply {
   body =
     json.object().put("starts_at", "{first_day}T00:00:00Z").put("ends_at", "{last_day}T00:00:00Z")
   coordinator().put("/shifts/1/times", body.finish())
+}
+
+// ## Which of several faults is reported
+
+fn post_shift(period_id: Int, job_id: Int, hour: Int, hours: Int = 8) -> Reply {
+  coordinator().post("/shifts", new_shift(period_id, job_id, hour, hours))
+}
+
+test "bad times and an unknown shift, period or job are reported in a fixed order" {
+  with_control_room(_ => {
+    expect retime(99, 0h, 193h).status() == 404
+    expect retime(99, 8h, 0h).status() == 400
+    expect in_full(post_shift(99, 1, 0, hours: 193)) == "400: may last 192 hours at most"
+    expect in_full(post_shift(99, 99, 0)) == "404: No such period."
+    expect in_full(post_shift(1, 99, 721)) == "404: No such job."
+  })
+}
+
+test "new times are refused for their length, the old start, the period, the new start, and an overlap" {
+  with_control_room(c => {
+    expect claim_shift(c.ann, 2).status() == 201
+    go_to_hour(0)
+    move_clock(1m)
+    expect retime(1, 0h, 193h).status() == 400
+    expect in_full(retime(1, 721h, 729h)) == "409 shift_started: Shift 1 has started."
+    expect refusal(retime(2, -48h, 4h)) == "outside_period"
+    expect in_full(retime(2, -1h, 4h))
+      == "409 shift_started: A new shift has to start in the future."
+    expect refusal(retime(2, 4h, 12h)) == "overlap"
+  })
 }
 
 // ## New times in races and failures
