@@ -4,8 +4,8 @@ import server/db { Db }
 import server/scenarios { anonymous, becomes_true, start, Reply, move_clock, wait }
 import server/test_db
 import ./scenes {
-  Colleague, add_job, before_upgrade, in_full, migrations_before_company, cancel, claim_shift,
-  propose, coordinator, correct_to, crew_of, database_refuses, go_to_hour, move_member, qualify,
+  Colleague, Spring, add_job, before_upgrade, cancel, claim_shift, coordinator, correct_to, crew_of,
+  database_refuses, go_to_hour, in_full, migrations_before_company, move_member, propose, qualify,
   refusal, remove, stints_in, unqualify, with_control_room, works,
 }
 

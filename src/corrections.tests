@@ -3,10 +3,10 @@ import sql
 import tasks
 import server/scenarios { Reply, TestClient, anonymous }
 import ./scenes {
-  Colleague, crew_of, cancel, database_refuses, answer_swap, in_full, offer, add_institute, add_job,
-  add_leader, add_member, add_period, add_shift, at_hour, claim_shift, coordinator, go_to_hour,
-  move_member, new_shift, open_period, qualify, refusal, propose, standings, unqualify, with_server,
-  sign_in_as, set_role, with_control_room, works, correct_to, new_correction, stints_in,
+  Colleague, Spring, add_institute, add_job, add_leader, add_member, add_period, add_shift,
+  answer_swap, cancel, claim_shift, coordinator, correct_to, crew_of, database_refuses, go_to_hour,
+  in_full, move_member, new_correction, new_shift, offer, open_period, propose, qualify, refusal,
+  set_role, sign_in_as, standings, stints_in, unqualify, with_control_room, with_server, works,
 }
 
 with scenarios

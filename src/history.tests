@@ -3,9 +3,9 @@ import server/db { Db }
 import server/scenarios { anonymous, becomes_true, start }
 import server/test_db
 import ./scenes {
-  Colleague, sign_in_as, before_upgrade, migrations_before_history, correct_to, refusal, standings,
-  stints_in, works, add_job, add_member, at_hour, coordinator, go_to_hour, move_member, qualify,
-  unqualify, with_spring,
+  Colleague, Spring, add_job, add_member, at_hour, before_upgrade, coordinator, correct_to,
+  go_to_hour, migrations_before_history, move_member, qualify, refusal, sign_in_as, standings,
+  stints_in, unqualify, with_spring, works,
 }
 
 with scenarios

@@ -15,6 +15,7 @@ import ./bookings
 import ./corrections
 import ./database
 import ./institutes
+import ./jobs
 import ./members
 import ./periods
 import ./qualifications
@@ -36,6 +37,7 @@ claim never uses access.stints_for except [corrections.save]
 fn add_routes(edit router: http.Router<access.Bearer>) {
   institutes.add_routes(edit router)
   members.add_routes(edit router)
+  jobs.add_routes(edit router)
   qualifications.add_routes(edit router)
   periods.add_routes(edit router)
   shifts.add_routes(edit router)

@@ -1,5 +1,5 @@
 import server/scenarios
-import ./scenes { add_job, add_period, coordinator, go_to_hour, new_shift, with_server }
+import ./scenes { Spring, add_job, add_period, coordinator, go_to_hour, new_shift, with_server }
 
 with scenarios
 

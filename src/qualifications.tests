@@ -1,7 +1,7 @@
 import server/scenarios
 import ./scenes {
-  add_institute, add_job, add_leader, coordinator, named, qualify, refusal, with_server, cancel,
-  claim_shift, crew_of, database_refuses, go_to_hour, unqualify, with_spring, add_shift,
+  add_institute, add_job, add_leader, add_shift, cancel, claim_shift, coordinator, crew_of,
+  database_refuses, go_to_hour, qualify, refusal, unqualify, with_server, with_spring,
 }
 
 with scenarios
@@ -10,8 +10,6 @@ test "the coordinator grants, raises and revokes a qualification" {
   with_server(() => {
     (lee, job) = (add_leader("lee", add_institute("CERN")), add_job("Shift leader"))
     path = "/members/{lee.id}/qualifications"
-    expect refusal(coordinator().post("/jobs", named("Shift leader"))) == "name_taken"
-    expect lee.client.get("/jobs").text_at("items.0.name") == "Shift leader"
 
     expect qualify(lee, job, :trainee).status() == 200
     expect lee.client.get(path).json_at("items") == `[{"job_id":1,"level":"trainee"}]`

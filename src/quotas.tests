@@ -2,7 +2,7 @@ import tasks
 import server/scenarios
 import server/test_db
 import ./scenes {
-  add_institute, add_job, add_leader, add_member, add_period, add_shift, coordinator,
+  Spring, add_institute, add_job, add_leader, add_member, add_period, add_shift, coordinator,
   database_refuses, go_to_hour, new_member, open_period, refusal, with_server,
 }
 

@@ -12,8 +12,8 @@ import ./api { NoBody, Paging }
 import ./bookings { Booking }
 import ./credits { ShiftCredit }
 import ./crews { Places }
+import ./jobs
 import ./periods { Period }
-import ./qualifications
 import ./stints { Stint }
 
 pub fn add_routes(edit router: http.Router<access.Bearer>) {
@@ -121,7 +121,7 @@ data NewShift is Json {
 
 fn create_shift(coordinator: Coordinator, edit tx: Tx, new: NewShift) -> Created<Shift> {
   period = periods.find(edit tx, new.period_id)
-  qualifications.require_job(edit tx, new.job_id)
+  jobs.require_known(edit tx, new.job_id)
   require_valid_start(edit tx, period, new.starts_at)
   Created(row.required(tx.execute_one<Shift>("""
     insert into {access.shifts_for(coordinator)} (period_id, job_id, starts_at, ends_at, places, credit)

@@ -6,11 +6,11 @@ import server/db { Db }
 import server/scenarios { Reply, move_clock, set_peer, wait }
 import server/test_db
 import ./scenes {
-  Colleague, add_institute, add_job, add_leader, add_period, at_hour, coordinator, correct_to,
-  go_to_hour, in_full, move_member, new_shift, new_times, refusal, retime, stints_in, unqualify,
-  with_control_room, with_server, add_member, answer_swap, cancel, claim_shift, offer, propose,
-  open_period, qualify, standings, with_spring, with_upgraded_server, add_shift, database_refuses,
-  works,
+  Colleague, Spring, add_institute, add_job, add_leader, add_member, add_period, add_shift,
+  answer_swap, at_hour, cancel, claim_shift, coordinator, correct_to, database_refuses, go_to_hour,
+  in_full, move_member, new_shift, new_times, offer, open_period, propose, qualify, refusal, retime,
+  standings, stints_in, unqualify, with_control_room, with_server, with_spring,
+  with_upgraded_server, works,
 }
 
 with scenarios
