@@ -237,13 +237,6 @@ pub fn shifts() -> sql.Rows<Shifts> { Shifts.rows().read_only() }
 
 pub fn shifts_for(_: Coordinator) -> sql.Writable<Shifts, sql.Everyone> { Shifts.rows() }
 
-// Call this before an answer that takes these shifts to have started. A refusal saves nothing, so
-// it wouldn't otherwise conflict with new times. If those are being saved, this waits, and the
-// request runs again by them. Any that come later find that the start has passed.
-pub fn hold_times(edit tx: Tx, which: sql.Fragment<Shifts>) {
-  _ = tx.all<Int>("select id from {Shifts.rows()} where {which} order by id for share")
-}
-
 // ## Bookings
 
 pub type Bookings {}

@@ -14,6 +14,7 @@ import ./members
 import ./periods
 import ./qualifications
 import ./shifts { Shift }
+import ./starts
 import ./stints
 import ./swaps
 
@@ -84,7 +85,7 @@ pub fn update_upcoming(edit tx: Tx, member_id: Int, job_id: Int? = none) {
 }
 
 fn upcoming_shifts(edit tx: Tx, member_id: Int, job_id: Int?) -> List<Shift> {
-  var rows = access.shifts().where("starts_at > now()")
+  var rows = starts.upcoming()
   if job_id is some(id) { rows = rows.where("job_id = {id}") }
   tx.all<Shift>("""
     select shift.* from {rows} join {access.bookings()} on booking.shift_id = shift.id

@@ -8,6 +8,7 @@ import ./access { Qualifications }
 import ./crews { Level }
 import ./rotas
 import ./shifts { Shift }
+import ./starts
 import ./stints { Stint }
 
 // The qualifications of those who could be a companion today.
@@ -43,14 +44,11 @@ pub fn require_until(edit tx: Tx, shift: Shift, crew: [Stint], until: Moment) {
 // Returns the stints in which the member is now a companion. Read them before the member leaves or
 // changes level, and pass them to `require_covered` afterward.
 pub fn duties_of(edit tx: Tx, member_id: Int) -> List<Stint> {
-  // As in `shifts.find_upcoming`, a correction shows that a shift has started.
   tx.all<Stint>("""
     select stint.* from {stints.of_member(member_id)} stint
-    join {access.shifts()} on shift.id = stint.shift_id
+    join {starts.started()} on shift.id = stint.shift_id
     join {in_force()} on qualification.job_id = shift.job_id and qualification.member_id = {member_id}
     where stint.ends_at > now() and stint.level = {Level.qualified}
-      and (shift.starts_at <= now()
-        or exists (select 1 from {access.corrections()} where correction.shift_id = shift.id))
     """)
 }
 

@@ -17,6 +17,7 @@ import ./members
 import ./periods
 import ./rotas { Refusal, Rota }
 import ./shifts { Shift }
+import ./starts
 import ./stints { Stint }
 import ./swaps
 
@@ -151,12 +152,7 @@ fn correct(
   wanted = new.crew.map(stint => stint.within(shift))
   for stint in wanted { _ = members.find(edit tx, stint.member_id) }
 
-  last_start = wanted.map(stint => stint.starts_at).max() else shift.starts_at
-  if not shifts.has_come(edit tx, last_start) {
-    fail error.conflict("The shift and each of its stints must have started.", code: "not_started")
-  }
-
-  access.hold_times(edit tx, "id = {id}")
+  starts.require_started(edit tx, shift, wanted.map(stint => stint.starts_at))
   periods.require_open(edit tx, shift.period_id)
   rota = plan(edit tx, shift, wanted)
   before = stints.on_shifts(edit tx, [id])

@@ -9,6 +9,7 @@ import ./access { Coordinator }
 import ./api { NoBody }
 import ./credits { Credit }
 import ./periods { Period }
+import ./starts
 
 pub fn add_routes(edit router: http.Router<access.Bearer>) {
   router.change("POST /periods/:id/open", open)
@@ -21,10 +22,8 @@ fn open(coordinator: Coordinator, edit tx: Tx, id: Int, _body: NoBody) -> Period
   periods.require_draft(edit tx, id)
 
   // Nobody could claim a shift that has already started, so nobody owes its credit.
-  access.hold_times(edit tx, "period_id = {id} and starts_at <= now()")
-  total = row.required(tx.one<Credit?>("""
-    select sum(credit * places) from {access.shifts()} where period_id = {id} and starts_at > now()
-    """))
+  claimable = starts.upcoming_in(edit tx, id)
+  total = row.required(tx.one<Credit?>("select sum(credit * places) from {claimable}"))
     else fail error.conflict("That period has no shifts to claim.", code: "no_shifts")
 
   institutes = tx.all<Authorship>("""

@@ -14,6 +14,7 @@ import ./credits { ShiftCredit }
 import ./crews { Places }
 import ./jobs
 import ./periods { Period }
+import ./starts
 import ./stints { Stint }
 
 pub fn add_routes(edit router: http.Router<access.Bearer>) {
@@ -43,31 +44,11 @@ pub fn find(edit tx: Tx, id: Int) -> Shift {
   tx.find<Shift>(access.shifts(), id) else fail error.not_found("No such shift.")
 }
 
-// Goes by the database's clock, which all copies of the server share.
-pub fn has_come(edit tx: Tx, moment: Moment) -> Bool {
-  row.required(tx.one<Bool>("select {moment} <= now()"))
-}
-
-// Unlike `has_come`, this counts the time since the transaction began.
-fn has_come_by_now(edit tx: Tx, moment: Moment) -> Bool {
-  row.required(tx.one<Bool>("select {moment} <= clock_timestamp()"))
-}
-
-// Returns a shift that may still change. Once it has started, it can only be corrected.
+// Like `find`, but fails with 409 if it has started.
 pub fn find_upcoming(edit tx: Tx, id: Int) -> Shift {
   shift = find(edit tx, id)
-
-  // A correction shows that it has started, even to a transaction that began just before it did.
-  has_started = row.required(tx.one<Bool>("""
-    select {shift.starts_at} <= now() or exists (select 1 from {access.corrections()} where shift_id = {id})
-    """))
-  if has_started { fail already_started(edit tx, id) }
+  starts.require_upcoming(edit tx, shift)
   shift
-}
-
-fn already_started(edit tx: Tx, id: Int) -> error.Error {
-  access.hold_times(edit tx, "id = {id}")
-  error.conflict("Shift {id} has started.", code: "shift_started")
 }
 
 // A member keeps the terms that they claimed a shift on.
@@ -106,7 +87,7 @@ fn list_shifts(_: User, edit tx: Tx, filter: Filter, paging: Paging) -> Page<Cre
 }
 
 // This allows a week on call, with a hand-over. A `Shift` that was stored earlier may be longer.
-const max_length = 192h
+fn is_short_enough(starts_at: Moment, ends_at: Moment) -> Bool { ends_at - starts_at <= 192h }
 
 data NewShift is Json {
   period_id: Int,
@@ -117,7 +98,14 @@ data NewShift is Json {
   credit: ShiftCredit,
 }
   where starts_at < ends_at, "must end after it starts",
-    ends_at - starts_at <= max_length, "may last 192 hours at most"
+    is_short_enough(starts_at, ends_at), "may last 192 hours at most"
+
+// For new times. A `where` can't share its message, so a test checks that these two are the same.
+fn require_short_enough(shift: Shift) {
+  if not is_short_enough(shift.starts_at, shift.ends_at) {
+    fail error.bad_request("may last 192 hours at most")
+  }
+}
 
 fn create_shift(coordinator: Coordinator, edit tx: Tx, new: NewShift) -> Created<Shift> {
   period = periods.find(edit tx, new.period_id)
@@ -135,9 +123,7 @@ fn require_valid_start(edit tx: Tx, period: Period, starts_at: Moment) {
     fail error.conflict("A shift has to start during its period.", code: "outside_period")
   }
 
-  if has_come(edit tx, starts_at) {
-    fail error.conflict("A new shift has to start in the future.", code: "shift_started")
-  }
+  starts.require_future(edit tx, starts_at)
 }
 
 data Times is Json { starts_at: Moment, ends_at: Moment }
@@ -155,13 +141,15 @@ fn set_times(coordinator: Coordinator, edit tx: Tx, id: Int, new: Times) -> Crew
 
   // It never changes a shift that it has found to have started, or makes one too long.
   claim before save(_, _, stored, saved) {
-    find_upcoming(id: id) returned _
+    starts.require_upcoming(shift: stored) returned _
       and (saved == stored or saved.ends_at - saved.starts_at <= 192h)
   }
 
   // The old start was still to come once the shift had been written, and so locked.
   claim if succeeds {
-    after save(_, _, stored, _) returned _ { has_come_by_now(_, stored.starts_at) returned false }
+    after save(_, _, stored, _) returned _ {
+      starts.has_come_by_running_clock(_, stored.starts_at) returned false
+    }
   }
 
   // Its holders have been found free at the new times.
@@ -175,22 +163,14 @@ fn set_times(coordinator: Coordinator, edit tx: Tx, id: Int, new: Times) -> Crew
   retimed = Shift { ..shift, starts_at: new.starts_at, ends_at: new.ends_at }
 
   // A longer shift that was stored earlier may be sent its own times, like any other.
-  if retimed != shift and new.ends_at - new.starts_at > max_length {
-    fail error.bad_request("may last 192 hours at most")
-  }
+  if retimed != shift { require_short_enough(retimed) }
 
-  _ = find_upcoming(edit tx, id)
-  if has_outdated_booking(edit tx, shift) { fail already_started(edit tx, id) }
-  require_valid_start(edit tx, periods.find(edit tx, shift.period_id), new.starts_at)
-  require_holders_free(edit tx, bookings.on_shifts(edit tx, [id]), retimed)
-
-  save(coordinator, edit tx, shift, retimed)
-  crew = stints.on_shifts(edit tx, [id])
-
-  // Someone may have been told that it has started since this request began. From here on, the
-  // shift's lock makes them wait in `access.hold_times`.
-  if has_come_by_now(edit tx, shift.starts_at) { fail already_started(edit tx, id) }
-  CrewedShift { shift: format.Flat(retimed), crew }
+  starts.while_upcoming(edit tx, shift, same => {
+    require_valid_start(edit same, periods.find(edit same, shift.period_id), new.starts_at)
+    require_holders_free(edit same, bookings.on_shifts(edit same, [id]), retimed)
+    save(coordinator, edit same, shift, retimed)
+    CrewedShift { shift: format.Flat(retimed), crew: stints.on_shifts(edit same, [id]) }
+  })
 }
 
 fn save(coordinator: Coordinator, edit tx: Tx, stored: Shift, changed: Shift) {
@@ -209,21 +189,6 @@ fn require_holders_free(edit tx: Tx, held: [Booking], shift: Shift) {
   for booking in held {
     stints.require_free(edit tx, booking.member_id, shift.id, shift.starts_at, shift.ends_at)
   }
-}
-
-// A booking has its member's institute and level until its shift starts. So one that differs shows
-// that it has started, even to a transaction that began just before it did. Postponing it then
-// could leave an upcoming shift with someone who has left, or with a trainee alone.
-fn has_outdated_booking(edit tx: Tx, shift: Shift) -> Bool {
-  row.required(tx.one<Bool>("""
-    select exists (
-      select 1 from {access.bookings()} join {access.members()} on member.id = booking.member_id
-      left join {access.qualifications()}
-        on qualification.member_id = booking.member_id and qualification.job_id = {shift.job_id}
-      where booking.shift_id = {shift.id}
-        and (booking.institute_id is distinct from member.institute_id
-          or booking.level is distinct from qualification.level))
-    """))
 }
 
 data NewCredit is Json { credit: ShiftCredit }

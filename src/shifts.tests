@@ -345,6 +345,14 @@ test "bad times and an unknown shift, period or job are reported in a fixed orde
   })
 }
 
+test "a shift that's too long is reported before an idempotency key that was already used" {
+  with_control_room(_ => {
+    client = coordinator().with_header("idempotency-key", "k")
+    expect client.post("/shifts", new_shift(1, 1, 0)).status() == 201
+    expect client.post("/shifts", new_shift(1, 1, 0, hours: 193)).status() == 400
+  })
+}
+
 test "new times are refused for their length, the old start, the period, the new start, and an overlap" {
   with_control_room(c => {
     expect claim_shift(c.ann, 2).status() == 201
