@@ -11,6 +11,9 @@ limits src/main.stet
   only src/swaps may use src/access.swaps_of_place
   nobody may use db.unchecked
 
+  // No route can see to a member's upcoming bookings, and forget the shift that they're working.
+  only src/companions may use src/bookings.cancel_upcoming, src/bookings.update_upcoming
+
   // The library's own callers were signed in before the request's body arrived. Those of
   // src/access check the token again, in the request's transaction.
   nobody may use http.SignedIn.admit, http.IfSignedIn.admit, http.MaybeStaff.admit, verbs.HasRole.admit

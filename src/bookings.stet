@@ -68,7 +68,7 @@ pub fn as_holder(edit tx: Tx, member_id: Int, shift: Shift) -> Holder {
 
 // ## When a member's circumstances change
 // These touch only shifts that haven't started, and with a `job_id`, only that job's. They fail if
-// a trainee would be left alone.
+// a trainee would be left alone. package.stet lets only companions.stet call them.
 
 pub fn cancel_upcoming(edit tx: Tx, member_id: Int, job_id: Int? = none) {
   for shift in upcoming_shifts(edit tx, member_id, job_id) {
@@ -76,7 +76,6 @@ pub fn cancel_upcoming(edit tx: Tx, member_id: Int, job_id: Int? = none) {
   }
 }
 
-// Call this after saving the member's new level or institute.
 pub fn update_upcoming(edit tx: Tx, member_id: Int, job_id: Int? = none) {
   for shift in upcoming_shifts(edit tx, member_id, job_id) {
     holder = as_holder(edit tx, member_id, shift)
@@ -103,17 +102,8 @@ pub fn plan(edit tx: Tx, shift: Shift, change: pure fn(Crew) -> Crew fails Refus
   holders = Map.of(on_shifts(edit tx, [shift.id]), booking => (booking.member_id, booking.holder()))
   before = Crew.of(shift.places, holders) catch _ { panic("the database only keeps valid crews") }
   after = change(before) catch refusal { fail explain(refusal, shift.id) }
-  if has_lost_its_companions(edit tx, shift, after) { fail explain(:trainee_alone, shift.id) }
+  companions.require_in_bookings(edit tx, shift, after)
   Plan { shift_id: shift.id, before, after }
-}
-
-// A booking stops following its member once its shift starts. A transaction that began just before
-// then could otherwise count on someone who has since gone.
-fn has_lost_its_companions(edit tx: Tx, shift: Shift, crew: Crew) -> Bool {
-  qualified =
-    crew.holders.filter_map((id, holder) => if holder.level is :qualified { id } else { none })
-  qualified.size < crew.holders.size
-    and companions.among(edit tx, qualified, shift.job_id).is_empty()
 }
 
 fn explain(refusal: Refusal, shift_id: Int) -> error.Error {
@@ -122,7 +112,7 @@ fn explain(refusal: Refusal, shift_id: Int) -> error.Error {
       :already_held => "The member who would take shift {shift_id} already holds it."
       :not_held => "The member who would give up shift {shift_id} doesn't hold it."
       :shift_full => "Shift {shift_id} has no free place."
-      :trainee_alone => "That would leave a trainee on shift {shift_id} with nobody qualified."
+      :trainee_alone => return companions.trainee_alone(shift_id)
     },
     code: "{refusal}",
   )

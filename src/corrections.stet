@@ -194,7 +194,7 @@ fn plan(edit tx: Tx, shift: Shift, wanted: [WantedStint]) -> Rota {
     stints.require_free(edit tx, stint.member_id, shift.id, stint.starts_at, stint.ends_at)
   }
 
-  companions.require_until(edit tx, shift, rota.crew, shift.ends_at)
+  companions.require_in_correction(edit tx, rota)
   rota
 }
 
@@ -203,7 +203,7 @@ fn explain(refusal: Refusal, shift_id: Int) -> error.Error {
     match refusal {
       :overlap => "A member would have two stints at once on shift {shift_id}."
       :shift_full => "Shift {shift_id} would have more people than places."
-      :trainee_alone => "That would leave a trainee on shift {shift_id} with nobody qualified."
+      :trainee_alone => return companions.trainee_alone(shift_id)
     },
     code: "{refusal}",
   )

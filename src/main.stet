@@ -12,6 +12,7 @@ import server/db { Db }
 import server/http
 import ./access
 import ./bookings
+import ./companions
 import ./corrections
 import ./database
 import ./institutes
@@ -33,6 +34,9 @@ claim never uses access.bookings_to_save except [bookings.Plan.save]
 // No route writes a correction or its stints except by saving a rota, which has passed the rules.
 claim never uses access.corrections_for except [corrections.save]
 claim never uses access.stints_for except [corrections.save]
+
+// No route changes a member's level without seeing to their shifts' trainees.
+claim before access.qualifications_for(_) inside companions.change_member { true }
 
 fn add_routes(edit router: http.Router<access.Bearer>) {
   institutes.add_routes(edit router)

@@ -10,7 +10,6 @@ import server/row_ids { Id }
 import server/verbs { Verbs }
 import ./access { Coordinator, Member, Members, Role, User }
 import ./api { Name, NoBody, Paging }
-import ./bookings
 import ./companions
 import ./institutes
 
@@ -96,25 +95,26 @@ fn transfer(coordinator: Coordinator, edit tx: Tx, id: Int, to: Transfer) -> Per
   member = find(edit tx, id)
   if member.institute_id == to.institute_id { return member }
 
-  tx.must_change("""
-    update {access.members_for(coordinator)}
-    set institute_id = {to.institute_id}, role = {Role.member}, token_hash = null where id = {id}
-    """)
-  end_tokens_from(edit tx, access.members_for(coordinator), id)
-  bookings.update_upcoming(edit tx, id)
+  companions.change_member(edit tx, id, :moved, same => {
+    same.must_change("""
+      update {access.members_for(coordinator)}
+      set institute_id = {to.institute_id}, role = {Role.member}, token_hash = null where id = {id}
+      """)
+    end_tokens_from(edit same, access.members_for(coordinator), id)
+  })
+
   find(edit tx, id)
 }
 
 // The row stays, since past shifts name it.
 fn remove_member(user: User, edit tx: Tx, id: Int, _body: NoBody) {
-  duties = companions.duties_of(edit tx, id)
-  tx.must_change("""
-    update {access.roster_of(user)} set institute_id = null, role = {Role.member}, token_hash = null
-    where id = {id} and institute_id is not null
-    """)
-  end_tokens_from(edit tx, access.roster_of(user), id)
-  companions.require_covered(edit tx, duties)
-  bookings.cancel_upcoming(edit tx, id)
+  companions.change_member(edit tx, id, :removed, same => {
+    same.must_change("""
+      update {access.roster_of(user)} set institute_id = null, role = {Role.member}, token_hash = null
+      where id = {id} and institute_id is not null
+      """)
+    end_tokens_from(edit same, access.roster_of(user), id)
+  })
 }
 
 // For someone who no longer leads, if they ever did. The tokens that came from a leader are all on

@@ -6,7 +6,6 @@ import server/http
 import server/verbs { Verbs }
 import ./access { Coordinator, User }
 import ./api { NoBody, Paging }
-import ./bookings
 import ./companions
 import ./crews { Level }
 import ./jobs
@@ -48,23 +47,22 @@ fn grant(
 ) -> Qualification {
   _ = members.find(edit tx, member_id)
   jobs.require_known(edit tx, job_id)
-  duties = companions.duties_of(edit tx, member_id)
-  tx.execute("""
-    insert into {access.qualifications_for(coordinator)} (member_id, job_id, level)
-    values ({member_id}, {job_id}, {new.level})
-    on conflict (member_id, job_id) do update set level = excluded.level
-    """)
-  companions.require_covered(edit tx, duties)
-  bookings.update_upcoming(edit tx, member_id, job_id)
+  companions.change_member(edit tx, member_id, :granted(job_id), same => {
+    same.execute("""
+      insert into {access.qualifications_for(coordinator)} (member_id, job_id, level)
+      values ({member_id}, {job_id}, {new.level})
+      on conflict (member_id, job_id) do update set level = excluded.level
+      """)
+  })
+
   Qualification { job_id, level: new.level }
 }
 
 fn revoke(coordinator: Coordinator, edit tx: Tx, member_id: Int, job_id: Int, _body: NoBody) {
-  duties = companions.duties_of(edit tx, member_id)
-  tx.must_change("""
-    delete from {access.qualifications_for(coordinator)}
-    where member_id = {member_id} and job_id = {job_id}
-    """)
-  companions.require_covered(edit tx, duties)
-  bookings.cancel_upcoming(edit tx, member_id, job_id)
+  companions.change_member(edit tx, member_id, :revoked(job_id), same => {
+    same.must_change("""
+      delete from {access.qualifications_for(coordinator)}
+      where member_id = {member_id} and job_id = {job_id}
+      """)
+  })
 }
