@@ -1,6 +1,6 @@
 // Detector Shift Credits: institutes claim and swap a detector's shifts, against quotas. Any number
-// of copies can share the database. NOTES.md lists what must always hold, database.stet has the
-// tables, and access.stet says who may do what.
+// of copies can share the database. NOTES.md lists what must always hold, database_tables.stet
+// has the tables, and access.stet says who may do what.
 
 import cores
 import keys
