@@ -1,12 +1,11 @@
 import sql
 import tasks
-import server/db { Db }
-import server/scenarios { anonymous, becomes_true, start, Reply, move_clock, wait }
-import server/test_db
+import server/scenarios { Reply, anonymous, move_clock, wait }
+import ./database
 import ./scenes {
-  Colleague, Spring, add_job, before_upgrade, cancel, claim_shift, coordinator, correct_to, crew_of,
-  database_refuses, go_to_hour, in_full, migrations_before_company, move_member, propose, qualify,
-  refusal, remove, stints_in, unqualify, with_control_room, works,
+  Colleague, Spring, add_job, cancel, claim_shift, coordinator, correct_to, crew_of,
+  database_refuses, go_to_hour, in_full, move_member, propose, qualify, refusal, remove, stints_in,
+  unqualify, with_control_room, with_upgrade, works,
 }
 
 with scenarios
@@ -256,15 +255,11 @@ const old_rows: List<Sql> = [
 fn old_member(id: Int) -> Colleague { Colleague { id, client: anonymous() } }
 
 test "a trainee who is already alone is no reason to refuse a change that takes no companion" {
-  before_upgrade(migrations_before_company, old_rows, () => {
-    go_to_hour(1)
-    with db.Pool = db.new_pool(), Db = test_db.of_scene() {
-      _ = db.execute(db.unchecked("update qualification set level = 'trainee' where member_id = 1"))
-      _ = db.execute(db.unchecked("update member set institute_id = null where id = 3"))
-    }
-
-    start([])
-    expect becomes_true(1m, () => anonymous().get("/healthz").end is :status(200))
+  losses: List<Sql> = [
+    "update qualification set level = 'trainee' where member_id = 1",
+    "update member set institute_id = null where id = 3",
+  ]
+  with_upgrade(database.before_companions, old_rows, hour: 1, changes: losses, () => {
     (ann, tim, bo, cy) = (old_member(1), old_member(2), old_member(3), old_member(4))
     expect qualify(ann, 1, :trainee).status() == 200
     for reply in [remove(ann), unqualify(ann, 1), unqualify(bo, 1), remove(tim)] {

@@ -1,11 +1,11 @@
 import sql
 import server/db { Db }
-import server/scenarios { anonymous, becomes_true, start }
+import server/scenarios
 import server/test_db
+import ./database
 import ./scenes {
-  Colleague, Spring, add_job, add_member, at_hour, before_upgrade, coordinator, correct_to,
-  go_to_hour, migrations_before_history, move_member, qualify, refusal, sign_in_as, standings,
-  stints_in, unqualify, with_spring, works,
+  Spring, add_job, add_member, at_hour, coordinator, correct_to, go_to_hour, move_member, qualify,
+  refusal, sign_in_as, standings, stints_in, unqualify, with_spring, with_upgrade, works,
 }
 
 with scenarios
@@ -67,24 +67,11 @@ const old_rows: List<Sql> = [
   "insert into booking values (1, 1, 1, 'qualified')",
 ]
 
-// At that hour, the old build makes these changes, and is then upgraded. The scene gets Ann and Bo.
-fn with_upgrade_at(hour: Int, changes: [Sql], scene: fn(Colleague, Colleague)) {
-  before_upgrade(migrations_before_history, old_rows, () => {
-    go_to_hour(hour)
-    with db.Pool = db.new_pool(), Db = test_db.of_scene() {
-      for change in changes { _ = db.execute(db.unchecked(change)) }
-    }
-
-    start([])
-    expect becomes_true(1m, () => anonymous().get("/healthz").end is :status(200))
-    scene(sign_in_as("ann", 1), sign_in_as("bo", 2))
-  })
-}
-
 const move_ann: Sql = "update member set institute_id = 2 where id = 1"
 
 test "a stint from before the upgrade goes by its member's booking, or else by the upgrade" {
-  with_upgrade_at(9, [move_ann], (ann, bo) => {
+  with_upgrade(database.before_history, old_rows, hour: 9, changes: [move_ann], () => {
+    (ann, bo) = (sign_in_as("ann", 1), sign_in_as("bo", 2))
     expect standings(1) == ["CERN 1.00 1.00 0.00", "DESY 1.00 0.00 0.00"]
     expect stints_in(bo.client.get("/shifts/1"), "crew") == ["1 qualified 00:00-08:00 1.00 for 1"]
 
@@ -98,7 +85,8 @@ test "a stint from before the upgrade goes by its member's booking, or else by t
 
 test "on a shift that spans the upgrade, only the stints from before it go by the booking" {
   demote_ann: Sql = "update qualification set level = 'trainee' where member_id = 1"
-  with_upgrade_at(3, [move_ann, demote_ann], (ann, bo) => {
+  with_upgrade(database.before_history, old_rows, hour: 3, changes: [move_ann, demote_ann], () => {
+    (ann, bo) = (sign_in_as("ann", 1), sign_in_as("bo", 2))
     go_to_hour(9)
     made = correct_to(1, [works(ann, 2h, 4h), works(ann, from: 4h), works(bo, from: 4h)])
     expect stints_in(made, "after") == [

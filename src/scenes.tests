@@ -4,7 +4,9 @@ import json { Json }
 import sql
 import time
 import server/db { Db, Schema }
-import server/scenarios { Reply, TestClient, as_user, checkpoint, move_clock }
+import server/scenarios {
+  Reply, TestClient, anonymous, as_user, becomes_true, checkpoint, move_clock, start,
+}
 import server/test_db
 import ./access { Role }
 import ./credits { Credit }
@@ -23,37 +25,31 @@ pub fn with_server(scene: fn()) {
   )
 }
 
-// How many migrations come before "add_token_source".
-const old_migrations = 43
-
-// Starts the server on rows from a build that recorded no token's source, and took a shift of any
-// length.
-pub fn with_upgraded_server(old_rows: [Sql], scene: fn()) {
+// The database has `old_rows`, from a build that had only `old_steps`. At that hour the old build
+// makes its `changes`, and is then replaced by this one.
+pub fn with_upgrade(
+  old_steps: [db.Step],
+  old_rows: [Sql],
+  hour: Int = -12,
+  changes: [Sql] = [],
+  scene: fn(),
+) {
   test_db.run(
     main.main,
-    database.Migrations.steps[..old_migrations],
-    settings: ["COORDINATOR_TOKEN={coordinator_token}"],
-    inserts: old_rows,
-    scene,
-  )
-}
-
-// How many migrations come before "create_history".
-pub const migrations_before_history = 48
-
-// How many migrations come before "correction_keeps_company".
-pub const migrations_before_company = 73
-
-// The database is from a build that had only that many, and the scene upgrades it by calling
-// `start`.
-pub fn before_upgrade(migrations: Int, old_rows: [Sql], scene: fn()) {
-  test_db.run(
-    main.main,
-    database.Migrations.steps[..migrations],
+    old_steps,
     autostart: false,
     settings: ["COORDINATOR_TOKEN={coordinator_token}"],
     inserts: old_rows,
-    scene,
+    () => {
+      go_to_hour(hour)
+      with db.Pool = db.new_pool(), Db = test_db.of_scene() {
+        for change in changes { _ = db.execute(db.unchecked(change)) }
+      }
+
+      start([])
+      expect becomes_true(1m, () => anonymous().get("/healthz").end is :status(200))
+      scene()
+    },
   )
 }
 

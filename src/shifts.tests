@@ -5,12 +5,12 @@ import time
 import server/db { Db }
 import server/scenarios { Reply, move_clock, set_peer, wait }
 import server/test_db
+import ./database
 import ./scenes {
   Colleague, Spring, add_institute, add_job, add_leader, add_member, add_period, add_shift,
   answer_swap, at_hour, cancel, claim_shift, coordinator, correct_to, database_refuses, go_to_hour,
   in_full, move_member, new_shift, new_times, offer, open_period, propose, qualify, refusal, retime,
-  standings, stints_in, unqualify, with_control_room, with_server, with_spring,
-  with_upgraded_server, works,
+  standings, stints_in, unqualify, with_control_room, with_server, with_spring, with_upgrade, works,
 }
 
 with scenarios
@@ -129,7 +129,7 @@ const rows_with_long_shift: List<Sql> = [
 ]
 
 test "a longer shift that was already stored can be repriced, claimed, swapped and deleted" {
-  with_upgraded_server(rows_with_long_shift, () => {
+  with_upgrade(database.before_token_sources, rows_with_long_shift, () => {
     cern = add_institute("CERN")
     (ann, bo) = (add_member("ann", cern), add_member("bo", cern))
     for member in [ann, bo] { _ = qualify(member, 1, :qualified) }
@@ -314,7 +314,7 @@ test "a swap that new times make clash stays pending, and works once they don't"
 }
 
 test "a longer shift that was already stored keeps its own times, or gets ones within the limit" {
-  with_upgraded_server(rows_with_long_shift, () => {
+  with_upgrade(database.before_token_sources, rows_with_long_shift, () => {
     expect put_times("2040-01-01", "2400-01-01").status() == 200
     expect put_times("2040-01-02", "2400-01-01").status() == 400
     expect put_times("2040-01-01", "2040-01-10").status() == 400

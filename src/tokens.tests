@@ -2,10 +2,11 @@
 import sql
 import tasks
 import server/scenarios { Reply, TestClient }
+import ./database
 import ./scenes {
-  Colleague, Spring, add_leader, add_member, claim_shift, coordinator, crew_of, issue_token,
-  move_member, offer, qualify, refusal, set_role, standings, with_spring, with_token,
-  database_refuses, with_upgraded_server,
+  Colleague, Spring, add_leader, add_member, claim_shift, coordinator, crew_of, database_refuses,
+  issue_token, move_member, offer, qualify, refusal, set_role, standings, with_spring, with_token,
+  with_upgrade,
 }
 
 with scenarios
@@ -126,7 +127,7 @@ test "a token from before sources were recorded counts as the coordinator's" {
       values ('ann', 1, 'member', true, sha256(repeat('a', 64)::bytea)), ('lee', 1, 'leader', true, null)
       """,
   ]
-  with_upgraded_server(old_rows, () => {
+  with_upgrade(database.before_token_sources, old_rows, () => {
     ann = Colleague { id: 1, client: with_token("ann", "a".repeat(64)) }
     expect coordinator().delete("/members/2").status() == 204
     expect try_tokens([ann]) == [200]
