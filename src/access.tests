@@ -6,8 +6,9 @@ import server/scenarios { Reply, TestClient, wait }
 import server/test_db
 import ./scenes {
   Spring, add_institute, add_job, add_leader, add_member, add_period, add_shift, answer_swap,
-  claim_shift, coordinator, issue_token, move_member, offer, open_period, qualify, retime, set_role,
-  with_server, with_spring, correct_to, new_correction, go_to_hour, new_shift, next_hour, works,
+  claim_shift, coordinator, correct_to, go_to_hour, issue_token, move_member, new_correction,
+  new_shift, next_hour, offer, open_period, qualify, remove, retime, set_role, with_server,
+  with_spring, works,
 }
 
 with scenarios
@@ -50,7 +51,7 @@ fn set_up_institute(name: Str) -> Customer {
   illness = new_correction([works(leader)], reason: "The {name} trainee fell ill")
   expect coordinator().post("/shifts/{started}/corrections", illness).status() == 201
 
-  _ = coordinator().delete("/members/{leaver.id}")
+  _ = remove(leaver)
   _ = qualify(member, add_job("{name} second job"), :trainee)
   _ = add_institute("{name} partner")
   for list in [
@@ -170,16 +171,16 @@ fn Ending.happen(self, s: Spring) -> Reply {
   match self {
     :replaced_by_her => s.ann.client.post("/members/{s.ann.id}/token", "")
     :replaced_by_coordinator => coordinator().post("/members/{s.ann.id}/token", "")
-    :promoted => coordinator().put("/members/{s.ann.id}/role", `{"role":"leader"}`)
+    :promoted => set_role(s.ann, :leader)
     :moved => move_member(s.ann, s.desy)
-    :removed => coordinator().delete("/members/{s.ann.id}")
+    :removed => remove(s.ann)
     :removed_and_brought_back => {
       _ = Ending.removed.happen(s)
       move_member(s.ann, s.cern)
     }
     :issuer_demoted => set_role(s.lee, :member)
     :issuer_moved => move_member(s.lee, s.desy)
-    :issuer_removed => coordinator().delete("/members/{s.lee.id}")
+    :issuer_removed => remove(s.lee)
   }
 }
 

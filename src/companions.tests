@@ -32,8 +32,8 @@ test "a trainee's only companion stays a member, and qualified, until their shif
     _ = claim_shift(c.ann, 2)
     go_to_hour(2)
     for loss in Loss.all { expect refusal(loss.befall(c.ann)) == "trainee_alone" }
-    expect refusal(c.lee.client.delete("/members/{c.ann.id}")) == "trainee_alone"
-    expect c.kim.client.delete("/members/{c.ann.id}").status() == 404
+    expect refusal(remove(c.ann, by: c.lee)) == "trainee_alone"
+    expect remove(c.ann, by: c.kim).status() == 404
     expect c.ann.client.get("/members/1/qualifications").text_at("items.0.level") == "qualified"
     expect crew_of(2) == [c.ann.id]
 

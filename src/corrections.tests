@@ -5,8 +5,9 @@ import server/scenarios { Reply, TestClient, anonymous }
 import ./scenes {
   Colleague, Spring, add_institute, add_job, add_leader, add_member, add_period, add_shift,
   answer_swap, cancel, claim_shift, coordinator, correct_to, crew_of, database_refuses, go_to_hour,
-  in_full, move_member, new_correction, new_shift, offer, open_period, propose, qualify, refusal,
-  set_role, sign_in_as, standings, stints_in, unqualify, with_control_room, with_server, works,
+  in_full, listed, move_member, new_correction, new_shift, offer, open_period, propose, qualify,
+  refusal, remove, set_role, sign_in_as, standings, stints_in, unqualify, with_control_room,
+  with_server, works,
 }
 
 with scenarios
@@ -41,11 +42,6 @@ fn crew_now(shift_id: Int) -> List<Text> {
   stints_in(coordinator().get("/shifts/{shift_id}"), "crew")
 }
 
-fn listed(member: Colleague, path: Str) -> List<Int> {
-  page = member.client.get(path)
-  List.filled_by(page.int_at("items.size"), i => page.int_at("items.{i}.id"))
-}
-
 test "a correction gives a no-show's credit to their stand-in, or to nobody" {
   with_night(n => {
     go_to_hour(9)
@@ -56,15 +52,15 @@ test "a correction gives a no-show's credit to their stand-in, or to nobody" {
     expect stints_in(made, "before") == ["1 qualified 00:00-08:00 1.00 for 1"]
     expect stints_in(made, "after") == ["2 qualified 00:00-08:00 1.00 for 2"]
     expect standings(1) == ["CERN 1.00 0.00 0.00", "DESY 1.00 1.00 0.00"]
-    expect listed(n.cy, "/shifts?member_id={n.bo.id}") == [1]
-    expect listed(n.cy, "/shifts?member_id={n.ann.id}") == []
+    expect listed(n.cy.client, "/shifts?member_id={n.bo.id}") == [1]
+    expect listed(n.cy.client, "/shifts?member_id={n.ann.id}") == []
     expect refusal(correct_to(1, [works(n.bo)])) == "unchanged"
 
     expect correct_to(1, []).json_at("before") == made.json_at("after")
     expect standings(1) == ["CERN 1.00 0.00 0.00", "DESY 1.00 0.00 0.00"]
     expect crew_now(1) == [] and refusal(correct_to(1, [])) == "unchanged"
-    expect listed(n.cy, "/corrections?shift_id=1") == [1, 2]
-    expect listed(n.cy, "/corrections?shift_id=1&institute_id={cern}") == [1]
+    expect listed(n.cy.client, "/corrections?shift_id=1") == [1, 2]
+    expect listed(n.cy.client, "/corrections?shift_id=1&institute_id={cern}") == [1]
   })
 }
 
@@ -95,20 +91,20 @@ test "stints that touch aren't merged" {
       == ["1 qualified 00:00-04:00 0.50 for 1", "1 qualified 04:00-08:00 0.50 for 1"]
     expect n.ann.client.get("/shifts/1").text_at("crew.0.ends_at") == "2027-03-02T04:00:00.000001Z"
     expect refusal(correct_to(1, halves)) == "unchanged"
-    expect listed(n.ann, "/shifts?member_id={n.ann.id}") == [1]
+    expect listed(n.ann.client, "/shifts?member_id={n.ann.id}") == [1]
   })
 }
 
 test "a stint goes by how its member stood when it started" {
   with_night(n => {
     di = add_member("di", desy)
-    _ = coordinator().delete("/members/{n.cy.id}")
+    _ = remove(n.cy)
     go_to_hour(9)
     _ = move_member(n.cy, desy)
     for member in [n.tim, di] { _ = qualify(member, 1, :qualified) }
     _ = move_member(n.bo, cern)
     _ = unqualify(n.bo, 1)
-    _ = coordinator().delete("/members/{n.bo.id}")
+    _ = remove(n.bo)
 
     go_to_hour(10)
     expect refusal(correct_to(1, [works(n.cy)])) == "member_left"
@@ -161,7 +157,7 @@ test "a correction that's refused changes nothing" {
 
     expect refusal(correct_to(1, [works(n.ann, to: 5h), works(n.ann, from: 4h)])) == "overlap"
     expect refusal(correct_to(in_draft, [works(n.bo)])) == "period_not_open"
-    expect listed(n.cy, "/corrections") == []
+    expect listed(n.cy.client, "/corrections") == []
     expect standings(1) == ["CERN 1.00 1.00 0.00", "DESY 1.00 0.00 0.00"]
   })
 }
@@ -213,10 +209,10 @@ test "corrections are listed as they were made, in pages, and by filters that co
       == items.replace(`"As in the logbook"`, "null")
     next = coordinator().get("/corrections?limit=2").text_at("next")
     expect coordinator().get("/corrections?after={next}").json_at("items.0") == made[2].body
-    expect listed(n.tim, "/corrections?period_id={summer}") == [1, 3, 4]
-    expect listed(n.tim, "/corrections?institute_id={cern}") == [2, 3, 4]
-    expect listed(n.tim, "/corrections?institute_id={desy}&period_id={summer}") == [1, 3]
-    expect listed(n.tim, "/corrections?shift_id=1&period_id={summer}") == []
+    expect listed(n.tim.client, "/corrections?period_id={summer}") == [1, 3, 4]
+    expect listed(n.tim.client, "/corrections?institute_id={cern}") == [2, 3, 4]
+    expect listed(n.tim.client, "/corrections?institute_id={desy}&period_id={summer}") == [1, 3]
+    expect listed(n.tim.client, "/corrections?shift_id=1&period_id={summer}") == []
     expect anonymous().get("/corrections").status() == 401
   })
 }
@@ -372,7 +368,7 @@ test "a member is put on a shift just as they claim, or are put on, another at t
     })
 
     expect refusal(if first.status() == 201 { second } else { first }) == "overlap"
-    expect listed(n.bo, "/shifts?member_id={n.bo.id}")
+    expect listed(n.bo.client, "/shifts?member_id={n.bo.id}")
       == [if first.status() == 201 { 1 } else { other }]
   })
 }
@@ -386,13 +382,13 @@ test "whatever fails, a correction is whole or absent, and a retry makes it once
       (coordinator().with_header("idempotency-key", "k"), new_correction([works(n.bo)]))
     reply = simulate(() => client.post("/shifts/1/corrections", body))
 
-    is_made = listed(n.cy, "/corrections").size == 1
+    is_made = listed(n.cy.client, "/corrections").size == 1
     if reply.end is :status(201) { expect is_made }
     expect crew_of(1) == [if is_made { n.bo.id } else { n.ann.id }]
     expect status_of(swap) == if is_made { "lapsed" } else { "pending" }
 
     expect client.post("/shifts/1/corrections", body).status() == 201
-    expect listed(n.cy, "/corrections").size == 1 and crew_of(1) == [n.bo.id]
+    expect listed(n.cy.client, "/corrections").size == 1 and crew_of(1) == [n.bo.id]
   })
 }
 

@@ -4,8 +4,8 @@ import server/scenarios
 import server/test_db
 import ./database
 import ./scenes {
-  Spring, add_job, add_member, at_hour, coordinator, correct_to, go_to_hour, move_member, qualify,
-  refusal, sign_in_as, standings, stints_in, unqualify, with_spring, with_upgrade, works,
+  Spring, add_job, add_member, at_hour, correct_to, go_to_hour, move_member, qualify, refusal,
+  remove, sign_in_as, standings, stints_in, unqualify, with_spring, with_upgrade, works,
 }
 
 with scenarios
@@ -32,7 +32,7 @@ test "every change of a member's institute or level is remembered" {
     _ = qualify(cy, s.job, :qualified)
     _ = move_member(cy, s.desy)
     go_to_hour(7)
-    _ = coordinator().delete("/members/{cy.id}")
+    _ = remove(cy)
     go_to_hour(9)
     _ = move_member(cy, s.cern)
     go_to_hour(11)

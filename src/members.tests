@@ -1,10 +1,9 @@
-import json
 import tasks
 import server/scenarios { wait }
 import ./scenes {
-  add_institute, add_leader, add_member, coordinator, new_member, with_server, with_token, cancel,
-  claim_shift, crew_of, go_to_hour, move_member, refusal, sign_in_as, standings, with_spring,
-  database_refuses,
+  add_institute, add_leader, add_member, cancel, claim_shift, coordinator, crew_of,
+  database_refuses, go_to_hour, issue_token, move_member, new_member, refusal, remove, sign_in_as,
+  standings, with_server, with_spring, with_token,
 }
 
 with scenarios
@@ -33,7 +32,7 @@ test "a leader can't reach another institute's members, or another leader" {
     expect lee.client.post("/members", new_member("spy", desy)).status() == 403
     for other in [add_member("dan", desy), add_leader("liz", cern)] {
       expect lee.client.patch("/members/{other.id}", `{"is_author":false}`).status() == 404
-      expect lee.client.delete("/members/{other.id}").status() == 404
+      expect remove(other, by: lee).status() == 404
       expect lee.client.post("/members/{other.id}/token", "").status() == 404
     }
   })
@@ -47,7 +46,7 @@ test "only the coordinator appoints leaders, and only leaders maintain a roster"
     expect lee.client.patch("/members/{ann.id}", `{"role":"leader"}`).status() == 400
     expect ann.client.patch("/members/{ann.id}", `{"is_author":false}`).status() == 403
 
-    expect coordinator().put("/members/{lee.id}/role", `{"role":"member"}`).status() == 200
+    expect scenes.set_role(lee, :member).status() == 200
     expect lee.client.post("/members", new_member("bo", cern)).status() == 403
   })
 }
@@ -56,22 +55,21 @@ test "a leader can't act as a new leader with the token that they issued them" {
   with_server(() => {
     cern = add_institute("CERN")
     (lee, ann, bo) = (add_leader("lee", cern), add_member("ann", cern), add_member("bo", cern))
-    lee_as_ann = with_token("lee", lee.client.post("/members/{ann.id}/token", "").text_at("token"))
-    expect coordinator().put("/members/{ann.id}/role", `{"role":"leader"}`).status() == 200
-    expect coordinator().delete("/members/{lee.id}").status() == 204
+    lee_as_ann = issue_token(lee.client, ann)
+    expect scenes.set_role(ann, :leader).status() == 200
+    expect remove(lee).status() == 204
 
-    expect lee_as_ann.delete("/members/{bo.id}").status() == 401
-    expect sign_in_as("ann", ann.id).client.delete("/members/{bo.id}").status() == 204
+    expect remove(bo, by: lee_as_ann).status() == 401
+    expect remove(bo, by: sign_in_as("ann", ann.id)).status() == 204
   })
 }
 
 test "a token outlasts any change of role but a promotion" {
   with_server(() => {
     lee = add_leader("lee", add_institute("CERN"))
-    for role in ["leader", "member", "member"] {
-      body = json.object().put("role", role).finish()
-      expect coordinator().put("/members/{lee.id}/role", body).status() == 200
-      expect lee.client.get("/me").text_at("role") == role
+    for role in [Role.leader, Role.member, Role.member] {
+      expect scenes.set_role(lee, role).status() == 200
+      expect lee.client.get("/me").text_at("role") == role.name
     }
   })
 }
@@ -110,7 +108,7 @@ test "someone who leaves gives up their upcoming shifts, and their institute kee
   with_spring(s => {
     for shift in [s.night, s.day] { _ = claim_shift(s.ann, shift) }
     go_to_hour(4)
-    expect s.lee.client.delete("/members/{s.ann.id}").status() == 204
+    expect remove(s.ann, by: s.lee).status() == 204
     expect s.ann.client.get("/me").status() == 401
     expect coordinator().post("/members/{s.ann.id}/token", "").status() == 404
     expect crew_of(s.night) == [s.ann.id] and crew_of(s.day) == []
@@ -125,11 +123,11 @@ test "a trainee's only companion can't be removed" {
   with_spring(s => {
     for shift in [s.night, s.day] { _ = claim_shift(s.ann, shift) }
     _ = claim_shift(s.tim, s.day)
-    expect refusal(s.lee.client.delete("/members/{s.ann.id}")) == "trainee_alone"
+    expect refusal(remove(s.ann, by: s.lee)) == "trainee_alone"
     expect s.ann.client.get("/me").status() == 200 and crew_of(s.night) == [s.ann.id]
 
     _ = cancel(s.tim, s.day)
-    expect s.lee.client.delete("/members/{s.ann.id}").status() == 204
+    expect remove(s.ann, by: s.lee).status() == 204
   })
 }
 
@@ -161,7 +159,7 @@ test "a move ends a member's token and leadership, unless it's to where they are
 test "a member claims a shift just as they're removed" {
   with_spring(s => {
     (_, removed) = simulate(only: [], () => {
-      tasks.all(() => claim_shift(s.ann, s.night), () => s.lee.client.delete("/members/{s.ann.id}"))
+      tasks.all(() => claim_shift(s.ann, s.night), () => remove(s.ann, by: s.lee))
     })
 
     expect removed.status() == 204 and crew_of(s.night) == []
@@ -209,7 +207,7 @@ test "the database refuses an upcoming shift for someone who has left" {
       "update member set institute_id = null, token_hash = null",
       "moving_or_leaving_reaches_bookings",
     )
-    _ = coordinator().delete("/members/{s.bo.id}")
+    _ = remove(s.bo)
     expect database_refuses(
       "insert into booking values (2, 2, 1, 'qualified')",
       "booking_has_members_institute",

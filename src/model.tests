@@ -4,9 +4,9 @@
 import json
 import server/scenarios { Reply, TestClient }
 import ./scenes {
-  Colleague, add_job, add_period, add_shift, open_period, answer_swap, claim_shift, coordinator,
-  go_to_hour, move_member, propose, qualify, retime, sign_in_as, standings, unqualify, with_spring,
-  correct_to, stints_in, works,
+  Colleague, add_job, add_period, add_shift, answer_swap, claim_shift, coordinator, correct_to,
+  go_to_hour, move_member, open_period, propose, qualify, retime, set_role, sign_in_as, standings,
+  stints_in, unqualify, with_spring, works,
 }
 
 with scenarios
@@ -469,8 +469,7 @@ fn Run.act(edit self, action: Action) {
       if next.has_left(who) { return }
       is_promotion = is_leader and not next.people[Int(who)].is_leader
       next.people[Int(who)].is_leader = is_leader
-      body = if is_leader { `{"role":"leader"}` } else { `{"role":"member"}` }
-      @compare(coordinator().put("/members/{@people[Int(who)].id}/role", body), true, next)
+      @compare(set_role(@people[Int(who)], if is_leader { :leader } else { :member }), true, next)
       if is_promotion {
         @people[Int(who)] = sign_in_as(who.name, @people[Int(who)].id)
       }

@@ -1,7 +1,7 @@
 import server/scenarios
 import ./scenes {
-  add_institute, add_job, add_leader, add_shift, cancel, claim_shift, coordinator, crew_of,
-  database_refuses, go_to_hour, qualify, refusal, unqualify, with_server, with_spring,
+  add_institute, add_job, add_leader, add_shift, cancel, claim_shift, crew_of, database_refuses,
+  go_to_hour, qualify, refusal, unqualify, with_server, with_spring,
 }
 
 with scenarios
@@ -17,8 +17,8 @@ test "the coordinator grants, raises and revokes a qualification" {
     expect lee.client.get(path).json_at("items") == `[{"job_id":1,"level":"qualified"}]`
     expect qualify(lee, 99, :qualified).status() == 404
 
-    expect coordinator().delete("{path}/{job}").status() == 204
-    expect coordinator().delete("{path}/{job}").status() == 404
+    expect unqualify(lee, job).status() == 204
+    expect unqualify(lee, job).status() == 404
     expect lee.client.get(path).json_at("items") == "[]"
   })
 }

@@ -71,6 +71,12 @@ pub fn in_full(reply: Reply) -> Text {
   "{reply.status()}{code}: {reply.text_at("error")}"
 }
 
+// The ids on the first page of a list.
+pub fn listed(client: TestClient, path: Str) -> List<Int> {
+  page = client.get(path)
+  List.filled_by(page.int_at("items.size"), i => page.int_at("items.{i}.id"))
+}
+
 pub fn named(name: Str) -> Text { json.object().put("name", name).finish() }
 
 pub fn add_institute(name: Str) -> Int {
@@ -101,6 +107,12 @@ pub fn issue_token(issuer: TestClient, member: Colleague) -> Colleague {
 
 pub fn set_role(member: Colleague, role: Role) -> Reply {
   coordinator().put("/members/{member.id}/role", json.object().put("role", role).finish())
+}
+
+// The coordinator does it, unless someone else is named.
+pub fn remove(member: Colleague, by: Colleague? = none) -> Reply {
+  client = if by is some(remover) { remover.client } else { coordinator() }
+  client.delete("/members/{member.id}")
 }
 
 pub fn add_member(name: Str, institute_id: Int, is_author: Bool = true) -> Colleague {
@@ -343,5 +355,3 @@ pub fn set_up_control_room() -> ControlRoom {
   for member in [c.ann, c.tim] { expect claim_shift(member, 1).status() == 201 }
   c
 }
-
-pub fn remove(member: Colleague) -> Reply { coordinator().delete("/members/{member.id}") }

@@ -9,8 +9,9 @@ import ./database
 import ./scenes {
   Colleague, Spring, add_institute, add_job, add_leader, add_member, add_period, add_shift,
   answer_swap, at_hour, cancel, claim_shift, coordinator, correct_to, database_refuses, go_to_hour,
-  in_full, move_member, new_shift, new_times, offer, open_period, propose, qualify, refusal, retime,
-  standings, stints_in, unqualify, with_control_room, with_server, with_spring, with_upgrade, works,
+  in_full, move_member, new_shift, new_times, offer, open_period, propose, qualify, refusal, remove,
+  retime, standings, stints_in, unqualify, with_control_room, with_server, with_spring,
+  with_upgrade, works,
 }
 
 with scenarios
@@ -375,7 +376,7 @@ test "a shift isn't postponed once a holder has left, moved or changed level aft
     _ = qualify(b.tim, 1, :qualified)
     go_to_hour(0)
     changed = match each(0..4) {
-      0 => coordinator().delete("/members/{b.ann.id}")
+      0 => remove(b.ann)
       1 => move_member(b.ann, 2)
       2 => qualify(b.ann, 1, :trainee)
       else => unqualify(b.ann, 1)

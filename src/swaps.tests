@@ -3,9 +3,9 @@ import server/scenarios { TestClient, anonymous }
 import server/test_db
 import server/two_worlds
 import ./scenes {
-  Colleague, qualify, add_shift, answer_swap, cancel, claim_shift, coordinator, crew_of,
-  database_refuses, go_to_hour, offer, propose, refusal, standings, with_spring, with_server,
-  set_up_spring,
+  Colleague, add_shift, answer_swap, cancel, claim_shift, coordinator, crew_of, database_refuses,
+  go_to_hour, listed, offer, propose, qualify, refusal, remove, set_up_spring, standings,
+  with_server, with_spring,
 }
 
 with scenarios
@@ -97,7 +97,7 @@ test "a swap needs shifts that its members hold, and are trained and free to tak
     expect refusal(propose(s.ann, s.ann, s.night)) == "already_held"
     expect refusal(propose(s.ann, s.lee, s.night)) == "not_trained"
     expect refusal(propose(s.ann, s.dan, s.night)) == "overlap"
-    _ = s.lee.client.delete("/members/{s.bo.id}")
+    _ = remove(s.bo, by: s.lee)
     expect refusal(propose(s.ann, s.bo, s.night)) == "member_left"
 
     // Two shifts that overlap can still be exchanged.
@@ -310,13 +310,13 @@ test "declined, withdrawn and lapsed swaps stay when their shift is deleted, and
     _ = cancel(s.ann, s.night)
     expect coordinator().delete("/shifts/{s.night}").status() == 204
 
-    expect listed_swaps(s.ann.client, "") == [declined, withdrawn, lapsed]
+    expect listed(s.ann.client, "/swaps") == [declined, withdrawn, lapsed]
     for (id, status, recipient) in [
       (declined, "declined", s.bo),
       (withdrawn, "withdrawn", s.bo),
       (lapsed, "lapsed", s.dan),
     ] {
-      expect listed_swaps(s.ann.client, "?status={status}") == [id]
+      expect listed(s.ann.client, "/swaps?status={status}") == [id]
       expect refusal(answer_swap(recipient, id, "accept")) == "swap_closed"
     }
 
@@ -335,11 +335,6 @@ test "the database refuses to delete a swap" {
 
 // ## Who sees a swap
 
-fn listed_swaps(client: TestClient, query: Str) -> List<Int> {
-  page = client.get("/swaps{query}")
-  List.filled_by(page.int_at("items.size"), i => page.int_at("items.{i}.id"))
-}
-
 test "a member lists only their own swaps, and a leader doesn't list their members'" {
   with_spring(s => {
     _ = claim_shift(s.ann, s.night)
@@ -349,13 +344,13 @@ test "a member lists only their own swaps, and a leader doesn't list their membe
     ann_to_bo = offer(s.ann, s.bo, s.night)
     _ = answer_swap(s.bo, dan_to_bo, "decline")
 
-    expect listed_swaps(coordinator(), "") == [ann_to_dan, dan_to_bo, ann_to_bo]
-    expect listed_swaps(s.ann.client, "") == [ann_to_dan, ann_to_bo]
-    expect listed_swaps(s.dan.client, "") == [ann_to_dan, dan_to_bo]
-    expect listed_swaps(s.bo.client, "") == [dan_to_bo, ann_to_bo]
-    expect listed_swaps(s.dan.client, "?status=pending") == [ann_to_dan]
-    expect listed_swaps(s.ann.client, "?status=declined") == []
-    for outsider in [s.lee, s.tim] { expect listed_swaps(outsider.client, "") == [] }
+    expect listed(coordinator(), "/swaps") == [ann_to_dan, dan_to_bo, ann_to_bo]
+    expect listed(s.ann.client, "/swaps") == [ann_to_dan, ann_to_bo]
+    expect listed(s.dan.client, "/swaps") == [ann_to_dan, dan_to_bo]
+    expect listed(s.bo.client, "/swaps") == [dan_to_bo, ann_to_bo]
+    expect listed(s.dan.client, "/swaps?status=pending") == [ann_to_dan]
+    expect listed(s.ann.client, "/swaps?status=declined") == []
+    for outsider in [s.lee, s.tim] { expect listed(outsider.client, "/swaps") == [] }
   })
 }
 
@@ -409,31 +404,20 @@ test "a proposal adds one swap, in its sender's name, and changes nothing else" 
     _ = claim_shift(s.ann, s.night)
     _ = claim_shift(s.dan, s.day)
     _ = offer(s.dan, s.bo, s.day)
-    before = stored_rows()
+    before = test_db.read_rows()
 
     forged = `{"proposer_id":1,"recipient_id":2,"offered_shift_id":1}`
     expect s.lee.client.post("/swaps", forged).status() == 400
     expect refusal(propose(s.lee, s.bo, s.night)) == "not_held"
     expect coordinator().post("/swaps", `{"recipient_id":2,"offered_shift_id":1}`).status() == 403
-    expect stored_rows() == before
+    expect test_db.read_rows() == before
 
     _ = offer(s.ann, s.dan, s.night, s.day)
-    expect stored_rows() == before + ["swap (2,1,4,1,2,pending)"]
+    after = test_db.read_rows()
+    expect after.filter(row => before.has(row)) == before
+    expect after.filter(row => not before.has(row)).map(row => "{row.table} {row.value}") == [
+      `swap {"id":2,"proposer_id":1,"recipient_id":4,`
+        + `"offered_shift_id":1,"wanted_shift_id":2,"status":"pending"}`,
+    ]
   })
-}
-
-fn stored_rows() -> List<Text> {
-  test_db.rows("""
-    select 'booking ' || booking::text from booking
-    union all select 'institute ' || institute::text from institute
-    union all select 'job ' || job::text from job
-    union all select 'member ' || member::text from member
-    union all select 'period ' || period::text from period
-    union all select 'qualification ' || qualification::text from qualification
-    union all select 'quota ' || quota::text from quota
-    union all select 'shift ' || shift::text from shift
-    union all select 'swap ' || swap::text from swap
-    order by 1
-    """)
-    .map(cells => cells[0] else "null")
 }

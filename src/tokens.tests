@@ -5,8 +5,8 @@ import server/scenarios { Reply, TestClient }
 import ./database
 import ./scenes {
   Colleague, Spring, add_leader, add_member, claim_shift, coordinator, crew_of, database_refuses,
-  issue_token, move_member, offer, qualify, refusal, set_role, standings, with_spring, with_token,
-  with_upgrade,
+  issue_token, move_member, offer, qualify, refusal, remove, set_role, standings, with_spring,
+  with_token, with_upgrade,
 }
 
 with scenarios
@@ -25,7 +25,7 @@ test "removing a leader ends the tokens that came from them, and changes no shif
     _ = claim_shift(ann, s.night)
     swap = offer(ann, bo, s.night)
 
-    expect coordinator().delete("/members/{s.lee.id}").status() == 204
+    expect remove(s.lee).status() == 204
     expect try_tokens([ann, bo]) == [401, 401]
     expect crew_of(s.night) == [ann.id]
     expect coordinator().get("/swaps/{swap}").text_at("status") == "pending"
@@ -56,7 +56,7 @@ test "a token from the coordinator or another leader outlasts whoever issued an 
     ann = replace_own(issue_token(coordinator(), s.ann))
     bo = issue_token(kim.client, s.bo)
 
-    expect coordinator().delete("/members/{s.lee.id}").status() == 204
+    expect remove(s.lee).status() == 204
     expect try_tokens([ann, bo, cy]) == [200, 200, 401]
   })
 }
@@ -70,7 +70,7 @@ test "a request that's refused, or that leaves a leader as they were, ends no to
 
     _ = qualify(s.lee, s.job, :qualified)
     for member in [s.lee, s.tim] { _ = claim_shift(member, s.night) }
-    expect refusal(coordinator().delete("/members/{s.lee.id}")) == "trainee_alone"
+    expect refusal(remove(s.lee)) == "trainee_alone"
     expect try_tokens([ann]) == [200]
   })
 }
@@ -99,7 +99,7 @@ test "a token that's issued or replaced just as its leader is demoted doesn't ou
 test "a leader who removes themselves ends the tokens that came from them" {
   with_spring(s => {
     ann = issue_token(s.lee.client, s.ann)
-    expect s.lee.client.delete("/members/{s.lee.id}").status() == 204
+    expect remove(s.lee, by: s.lee).status() == 204
     expect try_tokens([ann, s.bo]) == [401, 200]
   })
 }
@@ -218,11 +218,11 @@ fn History.act(edit self, s: Spring, step: Step) {
       @relocate(who, institute)
     }
     :remove_by_coordinator(who) => {
-      reply = coordinator().delete("/members/{@latest(who).member.id}")
+      reply = remove(@latest(who).member)
       if is_done(reply, @institutes[Int(who)] is not none) { @relocate(who, none) }
     }
     :remove(by, who) => {
-      reply = @latest(by).member.client.delete("/members/{@latest(who).member.id}")
+      reply = remove(@latest(who).member, by: @latest(by).member)
       if is_done(reply, @leaders.has(by) and @may_act_for(by, who)) { @relocate(who, none) }
     }
   }
