@@ -1,14 +1,12 @@
-// The first two tests find each route by themselves, including any that are added later.
-import tasks
+// These tests find each route by themselves, including any that are added later.
 import server/access_test { Customer }
 import server/request_search
-import server/scenarios { Reply, TestClient, wait }
+import server/scenarios { TestClient }
 import server/test_db
 import ./scenes {
-  Spring, add_institute, add_job, add_leader, add_member, add_period, add_shift, answer_swap,
-  claim_shift, coordinator, correct_to, go_to_hour, issue_token, move_member, new_correction,
-  new_shift, next_hour, offer, open_period, qualify, remove, retime, set_role, with_server,
-  with_spring, works,
+  add_institute, add_job, add_leader, add_member, add_period, add_shift, answer_swap, claim_shift,
+  coordinator, correct_to, go_to_hour, new_correction, new_shift, next_hour, offer, open_period,
+  qualify, remove, retime, with_server, works,
 }
 
 with scenarios
@@ -150,88 +148,5 @@ test "no sequence of requests breaks a rule of the database, or gets a 500" (see
   set_time_limit(10m)
   request_search.run(with_server, seed, name => {
     Customer { people: [coordinator()] + set_up_institute(name).people }
-  })
-}
-
-// ## A token ends at once
-
-// Ways for Ann's token to end.
-type Ending =
-  | replaced_by_her
-  | replaced_by_coordinator
-  | promoted
-  | moved
-  | removed
-  | removed_and_brought_back
-  | issuer_demoted
-  | issuer_moved
-  | issuer_removed
-
-fn Ending.happen(self, s: Spring) -> Reply {
-  match self {
-    :replaced_by_her => s.ann.client.post("/members/{s.ann.id}/token", "")
-    :replaced_by_coordinator => coordinator().post("/members/{s.ann.id}/token", "")
-    :promoted => set_role(s.ann, :leader)
-    :moved => move_member(s.ann, s.desy)
-    :removed => remove(s.ann)
-    :removed_and_brought_back => {
-      _ = Ending.removed.happen(s)
-      move_member(s.ann, s.cern)
-    }
-    :issuer_demoted => set_role(s.lee, :member)
-    :issuer_moved => move_member(s.lee, s.desy)
-    :issuer_removed => remove(s.lee)
-  }
-}
-
-// One for each route that a member or a leader may use. Ann is member 1.
-const requests_of_ann: List<(Text, Text, Text)> = [
-  ("GET", "/corrections", `{}`),
-  ("GET", "/institutes", `{}`),
-  ("GET", "/jobs", `{}`),
-  ("GET", "/me", `{}`),
-  ("GET", "/members", `{}`),
-  ("GET", "/members/1", `{}`),
-  ("GET", "/members/1/qualifications", `{}`),
-  ("GET", "/periods", `{}`),
-  ("GET", "/periods/1", `{}`),
-  ("GET", "/periods/1/report", `{}`),
-  ("GET", "/shifts", `{}`),
-  ("GET", "/shifts/1", `{}`),
-  ("GET", "/swaps", `{}`),
-  ("GET", "/swaps/1", `{}`),
-  ("POST", "/members", `{"name":"cy","institute_id":1,"is_author":true}`),
-  ("PATCH", "/members/2", `{"is_author":false}`),
-  ("DELETE", "/members/2", `{}`),
-  ("POST", "/members/1/token", `{}`),
-  ("POST", "/shifts/2/crew", `{}`),
-  ("DELETE", "/shifts/1/crew/1", `{}`),
-  ("POST", "/swaps", `{"recipient_id":2,"offered_shift_id":1}`),
-  ("POST", "/swaps/1/withdraw", `{}`),
-  ("POST", "/swaps/2/accept", `{}`),
-  ("POST", "/swaps/2/decline", `{}`),
-]
-
-test "however a token ends, no route serves a request that was still arriving with it" {
-  ending = each(Ending.all)
-  with_spring(s => {
-    _ = claim_shift(s.ann, s.night)
-    _ = claim_shift(s.dan, s.day)
-    _ = offer(s.ann, s.dan, s.night)
-    _ = offer(s.dan, s.ann, s.day)
-
-    is_from_lee = ending is :issuer_demoted | :issuer_moved | :issuer_removed
-    ann = if is_from_lee { issue_token(s.lee.client, s.ann) } else { s.ann }
-    slow = ann.client.with_slow_body(2s)
-    (replies, ended) = tasks.all(
-      () => tasks.map(requests_of_ann, ((method, path, body)) => slow.call(method, path, body)),
-      () => {
-        wait(500ms)
-        ending.happen(s)
-      },
-    )
-
-    expect ended.status() < 300
-    for i, request in requests_of_ann { expect (request, replies[i].status()) == (request, 401) }
   })
 }

@@ -1,9 +1,9 @@
 import tasks
-import server/scenarios { wait }
+import server/scenarios
 import ./scenes {
   add_institute, add_leader, add_member, cancel, claim_shift, coordinator, crew_of,
-  database_refuses, go_to_hour, issue_token, move_member, new_member, refusal, remove, sign_in_as,
-  standings, with_server, with_spring, with_token,
+  database_refuses, go_to_hour, move_member, new_member, refusal, remove, standings, with_server,
+  with_spring,
 }
 
 with scenarios
@@ -51,59 +51,6 @@ test "only the coordinator appoints leaders, and only leaders maintain a roster"
   })
 }
 
-test "a leader can't act as a new leader with the token that they issued them" {
-  with_server(() => {
-    cern = add_institute("CERN")
-    (lee, ann, bo) = (add_leader("lee", cern), add_member("ann", cern), add_member("bo", cern))
-    lee_as_ann = issue_token(lee.client, ann)
-    expect scenes.set_role(ann, :leader).status() == 200
-    expect remove(lee).status() == 204
-
-    expect remove(bo, by: lee_as_ann).status() == 401
-    expect remove(bo, by: sign_in_as("ann", ann.id)).status() == 204
-  })
-}
-
-test "a token outlasts any change of role but a promotion" {
-  with_server(() => {
-    lee = add_leader("lee", add_institute("CERN"))
-    for role in [Role.leader, Role.member, Role.member] {
-      expect scenes.set_role(lee, role).status() == 200
-      expect lee.client.get("/me").text_at("role") == role.name
-    }
-  })
-}
-
-test "a member replaces only their own token, which ends the last one" {
-  with_server(() => {
-    cern = add_institute("CERN")
-    (ann, bo) = (add_member("ann", cern), add_member("bo", cern))
-    expect ann.client.post("/members/{bo.id}/token", "").status() == 404
-
-    token = ann.client.post("/members/{ann.id}/token", "").text_at("token")
-    expect ann.client.get("/me").status() == 401
-    expect with_token("ann", token).get("/me").text_at("name") == "ann"
-    expect coordinator().get("/me").status() == 403
-  })
-}
-
-test "a request that's still arriving can't use a token that has been replaced to get another" {
-  with_server(() => {
-    ann = add_member("ann", add_institute("CERN"))
-    thief = ann.client.with_slow_body(2s)
-    (stolen, replaced) = tasks.all(
-      () => thief.post("/members/{ann.id}/token", `{}`),
-      () => {
-        wait(500ms)
-        ann.client.post("/members/{ann.id}/token", "")
-      },
-    )
-
-    expect stolen.status() == 401
-    expect with_token("ann", replaced.text_at("token")).get("/me").status() == 200
-  })
-}
-
 test "someone who leaves gives up their upcoming shifts, and their institute keeps what they earned" {
   with_spring(s => {
     for shift in [s.night, s.day] { _ = claim_shift(s.ann, shift) }
@@ -141,18 +88,6 @@ test "someone who changes institutes takes only their upcoming shifts along" {
     go_to_hour(16)
     expect move_member(s.ann, s.cern).status() == 200
     expect standings(s.period) == ["CERN 4.50 2.00 0.00", "DESY 1.50 1.00 0.00"]
-  })
-}
-
-test "a move ends a member's token and leadership, unless it's to where they are" {
-  with_spring(s => {
-    expect s.lee.client.put("/members/{s.ann.id}/institute", `{"institute_id":2}`).status() == 403
-    expect move_member(s.lee, s.cern).text_at("role") == "leader"
-    expect s.lee.client.get("/me").status() == 200
-
-    expect move_member(s.lee, s.desy).status() == 200
-    expect s.lee.client.get("/me").status() == 401
-    expect sign_in_as("lee", s.lee.id).client.get("/me").text_at("role") == "member"
   })
 }
 
@@ -212,14 +147,5 @@ test "the database refuses an upcoming shift for someone who has left" {
       "insert into booking values (2, 2, 1, 'qualified')",
       "booking_has_members_institute",
     )
-  })
-}
-
-test "the database refuses to let a token gain a role or another institute" {
-  with_server(() => {
-    _ = add_member("ann", add_institute("CERN"))
-    _ = add_institute("DESY")
-    expect database_refuses("update member set role = 'leader'", "token_gains_no_rights")
-    expect database_refuses("update member set institute_id = 2", "token_gains_no_rights")
   })
 }

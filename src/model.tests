@@ -1,6 +1,6 @@
 // Runs generated actions on the server and on a plain model, and compares them after each one. The
-// model is written from SPEC.md and NOTES.md, and calls none of the server's code: it makes each
-// change on a copy, and keeps the copy if the rules hold for it.
+// model is written from SPEC.md, README.md and NOTES.md, and calls none of the server's code: it
+// makes each change on a copy, and keeps the copy if the rules hold for it.
 import json
 import server/scenarios { Reply, TestClient }
 import ./scenes {

@@ -1,12 +1,13 @@
-// The tokens that came from a leader end when that leader stops leading.
+// When a member's token ends, and when it doesn't.
 import sql
 import tasks
-import server/scenarios { Reply, TestClient }
+import server/scenarios { Reply, TestClient, wait }
+import ./access { Role }
 import ./database
 import ./scenes {
-  Colleague, Spring, add_leader, add_member, claim_shift, coordinator, crew_of, database_refuses,
-  issue_token, move_member, offer, qualify, refusal, remove, set_role, standings, with_spring,
-  with_token, with_upgrade,
+  Colleague, Spring, add_institute, add_leader, add_member, claim_shift, coordinator, crew_of,
+  database_refuses, issue_token, move_member, offer, qualify, refusal, remove, set_role, sign_in_as,
+  standings, with_server, with_spring, with_token, with_upgrade,
 }
 
 with scenarios
@@ -16,6 +17,84 @@ fn try_tokens(members: [Colleague]) -> List<Int> {
 }
 
 fn replace_own(member: Colleague) -> Colleague { issue_token(member.client, member) }
+
+// ## A member's own changes
+
+test "a leader can't act as a new leader with the token that they issued them" {
+  with_server(() => {
+    cern = add_institute("CERN")
+    (lee, ann, bo) = (add_leader("lee", cern), add_member("ann", cern), add_member("bo", cern))
+    lee_as_ann = issue_token(lee.client, ann)
+    expect set_role(ann, :leader).status() == 200
+    expect remove(lee).status() == 204
+
+    expect remove(bo, by: lee_as_ann).status() == 401
+    expect remove(bo, by: sign_in_as("ann", ann.id)).status() == 204
+  })
+}
+
+test "a token outlasts any change of role but a promotion" {
+  with_server(() => {
+    lee = add_leader("lee", add_institute("CERN"))
+    for role in [Role.leader, Role.member, Role.member] {
+      expect set_role(lee, role).status() == 200
+      expect lee.client.get("/me").text_at("role") == role.name
+    }
+  })
+}
+
+test "a member replaces only their own token, which ends the last one" {
+  with_server(() => {
+    cern = add_institute("CERN")
+    (ann, bo) = (add_member("ann", cern), add_member("bo", cern))
+    expect ann.client.post("/members/{bo.id}/token", "").status() == 404
+
+    token = ann.client.post("/members/{ann.id}/token", "").text_at("token")
+    expect ann.client.get("/me").status() == 401
+    expect with_token("ann", token).get("/me").text_at("name") == "ann"
+    expect coordinator().get("/me").status() == 403
+  })
+}
+
+test "a request that's still arriving can't use a token that has been replaced to get another" {
+  with_server(() => {
+    ann = add_member("ann", add_institute("CERN"))
+    thief = ann.client.with_slow_body(2s)
+    (stolen, replaced) = tasks.all(
+      () => thief.post("/members/{ann.id}/token", `{}`),
+      () => {
+        wait(500ms)
+        ann.client.post("/members/{ann.id}/token", "")
+      },
+    )
+
+    expect stolen.status() == 401
+    expect with_token("ann", replaced.text_at("token")).get("/me").status() == 200
+  })
+}
+
+test "a move ends a member's token and leadership, unless it's to where they are" {
+  with_spring(s => {
+    expect s.lee.client.put("/members/{s.ann.id}/institute", `{"institute_id":2}`).status() == 403
+    expect move_member(s.lee, s.cern).text_at("role") == "leader"
+    expect s.lee.client.get("/me").status() == 200
+
+    expect move_member(s.lee, s.desy).status() == 200
+    expect s.lee.client.get("/me").status() == 401
+    expect sign_in_as("lee", s.lee.id).client.get("/me").text_at("role") == "member"
+  })
+}
+
+test "the database refuses to let a token gain a role or another institute" {
+  with_server(() => {
+    _ = add_member("ann", add_institute("CERN"))
+    _ = add_institute("DESY")
+    expect database_refuses("update member set role = 'leader'", "token_gains_no_rights")
+    expect database_refuses("update member set institute_id = 2", "token_gains_no_rights")
+  })
+}
+
+// ## When the leader whom it came from goes
 
 test "removing a leader ends the tokens that came from them, and changes no shift, swap or credit" {
   with_spring(s => {
@@ -134,6 +213,89 @@ test "a token from before sources were recorded counts as the coordinator's" {
   })
 }
 
+// ## A token ends at once
+
+// Ways for Ann's token to end.
+type Ending =
+  | replaced_by_her
+  | replaced_by_coordinator
+  | promoted
+  | moved
+  | removed
+  | removed_and_brought_back
+  | issuer_demoted
+  | issuer_moved
+  | issuer_removed
+
+fn Ending.happen(self, s: Spring) -> Reply {
+  match self {
+    :replaced_by_her => s.ann.client.post("/members/{s.ann.id}/token", "")
+    :replaced_by_coordinator => coordinator().post("/members/{s.ann.id}/token", "")
+    :promoted => set_role(s.ann, :leader)
+    :moved => move_member(s.ann, s.desy)
+    :removed => remove(s.ann)
+    :removed_and_brought_back => {
+      _ = Ending.removed.happen(s)
+      move_member(s.ann, s.cern)
+    }
+    :issuer_demoted => set_role(s.lee, :member)
+    :issuer_moved => move_member(s.lee, s.desy)
+    :issuer_removed => remove(s.lee)
+  }
+}
+
+// One for each route that a member or a leader may use. Ann is member 1.
+const requests_of_ann: List<(Text, Text, Text)> = [
+  ("GET", "/corrections", `{}`),
+  ("GET", "/institutes", `{}`),
+  ("GET", "/jobs", `{}`),
+  ("GET", "/me", `{}`),
+  ("GET", "/members", `{}`),
+  ("GET", "/members/1", `{}`),
+  ("GET", "/members/1/qualifications", `{}`),
+  ("GET", "/periods", `{}`),
+  ("GET", "/periods/1", `{}`),
+  ("GET", "/periods/1/report", `{}`),
+  ("GET", "/shifts", `{}`),
+  ("GET", "/shifts/1", `{}`),
+  ("GET", "/swaps", `{}`),
+  ("GET", "/swaps/1", `{}`),
+  ("POST", "/members", `{"name":"cy","institute_id":1,"is_author":true}`),
+  ("PATCH", "/members/2", `{"is_author":false}`),
+  ("DELETE", "/members/2", `{}`),
+  ("POST", "/members/1/token", `{}`),
+  ("POST", "/shifts/2/crew", `{}`),
+  ("DELETE", "/shifts/1/crew/1", `{}`),
+  ("POST", "/swaps", `{"recipient_id":2,"offered_shift_id":1}`),
+  ("POST", "/swaps/1/withdraw", `{}`),
+  ("POST", "/swaps/2/accept", `{}`),
+  ("POST", "/swaps/2/decline", `{}`),
+]
+
+test "however a token ends, no route serves a request that was still arriving with it" {
+  ending = each(Ending.all)
+  with_spring(s => {
+    _ = claim_shift(s.ann, s.night)
+    _ = claim_shift(s.dan, s.day)
+    _ = offer(s.ann, s.dan, s.night)
+    _ = offer(s.dan, s.ann, s.day)
+
+    is_from_lee = ending is :issuer_demoted | :issuer_moved | :issuer_removed
+    ann = if is_from_lee { issue_token(s.lee.client, s.ann) } else { s.ann }
+    slow = ann.client.with_slow_body(2s)
+    (replies, ended) = tasks.all(
+      () => tasks.map(requests_of_ann, ((method, path, body)) => slow.call(method, path, body)),
+      () => {
+        wait(500ms)
+        ending.happen(s)
+      },
+    )
+
+    expect ended.status() < 300
+    for i, request in requests_of_ann { expect (request, replies[i].status()) == (request, 401) }
+  })
+}
+
 // ## Any history of tokens and leaders
 
 type Who = ann | bo | lee | kim
@@ -152,7 +314,8 @@ type Steps = List<Step> where it.size <= 12
 // A `source` of none is the coordinator.
 data Token { holder: Who, source: Who?, member: Colleague, works: Bool = true }
 
-// A plain model, written from NOTES.md. It keeps every token that there has been, oldest first.
+// A plain model, written from README.md and NOTES.md. It keeps every token that there has been,
+// oldest first.
 data History { tokens: List<Token>, institutes: List<Int?>, leaders: Set<Who> }
 
 fn History.latest(self, who: Who) -> Token {
