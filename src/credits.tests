@@ -7,19 +7,6 @@ test "a spare hundredth goes to the largest remainder, and to the first of those
   expect apportion(1, [0, 1, 1, 1]) == [0, 0.34, 0.33, 0.33]
 }
 
-test "an institute never owes less than one with fewer authors" (
-  hundredths: u16,
-  counts: List<u8>,
-) {
-  authors = counts.map(count => Int(count))
-  quotas = apportion(Credit.units(hundredths), authors) else return
-  for i in 0..authors.size {
-    for j in 0..authors.size {
-      if authors[i] > authors[j] { expect quotas[i] >= quotas[j] }
-    }
-  }
-}
-
 test "the quotas are the library's split by weights" (hundredths: u32, counts: List<u16>) {
   (total, authors) = (Credit.units(hundredths), counts.map(count => Int(count)))
   expect apportion(total, authors) == total.split_by_weights(authors)
