@@ -28,8 +28,8 @@ test "a claim needs an open period, training for that job and a free place" {
     expect refusal(claim_shift(s.ann, add_shift(s.period, add_job("Magnet"), 48))) == "not_trained"
     expect claim_shift(s.ann, s.night).status() == 201
     expect refusal(claim_shift(s.ann, s.night)) == "already_held"
-    expect claim_shift(s.bo, s.night).status() == 201
-    expect refusal(claim_shift(s.dan, s.night)) == "shift_full"
+    expect claim_shift(s.cy, s.night).status() == 201
+    expect refusal(claim_shift(s.bo, s.night)) == "shift_full"
   })
 }
 
@@ -44,11 +44,11 @@ test "a member's shifts may touch, but not overlap" {
 
 test "a place is canceled only by its holder, their leader or the coordinator" {
   with_spring(s => {
-    for member in [s.ann, s.dan] { _ = claim_shift(member, s.night) }
-    expect s.bo.client.delete("/shifts/{s.night}/crew/{s.ann.id}").status() == 404
-    expect s.lee.client.delete("/shifts/{s.night}/crew/{s.dan.id}").status() == 404
+    for member in [s.ann, s.bo] { _ = claim_shift(member, s.night) }
+    expect s.tim.client.delete("/shifts/{s.night}/crew/{s.ann.id}").status() == 404
+    expect s.lee.client.delete("/shifts/{s.night}/crew/{s.bo.id}").status() == 404
     expect s.lee.client.delete("/shifts/{s.night}/crew/{s.ann.id}").status() == 204
-    expect coordinator().delete("/shifts/{s.night}/crew/{s.dan.id}").status() == 204
+    expect coordinator().delete("/shifts/{s.night}/crew/{s.bo.id}").status() == 204
   })
 }
 
@@ -60,13 +60,13 @@ test "a shift that's held keeps its credit, and one that has started keeps its c
 
     go_to_hour(0)
     expect refusal(cancel(s.ann, s.night)) == "shift_started"
-    expect refusal(claim_shift(s.bo, s.night)) == "shift_started"
+    expect refusal(claim_shift(s.cy, s.night)) == "shift_started"
   })
 }
 
 test "three members race for two places" {
   with_spring(s => {
-    rivals = [s.ann, s.bo, s.dan]
+    rivals = [s.ann, s.cy, s.bo]
     statuses =
       simulate(only: [], () => tasks.map_index(3, i => claim_shift(rivals[i], s.night).status()))
     expect statuses.sorted() == [201, 201, 409] and crew_of(s.night).size == 2
@@ -99,7 +99,7 @@ test "the database refuses a bad crew, and any change to credit that's being ear
     for member in [s.ann, s.tim] { _ = claim_shift(member, s.night) }
     _ = add_shift(s.period, s.job, 4)
     expect database_refuses("delete from booking where level = 'qualified'", "trainee_is_paired")
-    expect database_refuses("insert into booking values (1, 2, 1, 'qualified')", "crew_fits")
+    expect database_refuses("insert into booking values (1, 5, 2, 'qualified')", "crew_fits")
     expect database_refuses(
       "insert into booking values (3, 1, 1, 'qualified')",
       "booking_overlaps_no_stint",
@@ -109,10 +109,10 @@ test "the database refuses a bad crew, and any change to credit that's being ear
 
     go_to_hour(8)
     expect database_refuses(
-      "insert into booking values (2, 2, 1, 'qualified')",
+      "insert into booking values (2, 5, 2, 'qualified')",
       "booking_begins_before_start",
     )
-    expect database_refuses("update booking set institute_id = 1", "booking_changes_before_start")
+    expect database_refuses("update booking set institute_id = 2", "booking_changes_before_start")
     expect database_refuses("delete from booking", "booking_ends_before_start")
   })
 }

@@ -24,21 +24,21 @@ fn standing_at(member_id: Int, hours: [Int]) -> List<Text> {
 test "every change of a member's institute or level is remembered" {
   with_spring(s => {
     go_to_hour(1)
-    cy = add_member("cy", s.cern)
-    _ = qualify(cy, add_job("Magnet"), :qualified)
+    eve = add_member("eve", s.cern)
+    _ = qualify(eve, add_job("Magnet"), :qualified)
     go_to_hour(3)
-    _ = qualify(cy, s.job, :trainee)
+    _ = qualify(eve, s.job, :trainee)
     go_to_hour(5)
-    _ = qualify(cy, s.job, :qualified)
-    _ = move_member(cy, s.desy)
+    _ = qualify(eve, s.job, :qualified)
+    _ = move_member(eve, s.desy)
     go_to_hour(7)
-    _ = remove(cy)
+    _ = remove(eve)
     go_to_hour(9)
-    _ = move_member(cy, s.cern)
+    _ = move_member(eve, s.cern)
     go_to_hour(11)
-    _ = unqualify(cy, s.job)
+    _ = unqualify(eve, s.job)
 
-    expect standing_at(cy.id, [0, 2, 4, 6, 8, 10, 12]) == [
+    expect standing_at(eve.id, [0, 2, 4, 6, 8, 10, 12]) == [
       "member_left",
       "not_trained",
       "trainee at 1",
@@ -79,7 +79,7 @@ test "a stint from before the upgrade goes by its member's booking, or else by t
     expect correct_to(1, [works(bo)]).status() == 201
     expect correct_to(1, [works(ann, to: 3h), works(bo, from: 3h)]).status() == 201
     expect standings(1) == ["CERN 1.00 0.37 0.00", "DESY 1.00 0.63 0.00"]
-    expect refusal(correct_to(1, [works(add_member("cy", 1))])) == "member_left"
+    expect refusal(correct_to(1, [works(add_member("eve", 1))])) == "member_left"
   })
 }
 

@@ -12,7 +12,7 @@ test "a leader adds and edits their own institute's members" {
   with_server(() => {
     cern = add_institute("CERN")
     lee = add_leader("lee", cern)
-    _ = add_member("dan", add_institute("DESY"))
+    _ = add_member("bo", add_institute("DESY"))
 
     id = lee.client.post("/members", new_member("ann", cern)).int_at("id")
     edited = lee.client.patch("/members/{id}", `{"is_author":false}`)
@@ -21,7 +21,7 @@ test "a leader adds and edits their own institute's members" {
     expect lee.client.get("/members").int_at("items.size") == 3
     expect lee.client.get("/members?institute_id={cern}").int_at("items.size") == 2
     expect lee.client.get("/institutes").int_at("items.size") == 2
-    expect coordinator().post("/members", new_member("bo", 99)).status() == 404
+    expect coordinator().post("/members", new_member("tim", 99)).status() == 404
   })
 }
 
@@ -30,7 +30,7 @@ test "a leader can't reach another institute's members, or another leader" {
     (cern, desy) = (add_institute("CERN"), add_institute("DESY"))
     lee = add_leader("lee", cern)
     expect lee.client.post("/members", new_member("spy", desy)).status() == 403
-    for other in [add_member("dan", desy), add_leader("liz", cern)] {
+    for other in [add_member("bo", desy), add_leader("liz", cern)] {
       expect lee.client.patch("/members/{other.id}", `{"is_author":false}`).status() == 404
       expect remove(other, by: lee).status() == 404
       expect lee.client.post("/members/{other.id}/token", "").status() == 404
@@ -47,7 +47,7 @@ test "only the coordinator appoints leaders, and only leaders maintain a roster"
     expect ann.client.patch("/members/{ann.id}", `{"is_author":false}`).status() == 403
 
     expect scenes.set_role(lee, :member).status() == 200
-    expect lee.client.post("/members", new_member("bo", cern)).status() == 403
+    expect lee.client.post("/members", new_member("tim", cern)).status() == 403
   })
 }
 
@@ -62,7 +62,7 @@ test "someone who leaves gives up their upcoming shifts, and their institute kee
 
     go_to_hour(16)
     expect move_member(s.ann, s.desy).status() == 200
-    expect standings(s.period) == ["CERN 4.50 2.00 0.00", "DESY 1.50 0.00 0.00"]
+    expect standings(s.period) == ["CERN 4.50 1.00 0.00", "DESY 1.50 0.00 0.00"]
   })
 }
 
@@ -83,11 +83,11 @@ test "someone who changes institutes takes only their upcoming shifts along" {
     for shift in [s.night, s.day] { _ = claim_shift(s.ann, shift) }
     go_to_hour(4)
     expect move_member(s.ann, s.desy).int_at("institute_id") == s.desy
-    expect standings(s.period) == ["CERN 4.50 0.00 2.00", "DESY 1.50 0.00 1.00"]
+    expect standings(s.period) == ["CERN 4.50 0.00 1.00", "DESY 1.50 0.00 2.00"]
 
     go_to_hour(16)
     expect move_member(s.ann, s.cern).status() == 200
-    expect standings(s.period) == ["CERN 4.50 2.00 0.00", "DESY 1.50 1.00 0.00"]
+    expect standings(s.period) == ["CERN 4.50 1.00 0.00", "DESY 1.50 2.00 0.00"]
   })
 }
 
@@ -112,7 +112,7 @@ test "a member claims a shift just as they move, and its credit goes to their ne
 
     // The move ends the member's token.
     expect moved == 200 and claimed is 201 | 401
-    booked = if claimed == 201 { "2.00" } else { "0.00" }
+    booked = if claimed == 201 { "1.00" } else { "0.00" }
     expect standings(s.period) == ["CERN 4.50 0.00 0.00", "DESY 1.50 0.00 {booked}"]
   })
 }
@@ -142,9 +142,9 @@ test "the database refuses an upcoming shift for someone who has left" {
       "update member set institute_id = null, token_hash = null",
       "moving_or_leaving_reaches_bookings",
     )
-    _ = remove(s.bo)
+    _ = remove(s.cy)
     expect database_refuses(
-      "insert into booking values (2, 2, 1, 'qualified')",
+      "insert into booking values (2, 5, 2, 'qualified')",
       "booking_has_members_institute",
     )
   })

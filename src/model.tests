@@ -11,7 +11,7 @@ import ./scenes {
 
 with scenarios
 
-type Who = ann | bo | lee | dan | tim
+type Who = ann | tim | lee | bo | cy
 
 // Who sends a request that's about a member.
 type Sender = coordinator | themselves | lee | member(Who)
@@ -107,12 +107,12 @@ data Model {
   hour: Int = -6,
   people: List<Person> = [
     Person { institute: 1, training: [:qualified, :trainee] },
-    Person { institute: 1, training: [:qualified, :untrained] },
+    Person { institute: 1, training: [:trainee, :qualified] },
     Person { institute: 1, training: [:untrained, :qualified], is_leader: true },
     Person { institute: 2, training: [:qualified, :qualified] },
-    Person { institute: 2, training: [:trainee, :qualified], is_author: false },
+    Person { institute: 2, training: [:qualified, :untrained], is_author: false },
   ],
-  credits: List<Int> = [200, 100, 400, 75, 125],  // For each slot, in hundredths.
+  credits: List<Int> = [100, 200, 400, 75, 125],  // For each slot, in hundredths.
   times: Map<Slot, (Int, Int)> = Map(),  // The start and end of each slot that has had new ones.
   quotas: Map<Period, List<Int>> = Map.of_pairs([(:spring, [450, 150])]),  // For each open period.
   places: List<Place> = [],
@@ -575,10 +575,10 @@ fn Run.expect_agreement(self) {
 const opening: List<Action> = [
   :claim_slot(:ann, :night),
   :claim_slot(:tim, :night),
-  :claim_slot(:dan, :day),
-  :claim_slot(:bo, :evening),
+  :claim_slot(:bo, :day),
+  :claim_slot(:cy, :evening),
   :exchange(0, 2),
-  :give(1, :bo),
+  :give(1, :cy),
   :give(3, :ann),
 ]
 
@@ -593,17 +593,17 @@ const summer_opening: List<Action> = [
 ]
 
 fn compare_with_model(start: [Action], actions: [Action]) {
-  with_spring(s => {
+  with_spring(first_hour: 0, s => {
     (summer, magnet) = (add_period("Summer"), add_job("Magnet"))
     expect add_shift(s.period, s.job, Slot.evening.first_start, places: 3, credit: 4)
       == id_of(:evening)
     expect add_shift(summer, magnet, Slot.ramp.first_start, places: 1, credit: 0.75) == id_of(:ramp)
     expect add_shift(summer, magnet, Slot.watch.first_start, places: 3, credit: 1.25)
       == id_of(:watch)
-    for member in [s.lee, s.dan, s.tim] { _ = qualify(member, magnet, :qualified) }
+    for member in [s.lee, s.bo, s.tim] { _ = qualify(member, magnet, :qualified) }
     _ = qualify(s.ann, magnet, :trainee)
 
-    var run = Run { model: Model {}, people: [s.ann, s.bo, s.lee, s.dan, s.tim] }
+    var run = Run { model: Model {}, people: [s.ann, s.tim, s.lee, s.bo, s.cy] }
     for action in start { run.act(action) }
     run.expect_agreement()
     for action in actions {
@@ -627,7 +627,7 @@ test "the server agrees with a plain model" (
   if is_summer_open { start.extend(summer_opening) }
   if is_late { start.grow_by(4, :pass_three_hours) }
   if is_corrected {
-    start.push(:correct(:night, [(:ann, :early), (:bo, :late), (:tim, :whole)]))
+    start.push(:correct(:night, [(:ann, :early), (:cy, :late), (:tim, :whole)]))
   }
 
   compare_with_model(start, actions)
@@ -638,9 +638,9 @@ test "the server agrees with a plain model, from a draft until every shift has e
   set_time_limit(5m)
   drafting: List<Action> = [
     :claim_slot(:lee, :ramp),
-    :set_author(:lee, :bo, false),
-    :set_author(:lee, :tim, true),
-    :set_author(:coordinator, :tim, true),
+    :set_author(:lee, :tim, false),
+    :set_author(:lee, :cy, true),
+    :set_author(:coordinator, :cy, true),
     :set_credit(:ramp, 76),
   ]
   running: List<Action> = [
@@ -651,11 +651,11 @@ test "the server agrees with a plain model, from a draft until every shift has e
     :accept(3),
     :accept(0),
     :train(:ann, :magnet, :untrained),
-    :train(:dan, :magnet, :untrained),
-    :cancel_place(:lee, 2),
+    :train(:bo, :magnet, :untrained),
+    :cancel_place(:lee, 1),
     :move_to_other_institute(:lee),
   ]
-  leaving: List<Action> = [:remove(:coordinator, :dan), :move_to_other_institute(:bo), :open_summer]
+  leaving: List<Action> = [:remove(:coordinator, :bo), :move_to_other_institute(:cy), :open_summer]
   half_a_day = List.filled(4, Action.pass_three_hours)
   compare_with_model(
     opening,
@@ -673,7 +673,7 @@ test "the server agrees with a plain model, as shifts are deleted" {
     :clear_and_delete(:evening),
     :accept(0),
     :accept(2),
-    :claim_slot(:bo, :day),
+    :claim_slot(:cy, :day),
     :set_credit(:day, 1),
     :delete_slot(:day),
     :delete_slot(:ramp),
@@ -691,14 +691,14 @@ test "the server agrees with a plain model, as shifts are corrected" {
     :correct(:night, [(:ann, :early), (:tim, :late), (:ann, :middle)]),
     :cancel_place(:coordinator, 4),
     :claim_slot(:tim, :ramp),
-    :correct(:night, [(:dan, :whole), (:tim, :early)]),
+    :correct(:night, [(:bo, :whole), (:tim, :early)]),
     :claim_slot(:tim, :ramp),
-    :remove(:coordinator, :dan),
+    :remove(:coordinator, :bo),
     :pass_three_hours,
-    :correct(:night, [(:dan, :late)]),
+    :correct(:night, [(:bo, :late)]),
     :correct(:night, [(:tim, :last)]),
     :correct(:ramp, []),
-    :correct(:night, [(:tim, :last), (:dan, :whole)]),
+    :correct(:night, [(:tim, :last), (:bo, :whole)]),
     :pass_three_hours,
   ])
 }
@@ -719,10 +719,10 @@ test "the server agrees with a plain model, as shifts are given new times" {
     :set_times(:evening, 26, 6),
     :accept(2),
     :pass_three_hours,
-    :correct(:day, [(:dan, :early), (:bo, :late)]),
+    :correct(:day, [(:bo, :early), (:cy, :late)]),
     :pass_three_hours,
     :pass_three_hours,
-    :correct(:night, [(:ann, :early), (:dan, :late), (:tim, :whole)]),
+    :correct(:night, [(:ann, :early), (:bo, :late), (:tim, :whole)]),
     :pass_three_hours,
     :pass_three_hours,
   ])
@@ -745,7 +745,7 @@ test "the server agrees with a plain model, as companions come and go during a s
   set_time_limit(5m)
   var start = opening + List.filled(3, Action.pass_three_hours)
   if relief is some(span) {
-    start.push(:correct(:night, [(:ann, :early), (:bo, span), (:tim, span)]))
+    start.push(:correct(:night, [(:ann, :early), (:cy, span), (:tim, span)]))
   }
 
   compare_with_model(start, actions.map(action => match action {

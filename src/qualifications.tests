@@ -60,7 +60,7 @@ test "the database refuses a booking and a qualification that disagree" {
   with_spring(s => {
     _ = claim_shift(s.ann, s.night)
     expect database_refuses(
-      "insert into booking values (2, 5, 2, 'qualified')",
+      "insert into booking values (2, 2, 1, 'qualified')",
       "booking_has_members_level",
     )
     expect database_refuses(

@@ -20,7 +20,7 @@ fn stored_quotas() -> List<Text> {
 // CERN has two authors and DESY has one. The period's places are worth 10 credits.
 fn draft_period() -> Int {
   (cern, desy) = (add_institute("CERN"), add_institute("DESY"))
-  for (name, institute) in [("ann", cern), ("bo", cern), ("dan", desy)] {
+  for (name, institute) in [("ann", cern), ("tim", cern), ("bo", desy)] {
     _ = add_member(name, institute)
   }
 

@@ -9,20 +9,22 @@ with scenarios
 test "credit is booked until its shift ends, and then it's earned" {
   with_spring(s => {
     expect standings(s.period) == ["CERN 4.50 0.00 0.00", "DESY 1.50 0.00 0.00"]
-    for member in [s.ann, s.tim] { _ = claim_shift(member, s.night) }
-    for member in [s.ann, s.bo] { _ = claim_shift(member, s.day) }
-    expect standings(s.period) == ["CERN 4.50 0.00 4.00", "DESY 1.50 0.00 2.00"]
+    for member in [s.bo, s.tim] { _ = claim_shift(member, s.night) }
+    for member in [s.bo, s.cy] { _ = claim_shift(member, s.day) }
+    expect standings(s.period) == ["CERN 4.50 0.00 1.00", "DESY 1.50 0.00 5.00"]
 
     go_to_hour(7)
-    _ = cancel(s.bo, s.day)
-    expect standings(s.period) == ["CERN 4.50 0.00 3.00", "DESY 1.50 0.00 2.00"]
+    _ = cancel(s.cy, s.day)
+    expect standings(s.period) == ["CERN 4.50 0.00 1.00", "DESY 1.50 0.00 3.00"]
 
     go_to_hour(8)
     report = s.tim.client.get("/periods/{s.period}/report")
     expect report.json_at("institutes.0")
       == `{"institute_id":1,"name":"CERN","authors":3,`
-        + `"quota":4.50,"earned":2.00,"booked":1.00,"outstanding":1.50}`
-    expect report.json_at("institutes.1.outstanding") == "-0.50"
+        + `"quota":4.50,"earned":1.00,"booked":0.00,"outstanding":3.50}`
+    expect report.json_at("institutes.1")
+      == `{"institute_id":2,"name":"DESY","authors":1,`
+        + `"quota":1.50,"earned":1.00,"booked":2.00,"outstanding":-1.50}`
   })
 }
 
@@ -36,10 +38,10 @@ test "each period has its own report, and a later institute owes nothing in an e
     shift = add_shift(summer, s.job, 48, credit: 5)
     expect refusal(ike.client.get("/periods/{summer}/report")) == "period_not_open"
     _ = open_period(summer)
-    _ = claim_shift(s.dan, shift)
+    _ = claim_shift(s.bo, shift)
 
     expect standings(s.period)
-      == ["CERN 4.50 0.00 0.00", "DESY 1.50 0.00 0.00", "IHEP 0.00 0.00 2.00"]
+      == ["CERN 4.50 0.00 0.00", "DESY 1.50 0.00 0.00", "IHEP 0.00 0.00 1.00"]
     expect standings(summer)
       == ["CERN 6.00 0.00 0.00", "DESY 2.00 0.00 5.00", "IHEP 2.00 0.00 0.00"]
   })

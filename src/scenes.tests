@@ -200,45 +200,53 @@ pub fn database_refuses(statement: Sql, rule: Str) -> Bool {
   }
 }
 
-// An open period with two shifts of two places each, worth 6 credits in all.
+// ## The scene
+// It's an open period with two shifts of two places each, worth 6 credits in all. Ids are given out
+// in the order of these fields, so the night is shift 1, CERN is institute 1, and Bo is member 4.
+
 pub data Spring {
   period: Int,
   job: Int,
-  night: Int,      // Hours 0 to 8, for 2 credits.
-  day: Int,        // Hours 8 to 16, for 1 credit.
+  night: Int,      // Hours 0 to 8, for 1 credit.
+  day: Int,        // Hours 8 to 16, for 2 credits.
   cern: Int,       // It has three authors, and so owes 4.5.
   desy: Int,       // It has one, and owes 1.5.
   ann: Colleague,  // Qualified, at CERN.
-  bo: Colleague,   // Qualified, at CERN.
+  tim: Colleague,  // A trainee at CERN.
   lee: Colleague,  // CERN's leader, who isn't trained.
-  dan: Colleague,  // Qualified, at DESY.
-  tim: Colleague,  // A trainee at DESY, who isn't an author.
+  bo: Colleague,   // Qualified, at DESY.
+  cy: Colleague,   // Qualified, at DESY, and not an author.
 }
 
-pub fn with_spring(scene: fn(Spring)) { with_server(() => scene(set_up_spring())) }
+// The period begins at `first_hour`.
+pub fn with_spring(first_hour: Int = -24, scene: fn(Spring)) {
+  with_server(() => scene(set_up_spring(first_hour)))
+}
 
-pub fn set_up_spring() -> Spring {
-  (period, job) = (add_period("Spring"), add_job("Trigger"))
+pub fn set_up_spring(first_hour: Int = -24) -> Spring {
+  (period, job) = (add_period("Spring", from: first_hour), add_job("Trigger"))
   (cern, desy) = (add_institute("CERN"), add_institute("DESY"))
   spring = Spring {
     period,
     job,
-    night: add_shift(period, job, 0, credit: 2),
-    day: add_shift(period, job, 8, credit: 1),
+    night: add_shift(period, job, 0, credit: 1),
+    day: add_shift(period, job, 8, credit: 2),
     cern,
     desy,
     ann: add_member("ann", cern),
-    bo: add_member("bo", cern),
+    tim: add_member("tim", cern),
     lee: add_leader("lee", cern),
-    dan: add_member("dan", desy),
-    tim: add_member("tim", desy, is_author: false),
+    bo: add_member("bo", desy),
+    cy: add_member("cy", desy, is_author: false),
   }
 
-  for member in [spring.ann, spring.bo, spring.dan] { _ = qualify(member, job, :qualified) }
+  for member in [spring.ann, spring.bo, spring.cy] { _ = qualify(member, job, :qualified) }
   _ = qualify(spring.tim, job, :trainee)
   expect open_period(period).status() == 200
   spring
 }
+
+// ## Claims, swaps and corrections
 
 pub fn claim_shift(member: Colleague, shift_id: Int) -> Reply {
   member.client.post("/shifts/{shift_id}/crew", "")

@@ -132,16 +132,16 @@ const rows_with_long_shift: List<Sql> = [
 test "a longer shift that was already stored can be repriced, claimed, swapped and deleted" {
   with_upgrade(database.before_token_sources, rows_with_long_shift, () => {
     cern = add_institute("CERN")
-    (ann, bo) = (add_member("ann", cern), add_member("bo", cern))
-    for member in [ann, bo] { _ = qualify(member, 1, :qualified) }
+    (ann, lee) = (add_member("ann", cern), add_member("lee", cern))
+    for member in [ann, lee] { _ = qualify(member, 1, :qualified) }
 
     expect coordinator().put("/shifts/1/credit", `{"credit":2}`).status() == 200
     expect open_period(1).status() == 200
     expect claim_shift(ann, 1).status() == 201
-    expect answer_swap(bo, offer(ann, bo, 1), "accept").status() == 200
+    expect answer_swap(lee, offer(ann, lee, 1), "accept").status() == 200
     expect standings(1) == ["CERN 2.00 0.00 2.00"]
-    expect bo.client.get("/shifts").text_at("items.0.ends_at") == "2400-01-01T00:00:00.000Z"
-    expect cancel(bo, 1).status() == 204
+    expect lee.client.get("/shifts").text_at("items.0.ends_at") == "2400-01-01T00:00:00.000Z"
+    expect cancel(lee, 1).status() == 204
     expect coordinator().delete("/shifts/1").status() == 204
   })
 }

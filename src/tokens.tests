@@ -23,13 +23,13 @@ fn replace_own(member: Colleague) -> Colleague { issue_token(member.client, memb
 test "a leader can't act as a new leader with the token that they issued them" {
   with_server(() => {
     cern = add_institute("CERN")
-    (lee, ann, bo) = (add_leader("lee", cern), add_member("ann", cern), add_member("bo", cern))
+    (lee, ann, tim) = (add_leader("lee", cern), add_member("ann", cern), add_member("tim", cern))
     lee_as_ann = issue_token(lee.client, ann)
     expect set_role(ann, :leader).status() == 200
     expect remove(lee).status() == 204
 
-    expect remove(bo, by: lee_as_ann).status() == 401
-    expect remove(bo, by: sign_in_as("ann", ann.id)).status() == 204
+    expect remove(tim, by: lee_as_ann).status() == 401
+    expect remove(tim, by: sign_in_as("ann", ann.id)).status() == 204
   })
 }
 
@@ -46,8 +46,8 @@ test "a token outlasts any change of role but a promotion" {
 test "a member replaces only their own token, which ends the last one" {
   with_server(() => {
     cern = add_institute("CERN")
-    (ann, bo) = (add_member("ann", cern), add_member("bo", cern))
-    expect ann.client.post("/members/{bo.id}/token", "").status() == 404
+    (ann, tim) = (add_member("ann", cern), add_member("tim", cern))
+    expect ann.client.post("/members/{tim.id}/token", "").status() == 404
 
     token = ann.client.post("/members/{ann.id}/token", "").text_at("token")
     expect ann.client.get("/me").status() == 401
@@ -100,15 +100,16 @@ test "removing a leader ends the tokens that came from them, and changes no shif
   with_spring(s => {
     kim = add_leader("kim", s.cern)
     ann = issue_token(s.lee.client, s.ann)
-    bo = replace_own(replace_own(issue_token(s.lee.client, s.bo)))
+    tim = replace_own(replace_own(issue_token(s.lee.client, s.tim)))
+    _ = qualify(tim, s.job, :qualified)
     _ = claim_shift(ann, s.night)
-    swap = offer(ann, bo, s.night)
+    swap = offer(ann, tim, s.night)
 
     expect remove(s.lee).status() == 204
-    expect try_tokens([ann, bo]) == [401, 401]
+    expect try_tokens([ann, tim]) == [401, 401]
     expect crew_of(s.night) == [ann.id]
     expect coordinator().get("/swaps/{swap}").text_at("status") == "pending"
-    expect standings(s.period) == ["CERN 4.50 0.00 2.00", "DESY 1.50 0.00 0.00"]
+    expect standings(s.period) == ["CERN 4.50 0.00 1.00", "DESY 1.50 0.00 0.00"]
     expect try_tokens([issue_token(kim.client, ann)]) == [200]
   })
 }
@@ -130,13 +131,13 @@ test "demoting or moving a leader ends the tokens that came from them for good" 
 test "a token from the coordinator or another leader outlasts whoever issued an earlier one" {
   with_spring(s => {
     kim = add_leader("kim", s.cern)
-    for member in [s.ann, s.bo] { _ = issue_token(s.lee.client, member) }
-    cy = issue_token(s.lee.client, add_member("cy", s.cern))
+    for member in [s.ann, s.tim] { _ = issue_token(s.lee.client, member) }
+    eve = issue_token(s.lee.client, add_member("eve", s.cern))
     ann = replace_own(issue_token(coordinator(), s.ann))
-    bo = issue_token(kim.client, s.bo)
+    tim = issue_token(kim.client, s.tim)
 
     expect remove(s.lee).status() == 204
-    expect try_tokens([ann, bo, cy]) == [200, 200, 401]
+    expect try_tokens([ann, tim, eve]) == [200, 200, 401]
   })
 }
 
@@ -157,16 +158,16 @@ test "a request that's refused, or that leaves a leader as they were, ends no to
 test "a token that's issued or replaced just as its leader is demoted doesn't outlast them" {
   set_time_limit(120s)
   with_spring(s => {
-    bo = issue_token(s.lee.client, s.bo)
+    tim = issue_token(s.lee.client, s.tim)
     (issued, replaced, demoted) = simulate(only: [], () => {
       tasks.all(
         () => s.lee.client.post("/members/{s.ann.id}/token", ""),
-        () => bo.client.post("/members/{bo.id}/token", ""),
+        () => tim.client.post("/members/{tim.id}/token", ""),
         () => set_role(s.lee, :member),
       )
     })
 
-    expect demoted.status() == 200 and try_tokens([bo]) == [401]
+    expect demoted.status() == 200 and try_tokens([tim]) == [401]
     expect issued.status() is 201 | 404 and replaced.status() is 201 | 401
     expect try_tokens([s.ann]) == [if issued.status() == 201 { 401 } else { 200 }]
     for reply in [issued, replaced].filter(reply => reply.status() == 201) {
@@ -179,7 +180,7 @@ test "a leader who removes themselves ends the tokens that came from them" {
   with_spring(s => {
     ann = issue_token(s.lee.client, s.ann)
     expect remove(s.lee, by: s.lee).status() == 204
-    expect try_tokens([ann, s.bo]) == [401, 200]
+    expect try_tokens([ann, s.tim]) == [401, 200]
   })
 }
 
@@ -190,7 +191,7 @@ test "the database refuses to let a token outlast the leader whom it came from" 
       "update member set role = 'member' where name = 'lee'",
       "update member set institute_id = 2, token_hash = null where name = 'lee'",
       "update member set institute_id = null, token_hash = null where name = 'lee'",
-      "update member set token_source_id = 1 where name = 'bo'",
+      "update member set token_source_id = 1 where name = 'tim'",
     ]
     for statement in statements {
       expect database_refuses(statement, "token_source_still_leads")
@@ -260,13 +261,13 @@ const requests_of_ann: List<(Text, Text, Text)> = [
   ("GET", "/shifts/1", `{}`),
   ("GET", "/swaps", `{}`),
   ("GET", "/swaps/1", `{}`),
-  ("POST", "/members", `{"name":"cy","institute_id":1,"is_author":true}`),
+  ("POST", "/members", `{"name":"eve","institute_id":1,"is_author":true}`),
   ("PATCH", "/members/2", `{"is_author":false}`),
   ("DELETE", "/members/2", `{}`),
   ("POST", "/members/1/token", `{}`),
   ("POST", "/shifts/2/crew", `{}`),
   ("DELETE", "/shifts/1/crew/1", `{}`),
-  ("POST", "/swaps", `{"recipient_id":2,"offered_shift_id":1}`),
+  ("POST", "/swaps", `{"recipient_id":5,"offered_shift_id":1}`),
   ("POST", "/swaps/1/withdraw", `{}`),
   ("POST", "/swaps/2/accept", `{}`),
   ("POST", "/swaps/2/decline", `{}`),
@@ -276,9 +277,9 @@ test "however a token ends, no route serves a request that was still arriving wi
   ending = each(Ending.all)
   with_spring(s => {
     _ = claim_shift(s.ann, s.night)
-    _ = claim_shift(s.dan, s.day)
-    _ = offer(s.ann, s.dan, s.night)
-    _ = offer(s.dan, s.ann, s.day)
+    _ = claim_shift(s.bo, s.day)
+    _ = offer(s.ann, s.bo, s.night)
+    _ = offer(s.bo, s.ann, s.day)
 
     is_from_lee = ending is :issuer_demoted | :issuer_moved | :issuer_removed
     ann = if is_from_lee { issue_token(s.lee.client, s.ann) } else { s.ann }
@@ -298,7 +299,7 @@ test "however a token ends, no route serves a request that was still arriving wi
 
 // ## Any history of tokens and leaders
 
-type Who = ann | bo | lee | kim
+type Who = ann | tim | lee | kim
 
 type Step =
   | issue_by_coordinator(Who)
@@ -399,14 +400,14 @@ fn History.act(edit self, s: Spring, step: Step) {
 test "after any history, just the tokens that should still work do" (steps: Steps) {
   set_time_limit(5m)
   with_spring(s => {
-    members = [s.ann, s.bo, s.lee, add_leader("kim", s.cern)]
+    members = [s.ann, s.tim, s.lee, add_leader("kim", s.cern)]
     var history = History {
       tokens: Who.all.map(who => Token { holder: who, source: none, member: members[Int(who)] }),
       institutes: Who.all.map(_ => some(s.cern)),
       leaders: Set.of([Who.lee, Who.kim]),
     }
 
-    opening: List<Step> = [:issue(:lee, :ann), :issue(:kim, :bo)]
+    opening: List<Step> = [:issue(:lee, :ann), :issue(:kim, :tim)]
     for step in opening + steps {
       history.act(s, step)
       expect try_tokens(history.tokens.map(token => token.member))
