@@ -6,8 +6,8 @@ import ./scenes {
   Colleague, Spring, add_institute, add_job, add_leader, add_member, add_period, add_shift,
   answer_swap, cancel, claim_shift, coordinator, correct_to, crew_of, database_refuses, go_to_hour,
   in_full, listed, move_member, new_correction, new_shift, offer, open_period, propose, qualify,
-  refusal, remove, set_role, sign_in_as, standings, stints_in, unqualify, with_control_room,
-  with_server, works,
+  refusal, remove, retime, set_role, sign_in_as, standings, stints_in, unqualify, with_server,
+  with_trainee_on_night, works,
 }
 
 with scenarios
@@ -163,29 +163,30 @@ test "a correction that's refused changes nothing" {
 }
 
 test "a claim and a correction each say in their own words that there's no room" {
-  with_control_room(c => {
-    _ = claim_shift(c.bo, 1)
-    expect in_full(claim_shift(c.cy, 1)) == "409 shift_full: Shift 1 has no free place."
+  with_trainee_on_night(s => {
+    _ = claim_shift(s.bo, 1)
+    expect in_full(claim_shift(s.cy, 1)) == "409 shift_full: Shift 1 has no free place."
 
     go_to_hour(2)
-    crew = [works(c.ann), works(c.tim), works(c.bo)]
-    expect in_full(correct_to(1, crew + [works(c.cy)]))
+    crew = [works(s.ann), works(s.tim), works(s.bo)]
+    expect in_full(correct_to(1, crew + [works(s.cy)]))
       == "409 shift_full: Shift 1 would have more people than places."
-    expect in_full(correct_to(1, crew + [works(c.bo)]))
+    expect in_full(correct_to(1, crew + [works(s.bo)]))
       == "409 overlap: A member would have two stints at once on shift 1."
   })
 }
 
 test "a correction is refused for a stint's times, its member, the start, and then the period" {
-  with_control_room(c => {
-    stranger = Colleague { ..c.bo, id: 99 }
+  with_trainee_on_night(s => {
+    _ = retime(2, 24h, 32h)
+    stranger = Colleague { ..s.bo, id: 99 }
     expect correct_to(2, [works(stranger)]).status() == 404
     expect correct_to(2, [works(stranger, to: 33h)]).status() == 400
 
     in_draft = add_shift(add_period("Draft"), 1, 0)
-    expect refusal(correct_to(in_draft, [works(c.tim)])) == "not_started"
+    expect refusal(correct_to(in_draft, [works(s.tim)])) == "not_started"
     go_to_hour(2)
-    expect refusal(correct_to(in_draft, [works(c.tim)])) == "period_not_open"
+    expect refusal(correct_to(in_draft, [works(s.tim)])) == "period_not_open"
   })
 }
 
@@ -225,62 +226,64 @@ fn reasons_shown_to(client: TestClient) -> List<Text> {
 }
 
 test "a reason is for the coordinator, the members of both crews, and their institutes' leaders" {
-  with_control_room(c => {
+  with_trainee_on_night(s => {
+    (kim, di) = (add_leader("kim", s.desy), add_leader("di", add_institute("IHEP")))
     (illness, logbook) = (`"Ann has migraine"`, `"As in the logbook"`)
     go_to_hour(9)
-    body = new_correction([works(c.bo), works(c.tim)], reason: "Ann has migraine")
+    body = new_correction([works(s.bo), works(s.tim)], reason: "Ann has migraine")
     made = coordinator().post("/shifts/1/corrections", body)
     expect made.json_at("reason") == illness
     for client in [
       coordinator(),
-      c.ann.client,
-      c.bo.client,
-      c.tim.client,
-      c.lee.client,
-      c.kim.client,
+      s.ann.client,
+      s.bo.client,
+      s.tim.client,
+      s.lee.client,
+      kim.client,
     ] {
       expect client.get("/corrections").json_at("items.0") == made.body
     }
 
-    for outsider in [c.cy, c.di] {
+    for outsider in [s.cy, di] {
       for filter in ["", "shift_id=1", "period_id=1", "institute_id=1", "institute_id=2"] {
         expect outsider.client.get("/corrections?{filter}").json_at("items.0")
           == made.body.replace(illness, "null")
       }
     }
 
-    expect correct_to(1, [works(c.bo)]).status() == 201
-    expect reasons_shown_to(c.ann.client) == [illness, "null"]
-    expect reasons_shown_to(c.lee.client) == [illness, logbook]
-    expect set_role(c.lee, :member).status() == 200
-    expect reasons_shown_to(c.lee.client) == ["null", "null"]
+    expect correct_to(1, [works(s.bo)]).status() == 201
+    expect reasons_shown_to(s.ann.client) == [illness, "null"]
+    expect reasons_shown_to(s.lee.client) == [illness, logbook]
+    expect set_role(s.lee, :member).status() == 200
+    expect reasons_shown_to(s.lee.client) == ["null", "null"]
   })
 }
 
 test "a member who moves still reads their reasons, and their new leader doesn't" {
-  with_control_room(c => {
+  with_trainee_on_night(s => {
+    di = add_leader("di", add_institute("IHEP"))
     go_to_hour(9)
     _ = correct_to(1, [])
-    expect move_member(c.ann, 3).status() == 200
-    for reader in [sign_in_as("ann", c.ann.id), c.lee] {
+    expect move_member(s.ann, 3).status() == 200
+    for reader in [sign_in_as("ann", s.ann.id), s.lee] {
       expect reasons_shown_to(reader.client) == [`"As in the logbook"`]
     }
 
-    expect reasons_shown_to(c.di.client) == ["null"]
+    expect reasons_shown_to(di.client) == ["null"]
   })
 }
 
 test "a member reads their institute's reasons only while they lead it" {
-  with_control_room(c => {
+  with_trainee_on_night(s => {
     go_to_hour(2)
-    expect correct_to(1, [works(c.bo), works(c.tim)]).status() == 201
-    expect reasons_shown_to(c.cy.client) == ["null"]
+    expect correct_to(1, [works(s.bo), works(s.tim)]).status() == 201
+    expect reasons_shown_to(s.cy.client) == ["null"]
 
-    expect set_role(c.cy, :leader).status() == 200
-    expect reasons_shown_to(sign_in_as("cy", c.cy.id).client) == [`"As in the logbook"`]
+    expect set_role(s.cy, :leader).status() == 200
+    expect reasons_shown_to(sign_in_as("cy", s.cy.id).client) == [`"As in the logbook"`]
 
-    expect move_member(c.cy, 1).status() == 200
-    expect reasons_shown_to(sign_in_as("cy", c.cy.id).client) == ["null"]
+    expect move_member(s.cy, 1).status() == 200
+    expect reasons_shown_to(sign_in_as("cy", s.cy.id).client) == ["null"]
   })
 }
 

@@ -223,13 +223,22 @@ pub fn with_spring(first_hour: Int = -24, scene: fn(Spring)) {
   with_server(() => scene(set_up_spring(first_hour)))
 }
 
-pub fn set_up_spring(first_hour: Int = -24) -> Spring {
+// Ann and Tim hold the night, which has a third place. So CERN owes 5.25, and DESY 1.75.
+pub fn with_trainee_on_night(scene: fn(Spring)) {
+  with_server(() => {
+    s = set_up_spring(night_places: 3)
+    for member in [s.ann, s.tim] { expect claim_shift(member, s.night).status() == 201 }
+    scene(s)
+  })
+}
+
+pub fn set_up_spring(first_hour: Int = -24, night_places: Int = 2) -> Spring {
   (period, job) = (add_period("Spring", from: first_hour), add_job("Trigger"))
   (cern, desy) = (add_institute("CERN"), add_institute("DESY"))
   spring = Spring {
     period,
     job,
-    night: add_shift(period, job, 0, credit: 1),
+    night: add_shift(period, job, 0, places: night_places, credit: 1),
     day: add_shift(period, job, 8, credit: 2),
     cern,
     desy,
@@ -325,41 +334,4 @@ pub fn stints_in(reply: Reply, list: Str) -> List<Text> {
     who = "{reply.int_at("{at}.member_id")} {reply.text_at("{at}.level")}"
     "{who} {times.join("-")} {reply.json_at("{at}.credit")} for {reply.int_at("{at}.institute_id")}"
   })
-}
-
-// ## Three institutes
-
-// Shift 1 runs from hour 0 to 8, and Ann and Tim hold it. Shift 2 is a day later, and nobody holds
-// it. Each has 3 places and a credit of 1. Tim is a trainee for job 1, and the rest are qualified.
-pub data ControlRoom {
-  ann: Colleague,  // At CERN, which is institute 1.
-  tim: Colleague,  // At CERN.
-  lee: Colleague,  // CERN's leader.
-  bo: Colleague,   // At DESY, which is institute 2.
-  cy: Colleague,   // At DESY.
-  kim: Colleague,  // DESY's leader.
-  di: Colleague,   // The leader of IHEP, which is institute 3.
-}
-
-pub fn with_control_room(scene: fn(ControlRoom)) { with_server(() => scene(set_up_control_room())) }
-
-pub fn set_up_control_room() -> ControlRoom {
-  (cern, desy, ihep) = (add_institute("CERN"), add_institute("DESY"), add_institute("IHEP"))
-  c = ControlRoom {
-    ann: add_member("ann", cern),
-    tim: add_member("tim", cern),
-    lee: add_leader("lee", cern),
-    bo: add_member("bo", desy),
-    cy: add_member("cy", desy),
-    kim: add_leader("kim", desy),
-    di: add_leader("di", ihep),
-  }
-
-  (period, job) = (add_period("Spring", from: -24), add_job("Trigger"))
-  for hour in [0, 24] { _ = add_shift(period, job, hour, places: 3) }
-  for member in [c.ann, c.lee, c.bo, c.cy, c.kim, c.di] { _ = qualify(member, job, :qualified) }
-  _ = qualify(c.tim, job, :trainee)
-  _ = open_period(period)
-  for member in [c.ann, c.tim] { expect claim_shift(member, 1).status() == 201 }
-  c
 }

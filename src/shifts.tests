@@ -10,7 +10,7 @@ import ./scenes {
   Colleague, Spring, add_institute, add_job, add_leader, add_member, add_period, add_shift,
   answer_swap, at_hour, cancel, claim_shift, coordinator, correct_to, database_refuses, go_to_hour,
   in_full, move_member, new_shift, new_times, offer, open_period, propose, qualify, refusal, remove,
-  retime, standings, stints_in, unqualify, with_control_room, with_server, with_spring,
+  retime, standings, stints_in, unqualify, with_server, with_spring, with_trainee_on_night,
   with_upgrade, works,
 }
 
@@ -337,7 +337,7 @@ fn post_shift(period_id: Int, job_id: Int, hour: Int, hours: Int = 8) -> Reply {
 }
 
 test "bad times and an unknown shift, period or job are reported in a fixed order" {
-  with_control_room(_ => {
+  with_trainee_on_night(_ => {
     expect retime(99, 0h, 193h).status() == 404
     expect retime(99, 8h, 0h).status() == 400
     expect in_full(post_shift(99, 1, 0, hours: 193)) == "400: may last 192 hours at most"
@@ -347,7 +347,7 @@ test "bad times and an unknown shift, period or job are reported in a fixed orde
 }
 
 test "a shift that's too long is reported before an idempotency key that was already used" {
-  with_control_room(_ => {
+  with_trainee_on_night(_ => {
     client = coordinator().with_header("idempotency-key", "k")
     expect client.post("/shifts", new_shift(1, 1, 0)).status() == 201
     expect client.post("/shifts", new_shift(1, 1, 0, hours: 193)).status() == 400
@@ -355,8 +355,9 @@ test "a shift that's too long is reported before an idempotency key that was alr
 }
 
 test "new times are refused for their length, the old start, the period, the new start, and an overlap" {
-  with_control_room(c => {
-    expect claim_shift(c.ann, 2).status() == 201
+  with_trainee_on_night(s => {
+    _ = retime(2, 24h, 32h)
+    expect claim_shift(s.ann, 2).status() == 201
     go_to_hour(0)
     move_clock(1m)
     expect retime(1, 0h, 193h).status() == 400
