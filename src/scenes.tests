@@ -223,6 +223,13 @@ pub fn with_spring(first_hour: Int = -24, scene: fn(Spring)) {
   with_server(() => scene(set_up_spring(first_hour)))
 }
 
+pub fn with_ann_on_night(scene: fn(Spring)) {
+  with_spring(s => {
+    expect claim_shift(s.ann, s.night).status() == 201
+    scene(s)
+  })
+}
+
 // Ann and Tim hold the night, which has a third place. So CERN owes 5.25, and DESY 1.75.
 pub fn with_trainee_on_night(scene: fn(Spring)) {
   with_server(() => {
