@@ -7,11 +7,11 @@ import server/scenarios { Reply, move_clock, set_peer, wait }
 import server/test_db
 import ./database
 import ./scenes {
-  Colleague, Spring, add_institute, add_job, add_leader, add_member, add_period, add_shift,
-  answer_swap, at_hour, cancel, claim_shift, coordinator, correct_to, database_refuses, go_to_hour,
-  in_full, move_member, new_shift, new_times, offer, open_period, propose, qualify, refusal, remove,
-  retime, standings, stints_in, unqualify, with_server, with_spring, with_trainee_on_night,
-  with_upgrade, works,
+  Spring, add_institute, add_job, add_leader, add_member, add_period, add_shift, answer_swap,
+  at_hour, cancel, claim_shift, coordinator, correct_to, database_refuses, go_to_hour, in_full,
+  move_member, new_shift, new_times, offer, open_period, propose, qualify, refusal, remove, retime,
+  standings, stints_in, unqualify, with_server, with_spring, with_trainee_on_night, with_upgrade,
+  works,
 }
 
 with scenarios
@@ -148,38 +148,13 @@ test "a longer shift that was already stored can be repriced, claimed, swapped a
 
 // ## Changing a shift's times
 
-// It's hour -12, in an open period from hour -24 to 720. Shift 1 runs from hour 0 to 8, and Ann and
-// Tim hold it. Shift 2 runs from 8 to 16. Each has 2 places and a credit of 1. Ann and Tim, who is
-// a trainee, are at CERN, and Bo is at DESY.
-data Beam { ann: Colleague, tim: Colleague, bo: Colleague }
-
-fn with_beam(scene: fn(Beam)) {
-  with_server(() => {
-    (cern, desy) = (add_institute("CERN"), add_institute("DESY"))
-    beam = Beam {
-      ann: add_member("ann", cern),
-      tim: add_member("tim", cern),
-      bo: add_member("bo", desy),
-    }
-
-    (period, job) = (add_period("March", from: -24), add_job("Trigger"))
-    for hour in [0, 8] { _ = add_shift(period, job, hour) }
-    for member in [beam.ann, beam.bo] { _ = qualify(member, job, :qualified) }
-    _ = qualify(beam.tim, job, :trainee)
-    _ = open_period(period)
-    for member in [beam.ann, beam.tim] { expect claim_shift(member, 1).status() == 201 }
-    go_to_hour(-12)
-    scene(beam)
-  })
-}
-
-const booked_for_cern: List<Text> = ["CERN 2.67 0.00 2.00", "DESY 1.33 0.00 0.00"]
-const earned_by_cern: List<Text> = ["CERN 2.67 2.00 0.00", "DESY 1.33 0.00 0.00"]
+const booked_for_cern: List<Text> = ["CERN 5.25 0.00 2.00", "DESY 1.75 0.00 0.00"]
+const earned_by_cern: List<Text> = ["CERN 5.25 2.00 0.00", "DESY 1.75 0.00 0.00"]
 
 fn shown(shift_id: Int) -> Reply { coordinator().get("/shifts/{shift_id}") }
 
 test "a shift takes its crew and credit to its new times, and is listed and earned by them" {
-  with_beam(_ => {
+  with_trainee_on_night(_ => {
     expect standings(1) == booked_for_cern
     changed = retime(1, 10h, 20h)
     expect changed.status() == 200 and changed.body == shown(1).body
@@ -200,23 +175,23 @@ test "a shift takes its crew and credit to its new times, and is listed and earn
 }
 
 test "a postponed shift's swap can be accepted after its old start" {
-  with_beam(b => {
-    swap = offer(b.ann, b.bo, 1)
+  with_trainee_on_night(s => {
+    swap = offer(s.ann, s.bo, 1)
     expect retime(1, 10h, 18h).status() == 200
-    expect b.bo.client.get("/swaps/{swap}").text_at("status") == "pending"
+    expect s.bo.client.get("/swaps/{swap}").text_at("status") == "pending"
 
     go_to_hour(9)
-    expect refusal(correct_to(1, [works(b.bo)])) == "not_started"
-    expect answer_swap(b.bo, swap, "accept").status() == 200
-    expect standings(1) == ["CERN 2.67 0.00 1.00", "DESY 1.33 0.00 1.00"]
+    expect refusal(correct_to(1, [works(s.bo)])) == "not_started"
+    expect answer_swap(s.bo, swap, "accept").status() == 200
+    expect standings(1) == ["CERN 5.25 0.00 1.00", "DESY 1.75 0.00 1.00"]
   })
 }
 
 test "a shift that's brought forward starts at its new time, and then keeps its times" {
-  with_beam(b => {
+  with_trainee_on_night(s => {
     expect retime(1, -6h, -2h).status() == 200
     go_to_hour(-6)
-    for reply in [cancel(b.tim, 1), retime(1, 0h, 8h), retime(1, -6h, -1h), retime(1, -6h, -2h)] {
+    for reply in [cancel(s.tim, 1), retime(1, 0h, 8h), retime(1, -6h, -1h), retime(1, -6h, -2h)] {
       expect refusal(reply) == "shift_started"
     }
 
@@ -226,18 +201,19 @@ test "a shift that's brought forward starts at its new time, and then keeps its 
 }
 
 test "a correction divides the credit by the shift's new length" {
-  with_beam(b => {
+  with_trainee_on_night(s => {
     _ = retime(1, 10h, 20h)
     go_to_hour(21)
-    expect correct_to(1, [works(b.ann, to: 13h), works(b.bo, from: 13h)]).status() == 201
-    expect standings(1) == ["CERN 2.67 0.30 0.00", "DESY 1.33 0.70 0.00"]
+    expect correct_to(1, [works(s.ann, to: 13h), works(s.bo, from: 13h)]).status() == 201
+    expect standings(1) == ["CERN 5.25 0.30 0.00", "DESY 1.75 0.70 0.00"]
   })
 }
 
 test "new times have to suit a new shift, and those that are refused change nothing" {
-  with_beam(_ => {
+  with_trainee_on_night(s => {
+    go_to_hour(-12)
     before = shown(1).body
-    expect add_leader("lee", 1).client.put("/shifts/1/times", new_times(10h, 18h)).status() == 403
+    expect s.lee.client.put("/shifts/1/times", new_times(10h, 18h)).status() == 403
     expect retime(99, 10h, 18h).status() == 404
     for field in ["starts_at", "ends_at"] {
       body = json.object().put(field, at_hour(4)).finish()
@@ -261,7 +237,7 @@ test "new times have to suit a new shift, and those that are refused change noth
 }
 
 test "a shift's times can change whether it's held, free or in a draft" {
-  with_beam(_ => {
+  with_trainee_on_night(_ => {
     expect retime(1, 1h, 9h).status() == 200
     expect refusal(coordinator().put("/shifts/1/credit", `{"credit":2}`)) == "shift_held"
     expect refusal(coordinator().delete("/shifts/1")) == "shift_held"
@@ -274,10 +250,10 @@ test "a shift's times can change whether it's held, free or in a draft" {
 }
 
 test "new times may touch each holder's other shifts, in any period, but not overlap them" {
-  with_beam(b => {
+  with_trainee_on_night(s => {
     other = add_shift(add_period("Other"), 1, 16)
     _ = open_period(2)
-    for member in [b.bo, each(b.ann, b.tim)] { expect claim_shift(member, other).status() == 201 }
+    for member in [s.bo, each(s.ann, s.tim)] { expect claim_shift(member, other).status() == 201 }
 
     before = shown(1).body
     for (from, to) in [(0h, 16h + 1us), (24h - 1us, 30h), (18h, 19h), (10h, 30h)] {
@@ -286,31 +262,31 @@ test "new times may touch each holder's other shifts, in any period, but not ove
 
     expect shown(1).body == before
     for from in [8h, 24h] { expect retime(1, from, from + 8h).status() == 200 }
-    expect claim_shift(b.ann, add_shift(1, 1, 0)).status() == 201
-    expect refusal(claim_shift(b.ann, add_shift(1, 1, 31))) == "overlap"
+    expect claim_shift(s.ann, add_shift(1, 1, 0)).status() == 201
+    expect refusal(claim_shift(s.ann, add_shift(1, 1, 31))) == "overlap"
   })
 }
 
 test "new times overlap a corrected shift by its stints, and not by its bookings" {
-  with_beam(b => {
+  with_trainee_on_night(s => {
     of_bo = add_shift(1, 1, 16)
-    _ = (claim_shift(b.ann, 2), claim_shift(b.bo, of_bo))
+    _ = (claim_shift(s.ann, 2), claim_shift(s.bo, of_bo))
     go_to_hour(4)
-    expect correct_to(1, [works(b.ann)]).status() == 201
-    expect correct_to(1, [works(b.ann, to: 3h), works(b.bo, from: 3h)]).status() == 201
+    expect correct_to(1, [works(s.ann)]).status() == 201
+    expect correct_to(1, [works(s.ann, to: 3h), works(s.bo, from: 3h)]).status() == 201
     expect retime(2, 5h, 13h).status() == 200
     expect refusal(retime(of_bo, 5h, 13h)) == "overlap"
   })
 }
 
 test "a swap that new times make clash stays pending, and works once they don't" {
-  with_beam(b => {
-    _ = claim_shift(b.bo, 2)
-    swap = offer(b.ann, b.bo, 1)
+  with_trainee_on_night(s => {
+    _ = claim_shift(s.bo, 2)
+    swap = offer(s.ann, s.bo, 1)
     expect retime(1, 1h, 9h).status() == 200
-    expect refusal(answer_swap(b.bo, swap, "accept")) == "overlap"
+    expect refusal(answer_swap(s.bo, swap, "accept")) == "overlap"
     expect retime(2, 9h, 17h).status() == 200
-    expect answer_swap(b.bo, swap, "accept").status() == 200
+    expect answer_swap(s.bo, swap, "accept").status() == 200
   })
 }
 
@@ -373,14 +349,14 @@ test "new times are refused for their length, the old start, the period, the new
 
 // Putting the clock back stands for a transaction that began before the shift did.
 test "a shift isn't postponed once a holder has left, moved or changed level after its start" {
-  with_beam(b => {
-    _ = qualify(b.tim, 1, :qualified)
+  with_trainee_on_night(s => {
+    _ = qualify(s.tim, 1, :qualified)
     go_to_hour(0)
     changed = match each(0..4) {
-      0 => remove(b.ann)
-      1 => move_member(b.ann, 2)
-      2 => qualify(b.ann, 1, :trainee)
-      else => unqualify(b.ann, 1)
+      0 => remove(s.ann)
+      1 => move_member(s.ann, 2)
+      2 => qualify(s.ann, 1, :trainee)
+      else => unqualify(s.ann, 1)
     }
 
     expect changed.status() < 300
@@ -397,7 +373,7 @@ test "a shift isn't postponed once a holder has left, moved or changed level aft
 // database is slow, so each takes a while. Returns whether the shift was postponed.
 fn postpone_at_the_start(lead: Duration, lag: Duration) -> Bool {
   var is_postponed = false
-  with_beam(b => {
+  with_trainee_on_night(s => {
     set_peer("sql", :slow(10ms))
     go_to_hour(0)
     move_clock(-lead)
@@ -405,7 +381,7 @@ fn postpone_at_the_start(lead: Duration, lag: Duration) -> Bool {
       () => retime(1, 24h, 32h),
       () => {
         wait(lead + lag)
-        cancel(b.tim, 1)
+        cancel(s.tim, 1)
       },
     )
 
@@ -446,10 +422,10 @@ type Latecomer =
 test "no request takes a shift to have started while its new times are being committed" {
   set_time_limit(120s)
   latecomer = each(Latecomer.all)
-  with_beam(b => {
+  with_trainee_on_night(s => {
     (unheld, draft) = (add_shift(1, 1, 0), add_period("Draft"))
     _ = add_shift(draft, 1, 0)
-    swap = offer(b.ann, b.bo, 1)
+    swap = offer(s.ann, s.bo, 1)
     go_to_hour(0)
     move_clock(-500ms)
     (_, reply) = tasks.all(
@@ -466,14 +442,14 @@ test "no request takes a shift to have started while its new times are being com
       () => {
         wait(600ms)
         match latecomer {
-          :claim_place => claim_shift(b.bo, unheld)
-          :cancel => cancel(b.tim, 1)
-          :propose => propose(b.tim, b.bo, 1)
-          :accept => answer_swap(b.bo, swap, "accept")
+          :claim_place => claim_shift(s.bo, unheld)
+          :cancel => cancel(s.tim, 1)
+          :propose => propose(s.tim, s.bo, 1)
+          :accept => answer_swap(s.bo, swap, "accept")
           :reprice => coordinator().put("/shifts/{unheld}/credit", `{"credit":2}`)
           :delete => coordinator().delete("/shifts/{unheld}")
           :retime => retime(1, 48h, 56h)
-          :correct => correct_to(1, [works(b.ann), works(b.tim)])
+          :correct => correct_to(1, [works(s.ann), works(s.tim)])
           :open => open_period(draft)
         }
       },
@@ -492,14 +468,14 @@ test "new times that are sent five seconds before the start work" {
 }
 
 test "a postponed shift follows its holders' moves and levels until its new start" {
-  with_beam(b => {
-    _ = move_member(b.tim, 2)
-    _ = qualify(b.ann, add_job("Magnet"), :trainee)
+  with_trainee_on_night(s => {
+    _ = move_member(s.tim, 2)
+    _ = qualify(s.ann, add_job("Magnet"), :trainee)
     expect retime(1, 10h, 18h).status() == 200
 
     go_to_hour(9)
-    expect refusal(qualify(b.ann, 1, :trainee)) == "trainee_alone"
-    _ = (qualify(b.tim, 1, :qualified), move_member(b.ann, 2))
+    expect refusal(qualify(s.ann, 1, :trainee)) == "trainee_alone"
+    _ = (qualify(s.tim, 1, :qualified), move_member(s.ann, 2))
     expect stints_in(retime(1, 11h, 19h), "crew")
       == ["1 qualified 11:00-19:00 1.00 for 2", "2 qualified 11:00-19:00 1.00 for 2"]
   })
@@ -508,20 +484,20 @@ test "a postponed shift follows its holders' moves and levels until its new star
 test "a shift is put at a time just as its holder gets another one then" {
   set_time_limit(120s)
   rival = each(Rival.all)
-  with_beam(b => {
+  with_trainee_on_night(s => {
     (mine, other) = (add_shift(1, 1, 48), add_shift(1, 1, if rival is :retime { 24 } else { 10 }))
-    _ = claim_shift(b.bo, mine)
-    if rival is :retime { _ = claim_shift(b.bo, other) }
-    if rival is :accept { _ = (claim_shift(b.ann, other), offer(b.ann, b.bo, other)) }
+    _ = claim_shift(s.bo, mine)
+    if rival is :retime { _ = claim_shift(s.bo, other) }
+    if rival is :accept { _ = (claim_shift(s.ann, other), offer(s.ann, s.bo, other)) }
     if rival is :correct { go_to_hour(10) }
 
     (first, second) = simulate(only: [], () => {
       tasks.all(
         () => retime(mine, 12h, 20h),
         () => match rival {
-          :claim_place => claim_shift(b.bo, other)
-          :accept => answer_swap(b.bo, 1, "accept")
-          :correct => correct_to(other, [works(b.bo)])
+          :claim_place => claim_shift(s.bo, other)
+          :accept => answer_swap(s.bo, 1, "accept")
+          :correct => correct_to(other, [works(s.bo)])
           :retime => retime(other, 10h, 18h)
         },
       )
@@ -537,21 +513,21 @@ test "a shift is put at a time just as its holder gets another one then" {
 type Rival = claim_place | accept | correct | retime
 
 test "a shift is claimed just as it's put at the time of the claimant's other one" {
-  with_beam(b => {
+  with_trainee_on_night(s => {
     (changed, claimed) = simulate(only: [], () => {
-      tasks.all(() => retime(2, 7h, 15h), () => claim_shift(b.ann, 2))
+      tasks.all(() => retime(2, 7h, 15h), () => claim_shift(s.ann, 2))
     })
 
     is_changed = changed.status() == 200
     expect refusal(if is_changed { claimed } else { changed }) == "overlap"
     expect stints_in(shown(2), "crew")
-      == if is_changed { [] } else { ["1 qualified 08:00-16:00 1.00 for 1"] }
+      == if is_changed { [] } else { ["1 qualified 08:00-16:00 2.00 for 1"] }
   })
 }
 
 test "whatever fails, a shift has both new times or neither, and a retry gives it them" {
   set_time_limit(120s)
-  with_beam(_ => {
+  with_trainee_on_night(_ => {
     before = shown(1).body
     reply = simulate(() => retime(1, 10h, 20h))
     after = shown(1).body
