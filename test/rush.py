@@ -5,59 +5,30 @@ A collaboration of 100 institutes claims, cancels and swaps at once, and then th
 Afterward the rules have to hold, and the shifts and the report have to agree with what each client
 was told.
 """
-import http.client
-import json
-import os
 import random
-import subprocess
 import time
 from collections import Counter
 from concurrent.futures import ThreadPoolExecutor
 from datetime import datetime, timedelta, timezone
 from decimal import Decimal
 
+from harness import COORDINATOR, call, coordinate, serving
+
 INSTITUTES, MEMBERS, SHIFTS, PLACES, CLIENTS = 100, 600, 300, 3, 16
-COORDINATOR = "the-coordinator-of-this-script"
-PORTS = [int(os.environ["PORT"]), int(os.environ["PORT"]) + 1]
 START = datetime.now(timezone.utc).replace(microsecond=0) + timedelta(days=1)
 chance = random.Random(1)
-
-
-def call(token, method, path, body=None, copy=0):
-    connection = http.client.HTTPConnection("127.0.0.1", PORTS[copy % 2], timeout=60)
-    headers = {"Authorization": f"Bearer {token}", "Content-Type": "application/json"}
-    connection.request(method, path, body and json.dumps(body), headers)
-    response = connection.getresponse()
-    text = response.read()
-    connection.close()
-    return response.status, json.loads(text, parse_float=Decimal) if text else None
-
-
-def coordinate(method, path, body=None):
-    status, reply = call(COORDINATOR, method, path, body)
-    assert status < 300, (method, path, status, reply)
-    return reply
 
 
 def together(title, requests):
     """Sends the requests from several clients, to both copies. Each has to work or get 409."""
     began = time.monotonic()
     with ThreadPoolExecutor(CLIENTS) as pool:
-        replies = list(pool.map(lambda i: call(*requests[i], copy=i), range(len(requests))))
+        replies = list(pool.map(lambda i: call(*requests[i], copy=i % 2), range(len(requests))))
     outcomes = Counter(reply.get("code") if status >= 400 else status for status, reply in replies)
     print(f"{title}: {len(requests)} in {time.monotonic() - began:.1f} s, {dict(outcomes)}")
     for status, reply in replies:
         assert status < 300 or status == 409, (title, status, reply)
     return replies
-
-
-def wait_until_up(copy):
-    for _ in range(300):
-        try:
-            return call(COORDINATOR, "GET", "/jobs", copy=copy)
-        except ConnectionError:
-            time.sleep(0.1)
-    raise TimeoutError("the server didn't start")
 
 
 def at_hour(hour):
@@ -225,18 +196,5 @@ def postpone_at_the_start(job, members, attempt, lead):
         assert reply["code"] == refusal["code"] == "shift_started" and coordinate("GET", path) == before
 
 
-def start(port):
-    settings = {**os.environ, "PORT": str(port), "COORDINATOR_TOKEN": COORDINATOR}
-    return subprocess.Popen([os.environ["PROGRAM"]], env=settings, stderr=open(f"{port}.log", "w"))
-
-
-servers = [start(port) for port in PORTS]
-try:
-    for copy in range(len(PORTS)):
-        wait_until_up(copy)
+with serving(copies=2):
     rush()
-finally:
-    for server in servers:
-        server.terminate()
-    for server in servers:
-        server.wait(60)
