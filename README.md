@@ -1,122 +1,184 @@
 # Detector Shift Credits
 
-An HTTP service on Postgres where the institutes that share a detector claim and swap its shifts.
-Each institute owes a quota of credit in proportion to its authors, and a trainee is never left
-alone. [NOTES.md](NOTES.md) has the finer rules.
+Institutes that share a physics detector have to staff its control room. This HTTP service, which keeps
+its data in Postgres, shares that work out. A coordinator schedules the shifts of a period, and says
+what credit each is worth. Each institute then owes a quota of that credit, in proportion to its
+authors. Members claim and swap shifts to earn it, and a report shows how each institute stands. The
+service refuses anything that would leave a trainee on a shift without someone qualified.
+
+[NOTES.md](NOTES.md) lists what must always hold, and the finer rules.
 
 ## Running it
-It needs Stet and Postgres 14 or later. This serves http://127.0.0.1:8080, on a development database:
+You need Stet, and Postgres 14 or later. These commands choose the coordinator's token and print it,
+and then serve http://127.0.0.1:8080 on a development database:
 
-    export COORDINATOR_TOKEN=$(openssl rand -hex 16)
-    stet run
+```sh
+export COORDINATOR_TOKEN=$(openssl rand -hex 16)
+echo $COORDINATOR_TOKEN
+stet run
+```
 
-`stet release` builds it into out/. That takes its database from `DATABASE_URL` and creates the
-tables itself. `HOST` and `PORT` say where it listens, and several copies can share one database.
+For real use, `stet release` builds the server into out/. It takes its database from `DATABASE_URL`,
+and creates the tables itself. `HOST` and `PORT` say where it listens, and several copies can share
+one database. If yours is already in use, read [Upgrading](#upgrading) first.
 
-In another shell with the same token, set up a period, claim a shift and read the report:
+## An example
+This needs bash, curl 7.82 or later, jq, and a server whose database is still empty. Open another
+shell, and set `COORDINATOR_TOKEN` there to the token that was printed.
 
-    api() { curl -s -H "Authorization: Bearer $1" "127.0.0.1:8080$2" "${@:3}"; echo; }
-    C=$COORDINATOR_TOKEN
-    api $C /institutes --json '{"name": "CERN"}'
-    api $C /members --json '{"name": "Ann", "institute_id": 1, "is_author": true}'
-    api $C /jobs --json '{"name": "Shift leader"}'
-    api $C /members/1/qualifications/1 -X PUT --json '{"level": "qualified"}'
-    api $C /periods --json '{"name": "Run 9", "starts_at": "2040-01-01T00:00:00Z", "ends_at": "2040-07-01T00:00:00Z"}'
-    api $C /shifts --json '{"period_id": 1, "job_id": 1, "places": 2, "credit": 1.5,
-      "starts_at": "2040-01-01T00:00:00Z", "ends_at": "2040-01-01T08:00:00Z"}'
-    api $C /periods/1/open -X POST
-    ANN=$(api $C /members/1/token -X POST | jq -r .token)
-    api $ANN /shifts/1/crew -X POST
-    api $ANN /periods/1/report
+The coordinator adds two institutes, a job and three members. Ann and Bo are qualified for the job,
+and Tim is a trainee. Each gets a token.
 
-The report has a line for each institute:
+```sh
+api() { curl -s -H "Authorization: Bearer $1" "127.0.0.1:${PORT:-8080}$2" "${@:3}"; echo; }
+C=$COORDINATOR_TOKEN
+api $C /institutes --json '{"name": "CERN"}'
+api $C /institutes --json '{"name": "DESY"}'
+api $C /jobs --json '{"name": "Shift leader"}'
+api $C /members --json '{"name": "Ann", "institute_id": 1, "is_author": true}'
+api $C /members --json '{"name": "Tim", "institute_id": 1, "is_author": true}'
+api $C /members --json '{"name": "Bo", "institute_id": 2, "is_author": true}'
+api $C /members/1/qualifications/1 -X PUT --json '{"level": "qualified"}'
+api $C /members/2/qualifications/1 -X PUT --json '{"level": "trainee"}'
+api $C /members/3/qualifications/1 -X PUT --json '{"level": "qualified"}'
+ANN=$(api $C /members/1/token -X POST | jq -r .token)
+TIM=$(api $C /members/2/token -X POST | jq -r .token)
+BO=$(api $C /members/3/token -X POST | jq -r .token)
+```
 
-    {"institute_id":1,"name":"CERN","authors":1,"quota":3.00,"earned":0.00,"booked":1.50,"outstanding":1.50}
+The coordinator drafts a period with one shift of two places, and opens it, which fixes the quotas.
+Ann and Tim then claim the places.
 
-## Credit and quotas
-A shift is one job for a span of time. It has 1 to 100 places, and each earns the shift's credit
-(0 to 10,000, in hundredths) for its holder's institute. That's *booked* until the shift ends, and
-then *earned*. A new shift may last 192 hours at most, and a longer one gets 400. Longer ones that
-were stored before there was a limit work like any other.
+```sh
+api $C /periods --json '{"name": "Run 9", "starts_at": "2020-01-01T00:00:00Z", "ends_at": "2050-01-01T00:00:00Z"}'
+api $C /shifts --json '{"period_id": 1, "job_id": 1, "places": 2, "credit": 1.5,
+  "starts_at": "2040-01-01T00:00:00Z", "ends_at": "2040-01-01T08:00:00Z"}'
+api $C /periods/1/open -X POST
+api $ANN /shifts/1/crew -X POST
+api $TIM /shifts/1/crew -X POST
+```
+
+Ann can't cancel now, because Tim would be alone.
+
+```sh
+api $ANN /shifts/1/crew/1 -X DELETE
+```
+```json
+{"error":"That would leave a trainee on shift 1 with nobody qualified.","code":"trainee_alone"}
+```
+
+So she offers her place to Bo as a swap. When he accepts, its credit moves to DESY, as the report shows.
+
+```sh
+api $ANN /swaps --json '{"recipient_id": 3, "offered_shift_id": 1}'
+api $BO /swaps/1/accept -X POST
+api $ANN /periods/1/report | grep -o '{"institute_id[^}]*}'
+```
+```json
+{"id":1,"proposer_id":1,"recipient_id":3,"offered_shift_id":1,"wanted_shift_id":null,"status":"pending"}
+{"id":1,"proposer_id":1,"recipient_id":3,"offered_shift_id":1,"wanted_shift_id":null,"status":"accepted"}
+{"institute_id":1,"name":"CERN","authors":2,"quota":2.00,"earned":0.00,"booked":1.50,"outstanding":0.50}
+{"institute_id":2,"name":"DESY","authors":1,"quota":1.00,"earned":0.00,"booked":1.50,"outstanding":-0.50}
+```
+
+The coordinator brings the shift forward, so that it starts in a few seconds. Ann turns up in Bo's
+place after all, so once it has started, the coordinator corrects its crew.
+
+```sh
+api $C /shifts/1/times -X PUT --json "$(jq -n '{starts_at: (now + 5 | todate), ends_at: (now + 8 * 3600 | todate)}')"
+sleep 6
+api $C /shifts/1/corrections --json '{"reason": "The logbook shows Ann in place of Bo",
+  "crew": [{"member_id": 1}, {"member_id": 2}]}'
+api $ANN /periods/1/report | grep -o '{"institute_id[^}]*}'
+```
+```json
+{"institute_id":1,"name":"CERN","authors":2,"quota":2.00,"earned":0.00,"booked":3.00,"outstanding":-1.00}
+{"institute_id":2,"name":"DESY","authors":1,"quota":1.00,"earned":0.00,"booked":0.00,"outstanding":1.00}
+```
+
+## How it works
+
+### Credit and quotas
+A shift is one job for a span of time, of 192 hours at most. It has 1 to 100 places, and a credit of
+0 to 10,000, in hundredths. Each place earns that credit for its holder's institute. The credit is
+*booked* until the shift ends, and then it's *earned*. If the holder moves to another institute before
+the shift starts, the credit goes with them.
 
 Opening a period divides its credit among the institutes by how many of their members are authors.
-Each share is rounded down to a hundredth, and the spare hundredths go to the largest remainders,
-or in a tie to the institute that was added first.
+Each share is rounded down to a hundredth, and the spare hundredths go to the largest remainders, or
+in a tie to the institute that was added first. Nothing that happens afterward changes a quota.
 
-## Changing a shift's times
-Until a shift starts, the coordinator can give it new times, even if it's held:
+A shift's `crew` is a list of *stints*, by member id and then time. Each has a `shift_id`, `member_id`,
+`institute_id`, `level`, `starts_at`, `ends_at` and `credit`. A place that was claimed is one stint for
+the whole shift, and nobody can have two stints at once.
 
-    api $C /shifts/1/times -X PUT --json '{"starts_at": "2040-01-01T02:00:00Z", "ends_at": "2040-01-01T10:00:00Z"}'
+### Trainees
+A trainee is whoever a crew lists as one, and needs a qualified companion throughout their stint. A
+claim, cancellation, swap, removal, change of level or correction that would leave them without one
+gets 409 `trainee_alone`.
 
-The reply is the shift and its crew. It keeps its crew, credit and swaps, and no quota changes. From
-then on it's listed, starts and is earned by the new times. Sending its own times again gets 200.
-Other times have to end after they start, by 192 hours at most, or they get 400. These get 409:
+Time that has passed goes by each stint's level. For time that's still to come, a companion also has
+to be a member still, and still qualified for the job. So before you remove or disqualify a trainee's
+last companion during a shift, correct it, to bring in a stand-in or end the trainee's stint. Someone
+who goes during a shift stays on its crew until it's corrected.
 
-| Code | When |
+### Changing a shift
+Until a shift starts, the coordinator can give it new times, even if it's held. It keeps its crew,
+credit and swaps, and from then on it's listed, starts and is earned by the new times. Sending its own
+times again gets 200. Other times have to end after they start, by 192 hours at most, or they get 400.
+Each request changes one shift, so to postpone several in a row that share a holder, begin with the last.
+
+| 409 for new times | When |
 |-|-|
-| `shift_started` | The shift has started, or its new start isn't in the future |
-| `outside_period` | Its new start isn't in its period |
-| `overlap` | One of its holders has another stint during the new times |
+| `shift_started` | The shift has started, or its new start isn't in the future. |
+| `outside_period` | Its new start isn't in its period. |
+| `overlap` | One of its holders has another stint during the new times. |
 
 New times that are under way as the shift starts either get `shift_started`, or take effect before any
-other request is refused for that start. Once a request has been refused for it, the times are final.
+other request is refused for that start. But **a read doesn't wait for new times that are being
+committed,** so for as long as their commit takes, it can show the old ones.
 
-Each request changes one shift. So to postpone several in a row that share a holder, begin with the last.
-
-## Correcting a shift
-Once a shift has started, the coordinator can replace its whole crew with who really worked it:
-
-    api $C /shifts/1/corrections --json '{"reason": "Ann fell ill", "crew": [
-      {"member_id": 1, "ends_at": "2040-01-01T05:00:00Z"},
-      {"member_id": 2, "starts_at": "2040-01-01T05:00:00Z"}]}'
-
-A crew is a list of *stints*. A stint's times default to the shift's, and it has to lie within the
-shift and end after it starts. A member may have several, and those that touch aren't merged. Every
-shift's `crew` lists its stints by member id and then time, each with `shift_id`, `member_id`,
-`institute_id`, `level`, `starts_at`, `ends_at` and `credit`. An uncorrected place is one whole stint.
+Once a shift has started, it changes only by a correction, in which the coordinator replaces its whole
+crew with who really worked it. A stint may have its own `starts_at` and `ends_at`, which default to
+the shift's. It has to lie within the shift, and end after it starts. A member may have several, and
+those that touch aren't merged. Each has the institute and level that its member had when it started,
+whatever has happened since.
 
 A place's credit accrues evenly. A stint gets what has accrued at its end less what had at its start,
-each rounded down to a hundredth, so above Ann gets 0.56 and her stand-in 0.94. That's booked until
-the shift ends, and quotas don't change. Claims and swaps overlap by stints, so Ann is free from 05:00.
+each rounded down to a hundredth. So if a place worth 1.50 changes hands after three of its eight
+hours, the first member gets 0.56 and the second 0.94, and the first is free for other shifts from then.
 
-A correction has an `id`, `shift_id`, `reason` and `made_at`, and the crews `before` and `after`.
-Anyone signed in can list them, oldest first. **The `reason` is shown only to the coordinator, the
-members in either crew, and the serving leaders of an institute that either crew names.** Everyone else
-gets `null` for it, however long ago the correction was made. When you upgrade from a build that
-showed it to everyone, stop its copies first. They won't start on the upgraded database.
-
-These get 409:
-
-| Code | When |
+| 409 for a correction | When |
 |-|-|
-| `not_started` | The shift or a stint starts in the future. A stint may end there |
-| `period_not_open` | The shift's period was never opened |
-| `member_left`, `not_trained` | When a stint started, its member had no institute, or no level for the job |
-| `shift_full` | At some moment there are more people than places |
-| `trainee_alone` | At some moment a trainee has nobody qualified beside them, or from now on no companion (below) |
-| `overlap` | A member would have two stints at once, on this shift or any other |
-| `unchanged` | The crew is already just that |
+| `not_started` | The shift or a stint starts in the future. A stint may end there. |
+| `period_not_open` | The shift's period was never opened. |
+| `member_left`, `not_trained` | When a stint started, its member had no institute, or no level for the job. |
+| `shift_full` | At some moment there are more people than places. |
+| `trainee_alone` | At some moment a trainee has no companion. |
+| `overlap` | A member would have two stints at once, on this shift or any other. |
+| `unchanged` | The crew is already just that. |
 
-A stint has the institute and level that its member had when it started, whatever has happened since.
-**The service only knows that from the upgrade that added corrections onward.** A stint that starts
-before then goes by its member's original booking on that shift, or else by how they stood at the
-upgrade. So a stand-in who moved between the shift and the upgrade earns for their new institute, and
-one who had left by the upgrade gets `member_left`. When you upgrade, stop the older copies of the
-server first, since they ignore corrections. They won't start on the upgraded database.
+A correction has an `id`, `shift_id`, `reason` and `made_at`, and the crews `before` and `after`. Anyone
+who is signed in can list them, oldest first. The `reason` is shown only to the coordinator, the members
+in either crew wherever they are now, and the serving leaders of an institute that either crew names.
+Everyone else gets `null` for it. A reason can never be edited or deleted, so leave personal matters,
+such as health, out of it.
 
-## A trainee's companion during a shift
-For the part of a shift that's still to come, someone is a companion only if their stint is
-`qualified`, they're still a member, and they're still qualified for the job. A trainee is whoever the
-crew lists as one. A removal or a change of level that takes away a trainee's last companion for any
-of that part gets 409 `trainee_alone`, and so does a correction that leaves a trainee without one
-there. So first correct the shift, to bring in a stand-in or end the trainee's stint.
+### Tokens and leaders
+The coordinator's token is a setting, and the coordinator isn't a member. Each institute's leaders
+maintain its roster, and can issue its members' tokens. So **a serving leader can read what their member
+can, by issuing that member's token,** and can act as them too. That includes their swaps, and the
+reasons of their corrections.
 
-Time that has passed goes by each stint's start. Once a shift has started, its crew and credit change
-only by a correction, so someone who goes during it stays on its crew.
+A token comes from the coordinator, or from the leader who issued it for another member. One that a
+member gets for themselves comes from whoever their last one came from. When a leader is demoted, moved
+or removed, every token that came from them ends at once. Other tokens keep working, and so does a
+demoted leader's own. A member whose token has ended gets 401, until a serving leader or the coordinator
+issues them a new one.
 
 ## Routes
-Send a token as `Authorization: Bearer …`. The coordinator's is the setting above, and the
-coordinator isn't a member. "Leader" means the leader of that member's institute, or the coordinator.
+Send a token as `Authorization: Bearer …`. In this table, "leader" means a leader of that member's
+institute, or the coordinator.
 
 | Route | Who | Body or query |
 |-|-|-|
@@ -159,23 +221,27 @@ coordinator isn't a member. "Leader" means the leader of that member's institute
 - Repeating a swap's answer returns the swap, and changes nothing. To retry another write safely,
   send an `Idempotency-Key` header. Issuing a token ignores that.
 
-## When a leader goes
-A token comes from the coordinator, or from the leader who issued it for another member. One that a
-member gets for themselves comes from whoever their last one came from. When a leader is demoted,
-moved or removed, every token that came from them ends at once. Other tokens keep working, and so
-does a demoted leader's own.
+## Upgrading
+The server upgrades its database as it starts. Shifts of over 192 hours that were stored before there
+was a limit work like any other. If your build is from before any of the three changes below, **stop all
+of its copies first.** They won't start on the upgraded database, but any that are still running do harm.
 
-Members whose tokens have ended get 401. Have a serving leader or the coordinator issue each of them
-a new one, by `POST /members/:id/token`.
+1. **Tokens record whom they came from.** Older copies don't record that. Tokens from before the upgrade
+   count as the coordinator's, and so do those that members replace them with. They don't end when a
+   leader goes, even if that leader knows them. So if someone who led an institute before the upgrade
+   goes, or has already gone, issue new tokens to all of its members.
+2. **Shifts can be corrected.** Older copies ignore corrections. The service only knows each member's
+   past institutes and levels from this upgrade onward. A stint that starts before then goes by its
+   member's original booking on that shift, or else by how they stood at the upgrade. So a stand-in who
+   moved between the shift and the upgrade earns for their new institute, and one who had left by the
+   upgrade gets `member_left`.
+3. **A correction's reason is private,** however long ago it was made. Older copies show it to everyone.
 
-**Tokens that were issued before the service recorded their source count as the coordinator's,** and
-so do those that members replace them with. They don't end when a leader goes, even if that leader
-knows them. So if someone who led an institute before that upgrade goes, or has already gone, issue
-new tokens to all of its members. When you upgrade, stop the older copies of the server first, since
-they don't record a source. They won't start on the upgraded database.
+## What is proved, and what is only tested
+`stet prove` checks the proofs, and `stet test --scripts` runs the tests.
 
-## How sure we are
-**Proved,** for every input:
+### Proved
+These hold for every input.
 - **Crews.** No claim, cancellation, swap or change of level leaves a trainee with nobody qualified,
   or a shift with more people than places. The other holders stay as they were. The rules for a crew
   refuse nothing else, except taking a shift that you already hold, or giving up one that you don't.
@@ -190,7 +256,8 @@ they don't record a source. They won't start on the upgraded database.
   nothing else.
 - **Companions.** Given who is still a member and qualified, the check on the rest of a shift finds
   every moment at which a trainee has none of them in a qualified stint, and objects to nothing else.
-  It isn't proved that each route makes that check.
+  A level can only be changed inside the function that's meant to make that check. But it isn't proved
+  that the check is made on the right shifts, or that each removal and correction makes it.
 - **Corrected credit.** Each stint gets the credit described above, which is never negative. Together they
   get no more than the shift's credit times its places, and exactly that if every place is always filled.
 - **New times.** The shift that's passed on to be saved has the times that were sent, and nothing
@@ -201,11 +268,12 @@ they don't record a source. They won't start on the upgraded database.
   share. The spare hundredths go to the largest remainders, with ties settled in order. No quota is
   negative, no authors means no quota, and more authors never means a smaller one.
 
-**Reading and storing aren't proved.** The proofs take it on trust that each rule is given the right
+Reading and storing aren't proved. The proofs take it on trust that each rule is given the right
 members, levels, places and totals, and that its answer is stored unchanged. The database checks much
 of that, and the rest is only tested.
 
-**Checked by the database at each commit,** whichever route or program writes:
+### Checked by the database
+These are checked at each commit, whichever route or program writes. src/database_rules.stet has them.
 - At no moment is a trainee alone, a shift overfull, or anyone on two stints, whether booked or
   corrected. Until its shift starts, a booking has its member's level for that job.
 - No correction, removal or change of level leaves a trainee without a companion for the rest of a
@@ -229,31 +297,28 @@ of that, and the rest is only tested.
 "Upcoming" and "started" go by when the database began work on the request. So one that's under way
 as its shift starts can still succeed. New times are checked again just before they're committed.
 
-**Only tested:**
-- That fair requests succeed, and that the report's sums are right.
-- That what's stored is what was asked for: the right member on the right shift, at the right times.
-- That a request which is under way as a shift starts doesn't count on a companion who has just gone,
-  or take away a stand-in who has just come.
-- That new times agree with any request that's refused because the shift has started. A read doesn't
-  wait for them, so for as long as their commit takes, it can show the old times.
-- That a shift starts in its period, whether it's new or has new times.
-- That a shift which nobody holds keeps its credit when it gets new times.
-- That a stint has the institute and level that its member had when it started, and doesn't start in
-  the future.
-- That a correction's `before` is the crew that it replaced, that shifts and the report go by the
-  latest `after`, and that it lapses the right swaps.
-- That `/healthz` follows the database's loss and return within 10 seconds.
-- That every write refuses a body that it doesn't understand.
-- Who may do what, that an ended token is refused at once, and that no reply has a token's hash.
-- That the right source is recorded for each token, and that a leader's going ends no other tokens
-  than those above.
-- That a swap is shown only to its two members and the coordinator. But a leader can see a member's
-  swaps by issuing their token, and a swap's id is no secret (NOTES.md).
-- That a correction's reason is shown only to those listed above. But a leader can read what one of
-  their members can, by issuing that member's token.
-- That the spare hundredths are stored as they were worked out, with a tie going to the institute
-  that was added first.
+### Only tested
+- Fair requests succeed, and the report's sums are right.
+- What's stored is what was asked for, with the right member on the right shift at the right times.
+- A request that's under way as a shift starts doesn't count on a companion who has just gone, or take
+  away a stand-in who has just come.
+- New times agree with any request that's refused because the shift has started.
+- A shift starts in its period, whether it's new or has new times.
+- A shift that nobody holds keeps its credit when it gets new times.
+- A stint has the institute and level that its member had when it started, and doesn't start in the future.
+- A correction's `before` is the crew that it replaced, shifts and the report go by the latest `after`,
+  and it lapses the right swaps.
+- The spare hundredths are stored as they were worked out, with a tie going to the institute that was
+  added first.
+- Each role can do only what the table of routes says, an ended token is refused at once, and no reply
+  has a token's hash.
+- The right source is recorded for each token, and a leader's going ends only the tokens that came from them.
+- A swap is shown only to its two members and the coordinator, though its id is no secret. A correction's
+  reason is shown only to those listed above. Neither is hidden from a leader who issues the member's token.
+- Every write refuses a body that it doesn't understand.
+- `/healthz` follows the database's loss and return within 10 seconds.
 
-The tests include races, crashes and lost replies, every route as every role, comparisons with
-plain models, a search for a request that breaks a rule (16 of its 128 seeds), test/rush.py,
-which runs two real copies of the server, and test/largest_corrections.py.
+The tests include races, crashes and lost replies. They call every route as every role, compare the
+server with plain models, and search for a request that breaks a rule, with 16 of that search's 128
+seeds. The scripts in test/ race two real copies of the server, send the largest corrections, and run
+the example above.
