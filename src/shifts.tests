@@ -463,6 +463,27 @@ test "no request takes a shift to have started while its new times are being com
   })
 }
 
+test "new times that wait for the shift's lock until after its start are refused" {
+  with_trainee_on_night(_ => {
+    go_to_hour(0)
+    move_clock(-500ms)
+    (_, changed) = tasks.all(
+      () => with db.Pool = db.new_pool(), Db = test_db.of_scene() {
+        db.transaction_no_retry(tx => {
+          _ = tx.execute_and_count(db.unchecked("select id from shift for share"))
+          wait(1s)
+        })
+      },
+      () => {
+        wait(100ms)
+        retime(1, 24h, 32h)
+      },
+    )
+
+    expect refusal(changed) == "shift_started"
+  })
+}
+
 test "new times that are sent five seconds before the start work" {
   expect postpone_at_the_start(5s, 5ms)
 }
